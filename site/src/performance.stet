@@ -1,0 +1,75 @@
+// What the band plays as it's switched from tune to tune.
+import ./embarrassment { Reaction, reaction_to }
+import ./tune { Note, Tune, ticks_per_beat }
+
+// The band needs this long after one switch before it can take another. That also keeps a button
+// that's pressed twice from switching twice.
+pub const page_turn = ticks_per_beat
+
+// The band changed to the tune in lane `to` at the tick `at`.
+pub data Switch { key at: Int, to: Int, matched: Size } where at > 0
+
+pub fn Switch.reaction(self) -> Reaction { reaction_to(@matched) }
+
+// A tune's position in `tunes` is called its lane. The medley is what the band has played so far,
+// followed by what it will play if it's left alone.
+pub type Performance {
+  pub readonly tunes: List<Tune>,
+  pub readonly medley: Tune,
+  pub readonly switches: List<Switch>,
+}
+  // Switching never adds or drops a beat.
+  claim every anthem in @tunes { anthem.length() == @medley.length() }
+  claim every change in @switches { 0 <= change.to < @tunes.size }
+
+// The band always begins in lane 0.
+pub fn Performance.new(tunes: List<Tune>) -> Performance {
+  require tunes.size > 0 and tunes.all(anthem => anthem.length() == tunes[0].length())
+
+  Performance { tunes, medley: tunes[0], switches: [] }
+}
+
+// Returns the lane that the band will finish in if there are no more switches.
+pub fn Performance.lane(self) -> Int { @switches.last()?.to else 0 }
+
+pub fn Performance.embarrassment(self) -> Int { embarrassment_of(@switches) }
+
+pub fn embarrassment_of(switches: [Switch]) -> Int {
+  switches.sum(change => change.reaction().embarrassment)
+}
+
+// The last note is the final chord, and by then it's too late.
+pub fn Performance.can_switch(self, tick: Int) -> Bool {
+  sounding = @medley.index_at(tick) else return false
+  if @switches.last() is some(latest) and tick - latest.at < page_turn { return false }
+  @medley.notes[sounding].end < @medley.length()
+}
+
+// Orders a switch at this tick, if the band can take one. It finishes the note that it's on, which
+// counts toward the match, and then goes on from the same place in the other tune.
+pub fn Performance.switch_to(edit self, lane: Int, tick: Int) {
+  require 0 <= lane < @tunes.size
+  spec before = old self
+  spec is_taken = before.can_switch(tick) and lane != before.lane()
+  claim @tunes == before.tunes
+  claim is_taken or identical(self, before)
+
+  // Nothing that has begun to sound is taken back.
+  claim every note in before.medley.notes { note.start > tick or @medley.notes.has(note) }
+
+  // The switch is judged by the notes that were heard, and the rest is the new tune, in time.
+  claim if is_taken and before.medley.index_at(tick) is some(sounding) {
+    seam = before.medley.notes[sounding].end
+    count = before.medley.matched(sounding, @tunes[lane])
+    @switches == before.switches + [Switch { at: seam, to: lane, matched: count }]
+      and every note in @tunes[lane].notes {
+        note.end <= seam or @medley.notes.has(Note { ..note, start: max(note.start, seam) })
+      }
+  }
+
+  if lane == @lane() or not @can_switch(tick) { return }
+  last = @medley.index_at(tick) else panic("a note is sounding whenever the band can switch")
+  matched = @medley.matched(last, @tunes[lane])
+  @switches.push(Switch { at: @medley.notes[last].end, to: lane, matched })
+  @medley = @medley.spliced(last, @tunes[lane])
+}
