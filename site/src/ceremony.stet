@@ -1,0 +1,100 @@
+// A ceremony is a set of tunes that's known to have a smooth route through it.
+import ./performance { Performance, page_turn }
+import ./tune { Note, Tune }
+
+// Three notes in a row, on the last of which the band can slip into lane `to`.
+pub data Crossing { to: Int, first: Note, second: Note, third: Note }
+
+// The band begins in the first lane, and the right anthem is in the last.
+pub type Ceremony { pub readonly tunes: List<Tune>, pub readonly route: List<Crossing> }
+  claim is_route(@tunes, @route)
+
+// Returns none unless the route is a smooth one through these tunes.
+pub fn Ceremony.of(tunes: List<Tune>, route: List<Crossing>) -> Ceremony? {
+  if is_route(tunes, route) { Ceremony { tunes, route } } else { none }
+}
+
+pub fn Ceremony.goal(self) -> Int { @tunes.size - 1 }
+
+pub fn Ceremony.length(self) -> Int { @tunes[0].length() }
+
+// Follows the route, by the same switches that a player makes.
+pub fn Ceremony.played_perfectly(self) -> Performance {
+  claim result.tunes == @tunes and result.lane() == @tunes.size - 1
+  claim every change in result.switches { change.matched >= 3 }
+  claim result.embarrassment() == 0
+
+  var band = Performance(@tunes)
+  for step, crossing in @route {
+    invariant band.tunes == @tunes and band.lane() == lane_before(@route, step)
+    invariant band.switches.size == step and band.embarrassment() == 0
+    invariant step == 0 or band.switches[step - 1].at == @route[step - 1].third.end
+    invariant every change in band.switches { change.matched >= 3 }
+    invariant every note in @tunes[band.lane()].notes {
+      note.start < tick_before(@route, step) or band.medley.notes.has(note)
+    }
+
+    cross(edit band, crossing)
+  }
+
+  band
+}
+
+// Switching on the third of three shared notes goes unnoticed.
+fn cross(edit band: Performance, crossing: Crossing) {
+  proved require 0 <= crossing.to < band.tunes.size and crossing.to != band.lane()
+  proved require crossing.is_in(band.medley) and crossing.is_in(band.tunes[crossing.to])
+  proved require crossing.third.end < band.medley.length()
+  proved require crossing.first.start - (band.switches.last()?.at else 0) >= page_turn
+  claim band.tunes == old band.tunes
+  claim band.switches.last() is some(made)
+    and band.switches == old band.switches + [made]
+    and made.to == crossing.to
+    and made.at == crossing.third.end
+    and made.matched >= 3
+  claim every note in band.tunes[crossing.to].notes {
+    note.start < crossing.third.end or band.medley.notes.has(note)
+  }
+
+  spec last = band.medley.index_at(crossing.third.start) else 0
+  prove band.medley.notes[last] == crossing.third
+  prove last >= 1 and band.medley.notes[last - 1] == crossing.second
+  prove last >= 2 and band.medley.notes[last - 2] == crossing.first
+  prove band.can_switch(crossing.third.start)
+  band.switch_to(crossing.to, crossing.third.start)
+}
+
+fn is_route(tunes: [Tune], route: [Crossing]) -> Bool {
+  tunes.size >= 2
+    and tunes.all(anthem => anthem.length() == tunes[0].length())
+    and route.all(crossing => 0 <= crossing.to < tunes.size)
+    and lane_before(route, route.size) == tunes.size - 1
+    and every step in 0..route.size { can_cross(tunes, route, step) }
+}
+
+fn can_cross(tunes: [Tune], route: [Crossing], step: Int) -> Bool {
+  crossing = route[step]
+  from = lane_before(route, step)
+  from != crossing.to
+    and crossing.is_in(tunes[from])
+    and crossing.is_in(tunes[crossing.to])
+    and crossing.first.start - tick_before(route, step) >= page_turn
+    and crossing.third.end < tunes[0].length()
+}
+
+fn Crossing.is_in(self, anthem: Tune) -> Bool {
+  @first.end == @second.start
+    and @second.end == @third.start
+    and anthem.notes.has(@first)
+    and anthem.notes.has(@second)
+    and anthem.notes.has(@third)
+}
+
+// These two say which lane the band is in before a step of the route, and since when.
+fn lane_before(route: [Crossing], step: Int) -> Int {
+  if step == 0 { 0 } else { route[step - 1].to }
+}
+
+fn tick_before(route: [Crossing], step: Int) -> Int {
+  if step == 0 { 0 } else { route[step - 1].third.end }
+}
