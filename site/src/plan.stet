@@ -1,0 +1,99 @@
+// Decides where the tunes will agree, before a note of them is composed.
+import random { Rng }
+import ./occasion { Occasion }
+
+// Tunes are planned and composed in cells of half a bar.
+pub const cells_per_bar = 2
+
+// A long passage leaves at least two beats in which to switch, and a brief one leaves one. A tease
+// has only two notes, which is one too few.
+pub table Kind | cells: Int {
+  long         | 2
+  brief        | 1
+  tease        | 1
+}
+
+// The tunes in two lanes share their notes, starting at `cell`.
+pub data Passage { cell: Int, upper: Int, lower: Int, kind: Kind }
+
+pub fn Passage.covers(self, cell: Int, lane: Int) -> Bool {
+  @cell <= cell < @cell + @kind.cells and (lane == @upper or lane == @lower)
+}
+
+// `route` leads from the first lane to the last. `passages` has the route's, and all the others.
+pub data Plan { route: List<Passage>, passages: List<Passage> }
+
+pub fn Plan.new(occasion: Occasion, edit rng: Rng) -> Plan {
+  route = random_route(occasion, edit rng)
+  var passages = copy route
+  if occasion.detours == 0 { passages.append(second_chances(route)) }
+  for _ in 0..(occasion.detours * 20) {
+    if passages.size == route.size + occasion.detours { break }
+    detour = random_detour(occasion, edit rng)
+    is_shortcut = fewest_switches(passages + [detour], occasion.tunes) < occasion.hops
+    if not is_shortcut and passages.all(other => are_apart(detour, other)) { passages.push(detour) }
+  }
+
+  Plan { route, passages }
+}
+
+// A passage can start only at every third cell, which leaves a breath between one and the next.
+const slot_spacing = 3
+
+fn slots(occasion: Occasion) -> List<Int> {
+  last_start = (occasion.bars - 1) * cells_per_bar - Kind.long.cells
+  List.filled_by(last_start / slot_spacing, slot => (slot + 1) * slot_spacing)
+}
+
+// Each hop gets its own stretch of the ceremony, so that the route lasts until near the end.
+fn random_route(occasion: Occasion, edit rng: Rng) -> List<Passage> {
+  between = List.filled_by(occasion.tunes - 2, lane => lane + 1)
+  lanes = [0] + rng.sample(between, occasion.hops - 1) + [occasion.tunes - 1]
+  cells = slots(occasion)
+  spare = if occasion.detours == 0 { 1 } else { 0 }
+  List.filled_by(occasion.hops, hop => {
+    first = hop * cells.size / occasion.hops
+    last = (hop + 1) * cells.size / occasion.hops - 1 - spare
+    cell = cells[rng.between(first, last)]
+    joining(lanes[hop], lanes[hop + 1], cell, random_kind(occasion, edit rng))
+  })
+}
+
+// An occasion with no detours is for beginners, so each passage of its route comes round twice.
+fn second_chances(route: [Passage]) -> List<Passage> {
+  route.map(passage => Passage { ..passage, cell: passage.cell + slot_spacing })
+}
+
+fn random_detour(occasion: Occasion, edit rng: Rng) -> Passage {
+  cells = slots(occasion)
+  lanes = rng.sample(List.filled_by(occasion.tunes, lane => lane), 2)
+  kind = if rng.chance(0.2) { Kind.tease } else { random_kind(occasion, edit rng) }
+  joining(lanes[0], lanes[1], cells[rng.below(cells.size)], kind)
+}
+
+fn random_kind(occasion: Occasion, edit rng: Rng) -> Kind {
+  if rng.chance(occasion.brevity) { :brief } else { :long }
+}
+
+fn joining(a: Int, b: Int, cell: Int, kind: Kind) -> Passage {
+  Passage { cell, upper: min(a, b), lower: max(a, b), kind }
+}
+
+// Passages at the same moment mustn't share a tune, or overlap on the map.
+fn are_apart(a: Passage, b: Passage) -> Bool {
+  a.cell != b.cell or a.lower < b.upper or b.lower < a.upper
+}
+
+// Returns the fewest smooth switches that reach the last lane, or `lanes` if none do.
+fn fewest_switches(passages: [Passage], lanes: Int) -> Int {
+  var fewest = List.filled(lanes, lanes)
+  fewest[0] = 0
+  for passage in passages.sorted_by(passage => passage.cell) {
+    if passage.kind == :tease { continue }
+    across = min(fewest[passage.upper], fewest[passage.lower]) + 1
+    fewest[passage.upper] = min(fewest[passage.upper], across)
+    fewest[passage.lower] = min(fewest[passage.lower], across)
+  }
+
+  fewest[lanes - 1]
+}
