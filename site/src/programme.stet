@@ -1,0 +1,37 @@
+// Turns an occasion and a number into a ceremony. The same pair always gives the same one.
+import random
+import ./ceremony { Ceremony, Crossing }
+import ./composer { compose, ticks_per_cell }
+import ./harmony { Chord, cells_per_phrase, progression }
+import ./occasion { Occasion }
+import ./plan { Passage, Plan, cells_per_bar }
+import ./tune { Tune }
+
+pub const highest_number = 999
+
+pub type Number = Int where 1 <= it <= highest_number
+
+pub data Programme { occasion: Occasion, number: Number, ceremony: Ceremony, chords: List<Chord> }
+
+pub fn Programme.new(occasion: Occasion, number: Number) -> Programme {
+  var rng = random.stream(number, Int(occasion))
+  layout = Plan(occasion, edit rng)
+  chords = progression(occasion.bars * cells_per_bar / cells_per_phrase, edit rng)
+  tunes = compose(occasion.tunes, chords, layout.passages, edit rng)
+  ceremony = Ceremony.of(tunes, crossings(layout.route, tunes))
+    else panic("the composer writes every passage of the route into both of its tunes")
+  Programme { occasion, number, ceremony, chords }
+}
+
+// Finds the first three notes of each passage along a route.
+fn crossings(route: [Passage], tunes: [Tune]) -> List<Crossing> {
+  var lane = 0
+  var found = List<Crossing>()
+  for passage in route {
+    lane = if lane == passage.upper { passage.lower } else { passage.upper }
+    notes = tunes[lane].notes.filter(note => note.start >= passage.cell * ticks_per_cell)
+    found.push(Crossing { to: lane, first: notes[0], second: notes[1], third: notes[2] })
+  }
+
+  found
+}
