@@ -5,7 +5,7 @@
 // one.
 pub table Occasion | title: Str | tunes: Int | bars: Int | tempo: Int | hops: Int | detours: Int
     | brevity: F64 {
-  courtesy | "Courtesy Call"    | 3 | 12 | 84  | 2 | 0  | 0.0
+  courtesy | "Courtesy Call"    | 3 | 8  | 84  | 2 | 0  | 0.0
   trade    | "Trade Mission"    | 4 | 12 | 92  | 3 | 2  | 0.0
   state    | "State Visit"      | 5 | 16 | 100 | 3 | 7  | 0.3
   wedding  | "Royal Wedding"    | 5 | 16 | 112 | 4 | 8  | 0.6

@@ -26,7 +26,6 @@ pub data Plan { route: List<Passage>, passages: List<Passage> }
 pub fn Plan.new(occasion: Occasion, edit rng: Rng) -> Plan {
   route = random_route(occasion, edit rng)
   var passages = copy route
-  if occasion.detours == 0 { passages.append(second_chances(route)) }
   for _ in 0..(occasion.detours * 20) {
     if passages.size == route.size + occasion.detours { break }
     detour = random_detour(occasion, edit rng)
@@ -50,18 +49,12 @@ fn random_route(occasion: Occasion, edit rng: Rng) -> List<Passage> {
   between = List.filled_by(occasion.tunes - 2, lane => lane + 1)
   lanes = [0] + rng.sample(between, occasion.hops - 1) + [occasion.tunes - 1]
   cells = slots(occasion)
-  spare = if occasion.detours == 0 { 1 } else { 0 }
   List.filled_by(occasion.hops, hop => {
     first = hop * cells.size / occasion.hops
-    last = (hop + 1) * cells.size / occasion.hops - 1 - spare
+    last = (hop + 1) * cells.size / occasion.hops - 1
     cell = cells[rng.between(first, last)]
     joining(lanes[hop], lanes[hop + 1], cell, random_kind(occasion, edit rng))
   })
-}
-
-// An occasion with no detours is for beginners, so each passage of its route comes round twice.
-fn second_chances(route: [Passage]) -> List<Passage> {
-  route.map(passage => Passage { ..passage, cell: passage.cell + slot_spacing })
 }
 
 fn random_detour(occasion: Occasion, edit rng: Rng) -> Passage {
