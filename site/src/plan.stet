@@ -77,12 +77,12 @@ fn are_apart(a: Passage, b: Passage) -> Bool {
   a.cell != b.cell or a.lower < b.upper or b.lower < a.upper
 }
 
-// Returns the fewest smooth switches that reach the last lane, or `lanes` if none do.
+// Returns the fewest smooth switches that reach the last lane, or `lanes` if none do. A tease
+// counts too, since the note before it may happen to match.
 fn fewest_switches(passages: [Passage], lanes: Int) -> Int {
   var fewest = List.filled(lanes, lanes)
   fewest[0] = 0
   for passage in passages.sorted_by(passage => passage.cell) {
-    if passage.kind == :tease { continue }
     across = min(fewest[passage.upper], fewest[passage.lower]) + 1
     fewest[passage.upper] = min(fewest[passage.upper], across)
     fewest[passage.lower] = min(fewest[passage.lower], across)

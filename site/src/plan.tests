@@ -1,7 +1,7 @@
-test "passages are only of use in the order that they come, and a tease never is" {
+test "passages are only of use in the order that they come" {
   expect fewest_switches([joining(1, 2, 6, :long), joining(0, 1, 3, :brief)], 3) == 2
   expect fewest_switches([joining(0, 1, 6, :long), joining(1, 2, 3, :long)], 3) == 3
-  expect fewest_switches([joining(0, 2, 3, :tease)], 3) == 3
+  expect fewest_switches([joining(0, 2, 3, :tease)], 3) == 1
 }
 
 test "a plan has no shortcut, and never asks two things of a tune" (occasion: Occasion, seed: u32) {

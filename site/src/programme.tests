@@ -1,3 +1,30 @@
+import ./agreement { chances, junctions, suggested_lane }
+import ./performance { Performance }
+
+// Follows the route with the button alone, leaving the pointer to itself.
+fn played_by_pointer(made: Ceremony) -> Performance {
+  var band = Performance(made.tunes)
+  for crossing in made.route {
+    tick = crossing.third.start
+    if suggested_lane(band, chances(band), tick) is some(lane) { band.switch_to(lane, tick) }
+  }
+
+  band
+}
+
+// There are few enough ceremonies to try them all.
+test "every ceremony can be won with one button, and none with one switch" {
+  set_time_limit(5m)
+  occasion = Occasion.all[each(0..Occasion.all.size)]
+  for number in 1..=highest_number {
+    made = Programme(occasion, number).ceremony
+    band = played_by_pointer(made)
+    expect (number, band.lane(), band.embarrassment()) == (number, occasion.tunes - 1, 0)
+    direct = junctions(made.tunes).filter(run => run.from == 0 and run.to == made.goal())
+    expect (number, direct.size) == (number, 0)
+  }
+}
+
 test "a ceremony can be finished without anyone noticing" (occasion: Occasion, number: Number) {
   band = Programme(occasion, number).ceremony.played_perfectly()
   expect band.lane() == occasion.tunes - 1

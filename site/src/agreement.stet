@@ -1,0 +1,70 @@
+// Finds where tunes agree, from their notes alone, and aims the pointer by that.
+import ./embarrassment { smooth_run }
+import ./performance { Performance, page_turn }
+import ./tune { Note, Tune, ticks_per_beat }
+
+// An unbroken run of notes that the lanes `from` and `to` have in common.
+pub data Agreement { from: Int, to: Int, notes: List<Note> } where notes.size > 0
+
+pub fn Agreement.start(self) -> Int { @notes[0].start }
+
+pub fn Agreement.end(self) -> Int { @notes[@notes.size - 1].end }
+
+// Returns the first tick at which a switch would go unnoticed, if the run is long enough for that.
+pub fn Agreement.opens(self) -> Int? { @notes.get(smooth_run - 1)?.start }
+
+pub fn Agreement.is_smooth(self) -> Bool { @opens() is not none }
+
+// The final chord is left out, since there's no switching during it.
+fn shared_runs(ours: Tune, theirs: Tune) -> List<List<Note>> {
+  var runs = List<List<Note>>()
+  for i, note in ours.notes {
+    if note.end == ours.length() { break }
+    match ours.matched(i, theirs) {
+      0 => continue
+      1 => runs.push([note])
+      else => runs[runs.size - 1].push(note)
+    }
+  }
+
+  runs
+}
+
+// Lists every place where a smooth switch can be made between two of these tunes, earliest first.
+pub fn junctions(tunes: [Tune]) -> List<Agreement> {
+  var found = List<Agreement>()
+  for to in 0..tunes.size {
+    for from in 0..to {
+      for notes in shared_runs(tunes[from], tunes[to]) { found.push(Agreement { from, to, notes }) }
+    }
+  }
+
+  found.filter(run => run.is_smooth()).sorted_by(run => run.end())
+}
+
+// Lists the runs of any length that the band's next switch could use, earliest first.
+pub fn chances(band: Performance) -> List<Agreement> {
+  ready = band.switches.last().map(latest => latest.at + page_turn) else 0
+  var found = List<Agreement>()
+  for to, other in band.tunes {
+    if to == band.lane() { continue }
+    for notes in shared_runs(band.medley, other) {
+      found.push(Agreement { from: band.lane(), to, notes })
+    }
+  }
+
+  found.filter(run => run.end() > ready).sorted_by(run => run.end())
+}
+
+// The pointer stays this long after a chance has gone, so that a late press at least goes to the
+// tune that the player meant.
+const linger = ticks_per_beat
+
+// Returns the lane that the pointer swings to when it's left alone. That's the next one to offer a
+// smooth switch, whether or not it leads anywhere, or failing that the right anthem. Once the band
+// is in the right anthem the pointer is put away, so that a stray press can't spoil things.
+pub fn suggested_lane(band: Performance, ahead: [Agreement], tick: Int) -> Int? {
+  goal = band.tunes.size - 1
+  if band.lane() == goal { return none }
+  ahead.first_where(run => run.is_smooth() and tick < run.end() + linger)?.to else goal
+}

@@ -1,0 +1,36 @@
+import ./samples { beats }
+
+fn three_tunes() -> List<Tune> {
+  [
+    beats([0, 1, 2, 3, 3, 0, 0, 0, 5, 6, 0, 7]),
+    beats([9, 1, 2, 3, 3, 9, 9, 4, 1, 2, 1, 7]),
+    beats([8, 8, 8, 8, 8, 8, 8, 4, 5, 6, 2, 7]),
+  ]
+}
+
+fn outline(runs: [Agreement]) -> List<(Int, Int, Int)> {
+  runs.map(run => (run.to, run.start(), run.end()))
+}
+
+test "a junction takes three notes, and opens on the third" {
+  expect outline(junctions(three_tunes())) == [(1, 4, 20)]
+  expect junctions(three_tunes())[0].opens() == 12
+}
+
+test "the final chord doesn't make a junction" {
+  expect junctions([beats([0, 1, 2, 7]), beats([9, 1, 2, 7])]).is_empty()
+}
+
+test "chances include short runs, but not those that end while the page is being turned" {
+  var band = Performance(three_tunes())
+  expect outline(chances(band)) == [(1, 4, 20), (2, 32, 40)]
+  band.switch_to(1, 12)
+  expect outline(chances(band)) == [(2, 28, 32)]
+}
+
+test "the pointer lingers for a beat, then falls back on the right anthem, and then goes" {
+  var band = Performance(three_tunes())
+  expect [0, 23, 24].map(tick => suggested_lane(band, chances(band), tick) else -1) == [1, 1, 2]
+  band.switch_to(2, 24)
+  expect suggested_lane(band, chances(band), 32) is none
+}
