@@ -9,7 +9,7 @@ pub const lowest_pitch = -1
 pub const highest_pitch = 9
 pub const ticks_per_cell = ticks_per_bar / cells_per_bar
 
-const figures_tried = 14
+const figures_tried = 20
 
 // A rhythm is the lengths of the notes in one cell.
 type Rhythm = List<Int>
@@ -23,6 +23,15 @@ const manners: List<List<Rhythm>> = [
   [[4, 4], [4, 4], [6, 2], [4, 2, 2]],
   [[4, 3, 1], [3, 1, 4], [4, 4], [6, 2]],
   [[2, 2, 4], [4, 2, 2], [4, 4], [2, 2, 2, 2]],
+]
+
+// An outline is the height that a phrase aims for in each of its cells.
+const outlines: List<List<Int>> = [
+  [0, 1, 3, 4, 5, 4, 2, 1],
+  [0, 2, 4, 2, 3, 5, 4, 3],
+  [5, 4, 3, 1, 0, 2, 3, 4],
+  [4, 5, 4, 2, 3, 2, 1, 0],
+  [2, 0, 1, 2, 4, 5, 5, 3],
 ]
 
 // A figure is the pitch and length of each note in one cell.
@@ -119,10 +128,10 @@ table accident_cost(matched: Size) -> Int {
 fn Draft.random(edit rng: Rng) -> Draft {
   manner = manners[rng.below(manners.size)]
   motif = rng.sample(manner, 4)
-  (from, to) = (rng.between(0, 7), rng.between(1, 8))
+  floor = rng.between(0, 3)
   Draft {
     rhythms: motif + motif[..3] + held,
-    outline: [0, 1, 2, 3, 4, 4, 3, 2].map(quarters => from + (to - from) * quarters / 4),
+    outline: outlines[rng.below(outlines.size)].map(height => floor + height),
   }
 }
 
@@ -133,7 +142,7 @@ fn Draft.last_pitch(self) -> Int { @melody.notes.last()?.pitch else @outline[0] 
 
 // Scores how badly a figure would sing, as the tune's next.
 fn Draft.strain(self, figure: Figure, chord: Chord) -> Int {
-  var score = (figure[0].0 - @outline[@figures.size % cells_per_phrase]).abs()
+  var score = 2 * (figure[0].0 - @outline[@figures.size % cells_per_phrase]).abs()
   if @echo() == figure { score -= 6 }
   var previous = @last_pitch()
   for i, (pitch, length) in figure {

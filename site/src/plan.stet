@@ -29,8 +29,7 @@ pub fn Plan.new(occasion: Occasion, edit rng: Rng) -> Plan {
   for _ in 0..(occasion.detours * 20) {
     if passages.size == route.size + occasion.detours { break }
     detour = random_detour(occasion, edit rng)
-    is_shortcut = fewest_switches(passages + [detour], occasion.tunes) < occasion.hops
-    if not is_shortcut and passages.all(other => are_apart(detour, other)) { passages.push(detour) }
+    if fits(detour, passages, occasion) { passages.push(detour) }
   }
 
   Plan { route, passages }
@@ -70,6 +69,13 @@ fn random_kind(occasion: Occasion, edit rng: Rng) -> Kind {
 
 fn joining(a: Int, b: Int, cell: Int, kind: Kind) -> Passage {
   Passage { cell, upper: min(a, b), lower: max(a, b), kind }
+}
+
+// A detour mustn't be a shortcut, and it's dull for two tunes to meet more than twice.
+fn fits(detour: Passage, passages: [Passage], occasion: Occasion) -> Bool {
+  passages.all(other => are_apart(detour, other))
+    and passages.count(other => other.upper == detour.upper and other.lower == detour.lower) < 2
+    and fewest_switches(passages + [detour], occasion.tunes) == occasion.hops
 }
 
 // Passages at the same moment mustn't share a tune, or overlap on the map.

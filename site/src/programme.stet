@@ -2,6 +2,7 @@
 import random
 import ./ceremony { Ceremony, Crossing }
 import ./composer { compose, ticks_per_cell }
+import ./country { Country, random_countries }
 import ./harmony { Chord, cells_per_phrase, progression }
 import ./occasion { Occasion }
 import ./plan { Passage, Plan, cells_per_bar }
@@ -11,7 +12,13 @@ pub const highest_number = 999
 
 pub type Number = Int where 1 <= it <= highest_number
 
-pub data Programme { occasion: Occasion, number: Number, ceremony: Ceremony, chords: List<Chord> }
+pub data Programme {
+  occasion: Occasion,
+  number: Number,
+  ceremony: Ceremony,
+  chords: List<Chord>,
+  countries: List<Country>,
+}
 
 pub fn Programme.new(occasion: Occasion, number: Number) -> Programme {
   var rng = random.stream(number, Int(occasion))
@@ -20,7 +27,8 @@ pub fn Programme.new(occasion: Occasion, number: Number) -> Programme {
   tunes = compose(occasion.tunes, chords, layout.passages, edit rng)
   ceremony = Ceremony.of(tunes, crossings(layout.route, tunes))
     else panic("the composer writes every passage of the route into both of its tunes")
-  Programme { occasion, number, ceremony, chords }
+  countries = random_countries(occasion.tunes, edit rng)
+  Programme { occasion, number, ceremony, chords, countries }
 }
 
 // Finds the first three notes of each passage along a route.

@@ -1,0 +1,40 @@
+.controls {
+  display: grid;
+  grid-template-columns: 1fr minmax(0, 21rem) 1fr;
+  gap: 0.6rem 1.5rem;
+  align-items: center;
+  padding: 0.7rem 1rem;
+}
+
+.big {
+  display: flex;
+  flex-direction: column;
+  gap: 0;
+  height: 3.7rem;
+  border: 2px solid var(--gold);
+  border-radius: 2rem;
+  background: linear-gradient(#ffe29a, #f0b93c);
+  color: #2b1d02;
+  font: 700 1.2rem var(--font-heading);
+  touch-action: manipulation;
+  user-select: none;
+  transition: none;
+}
+
+.big small { color: inherit; font: 500 0.78rem var(--font-sans); }
+.big:active { scale: 0.98; }
+.switch:not(.smooth) { border-color: #59639a; background: #28305a; color: var(--cream); }
+.smooth { box-shadow: 0 0 30px #ffd36699; }
+
+.beside { display: flex; flex-wrap: wrap; gap: 0.5rem; align-items: center; justify-content: end; }
+.gauge { flex: 1; max-width: 13rem; }
+.gauge p { display: flex; justify-content: space-between; margin: 0 0 4px; font-size: 0.85rem; }
+.tube, .lamps div { height: 10px; overflow: hidden; border-radius: 5px; background: #ffffff22; }
+.tube div { height: 100%; background: linear-gradient(90deg, #ffa8a0, #f43b47); transition: width 0.4s; }
+.lamps { display: grid; grid-auto-flow: column; gap: 4px; }
+.lamps .lit { background: var(--gold); box-shadow: 0 0 10px var(--gold); }
+
+@media (width < 760px) {
+  .controls { grid-template-columns: minmax(8.5rem, 1fr) minmax(55%, auto); column-gap: 1rem; }
+  .big { grid-area: 2 / 1 / 3 / 3; }
+}

@@ -1,0 +1,74 @@
+// The bar under the ribbons, with the gauges and the one big button.
+import icons { Icon }
+import ./embarrassment { incident, reaction_to, smooth_run }
+import ./game
+
+pub view Controls() {
+  <div class="controls">
+    <Embarrassment/>
+    match game.phase {
+      :briefing | :finished => <button class="big" autofocus on.click={game.begin()}>
+        "Take the baton"
+      </button>
+      :performing => {
+        <SwitchButton/>
+        <div class="beside">
+          <Matching/>
+          <button class="icon" aria-label="Pause" on.click={game.pause()}>
+            <Icon name={icons.pause}/>
+          </button>
+        </div>
+      }
+      :paused => {
+        <button class="big" autofocus on.click={game.resume()}>"Play on"</button>
+        <div class="beside"><button on.click={game.begin()}>"Start again"</button></div>
+      }
+    }
+  </div>
+}
+
+view Embarrassment() {
+  live total = game.band.embarrassment()
+
+  <div class="gauge">
+    <p class="embarrassment">"Embarrassment " <strong>"{@total}"</strong></p>
+    <div class="tube"><div style.width="{min(100 * @total / incident, 100)}%"></div></div>
+  </div>
+}
+
+// Timing matters, so a pointer acts as it goes down. A click with no count is from the keyboard.
+view SwitchButton() {
+  live is_ready = game.band.can_switch(game.tick)
+
+  <button
+    class="big switch"
+    class.smooth={@is_ready and game.matching >= smooth_run}
+    autofocus
+    on.pointerdown={if event.button == 0 { game.press() }}
+    on.click={if event.click_count == 0 { game.press() }}
+  >
+    if game.pointer is some(lane) {
+      <span>"Switch to {game.today.countries[lane].name}"</span>
+      <small>
+        if @is_ready { {price(game.matching)} } else { "Not now" }
+      </small>
+    } else {
+      <span>"Hold steady"</span>
+      <small>"This is the right anthem"</small>
+    }
+  </button>
+}
+
+fn price(matching: Size) -> Text {
+  cost = reaction_to(matching).embarrassment
+  if cost == 0 { "Now! Nobody will notice" } else { "Would cost {cost} embarrassment" }
+}
+
+view Matching() {
+  <div class="gauge">
+    <p class="matching">"Notes matched " <strong>"{game.matching}"</strong></p>
+    <div class="lamps">
+      for lamp in 0..smooth_run { <div class.lit={lamp < game.matching}></div> }
+    </div>
+  </div>
+}
