@@ -1,11 +1,13 @@
 import ./controls { Controls }
 import ./game
 import ./ribbons { Ribbons }
+import ./route_map { RouteMap }
 
 view Page() {
   <main class="dark" on.keydown={handle_key(event)}>
     <header><h1><em>"Sorry,"</em>" Wrong Anthem"</h1></header>
     <div class="stand"><Ribbons/></div>
+    <RouteMap/>
     <Controls/>
   </main>
 }

@@ -120,3 +120,20 @@ test "the bridge is on the line for just as long as a switch is smooth" {
   expect is_on_line == [false, true, true, false]
   expect tab.bounding_box(css(".pointer")).overlaps(tab.bounding_box("Ribbon of Turnipstan"))
 }
+
+test "the map shows where the tunes meet, and the way that the band went" {
+  tab = started()
+  wait_ticks(30)
+  tab.click("Ribbon of Fjordinary")
+  expect tab.count(css(".junction")) == 2 and tab.count(css(".trail")) == 2
+  for line in [
+    ".junction line[x1='50.00%'][y1='7'][y2='21']",
+    ".junction line[x1='68.75%'][y1='21'][y2='35']",
+    ".trail[x1='0.00%'][x2='25.00%'][y1='7']",
+    ".leap[x1='25.00%'][y1='7'][y2='35']",
+    ".trail[x1='25.00%'][x2='100.00%'][y1='35']",
+    ".finish[x1='87.50%']",
+  ] {
+    expect tab.count(css(line)) == 1
+  }
+}

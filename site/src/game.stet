@@ -23,6 +23,7 @@ pub live length = @today.ceremony.length()
 pub live goal = @today.ceremony.goal()
 pub live tick = @position.floor().to_int_clamped(-ticks_per_bar, @length)
 pub live lane = @band.lane()
+pub live junctions = agreement.junctions(@today.ceremony.tunes)
 pub live chances = agreement.chances(@band)
 pub live pointer = if @aim is none { suggested_lane(@band, @chances, @tick) } else { @aim }
 

@@ -73,3 +73,14 @@ pub fn Performance.switch_to(edit self, lane: Int, tick: Int) {
   @switches.push(Switch { at: @medley.notes[last].end, to: lane, matched })
   @medley = @medley.spliced(last, @tunes[lane])
 }
+
+// A part of the medley that comes from one tune.
+pub data Stretch { key start: Int, end: Int, lane: Int }
+
+pub fn Performance.stretches(self) -> List<Stretch> {
+  entries = [(0, 0)] + @switches.map(change => (change.at, change.to))
+  List.filled_by(entries.size, i => {
+    (start, lane) = entries[i]
+    Stretch { start, end: @switches.get(i)?.at else @medley.length(), lane }
+  })
+}

@@ -63,3 +63,11 @@ test "at every tick, the medley has the pitch of the tune that the band is in" (
 
   expect pitch_by_tick(band.medley) == expected
 }
+
+test "the stretches run from switch to switch" {
+  var band = three_tunes()
+  expect band.stretches() == [Stretch { start: 0, end: 32, lane: 0 }]
+  band.switch_to(2, 5)
+  expect band.stretches()
+    == [Stretch { start: 0, end: 8, lane: 0 }, Stretch { start: 8, end: 32, lane: 2 }]
+}

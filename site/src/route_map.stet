@@ -1,0 +1,55 @@
+// The whole ceremony at a glance, so that the player can see which bridges lead anywhere.
+import ./flag { Cloth }
+import ./game
+import ./performance { Stretch }
+import ./tune { ticks_per_bar }
+
+const lane_gap = 14
+
+fn level(lane: Int) -> Int { lane * lane_gap + lane_gap / 2 }
+
+fn percent(tick: F64, length: Int) -> Text { "{(100.0 * tick / F64(length)).to_fixed(2)}%" }
+
+pub view RouteMap() {
+  live lands = game.today.countries
+  live now = percent(max(game.position, 0.0), game.length)
+
+  <div class="route-map">
+    <span>"The whole ceremony"</span>
+    <svg height={@lands.size * lane_gap} role="img" aria-label="A map of the whole ceremony">
+      for lane, land in @lands key lane {
+        <g transform="translate(-24 {level(lane) - 6}) scale(0.6)"><Cloth land={land}/></g>
+        <line class="track tint-{land.hue.name}" x1="0" x2="100%" y1={level(lane)} y2={level(lane)}/>
+      }
+      if game.today.occasion.is_marked() { <Junctions/> }
+      <Trail stretches={game.band.stretches()}/>
+      <line class="finish" x1={across(game.length - ticks_per_bar)} x2={across(game.length - ticks_per_bar)} y1="0" y2="100%"/>
+      <text x="100%" dx="4" y={level(game.goal) + 5}>"★"</text>
+      <line class="now" x1={@now} x2={@now} y1="0" y2="100%"/>
+    </svg>
+  </div>
+}
+
+fn across(tick: Int) -> Text { percent(F64(tick), game.length) }
+
+view Junctions() {
+  for run in game.junctions key (run.from, run.to, run.end()) {
+    x = across(run.end())
+    <g class="junction" class.gone={run.end() <= game.tick}>
+      <line x1={x} x2={x} y1={level(run.from)} y2={level(run.to)}/>
+      <circle cx={x} cy={level(run.from)} r="4"/>
+      <circle cx={x} cy={level(run.to)} r="4"/>
+    </g>
+  }
+}
+
+view Trail(stretches: List<Stretch>) {
+  for i, stretch in stretches {
+    (x, y) = (across(stretch.end), level(stretch.lane))
+    hue = game.today.countries[stretch.lane].hue
+    <line class="trail tint-{hue.name}" x1={across(stretch.start)} x2={x} y1={y} y2={y}/>
+    if stretches.get(i + 1) is some(next) {
+      <line class="leap" x1={x} x2={x} y1={y} y2={level(next.lane)}/>
+    }
+  }
+}
