@@ -22,7 +22,7 @@ pub type Performance {
   claim every anthem in @tunes { anthem.length() == @medley.length() }
   claim every change in @switches { 0 <= change.to < @tunes.size }
 
-// The band always begins in lane 0.
+// The band always begins in the first lane, and the right anthem is always in the last.
 pub fn Performance.new(tunes: List<Tune>) -> Performance {
   require tunes.size > 0 and tunes.all(anthem => anthem.length() == tunes[0].length())
 
@@ -31,6 +31,8 @@ pub fn Performance.new(tunes: List<Tune>) -> Performance {
 
 // Returns the lane that the band will finish in if there are no more switches.
 pub fn Performance.lane(self) -> Int { @switches.last()?.to else 0 }
+
+pub fn Performance.has_arrived(self) -> Bool { @lane() == @tunes.size - 1 }
 
 pub fn Performance.embarrassment(self) -> Int { embarrassment_of(@switches) }
 

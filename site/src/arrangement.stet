@@ -1,0 +1,59 @@
+// Scores a performance for the whole band.
+import ./composer { ticks_per_cell }
+import ./harmony { Chord, cells_per_phrase, semitones }
+import ./performance { Performance, Switch }
+import ./plan { cells_per_bar }
+import ./tune { ticks_per_bar, ticks_per_beat }
+
+// A `groan` is a trombone that slides off its note.
+pub type Instrument = cornet | euphonium | horn | tuba | groan | bell | snare | bass_drum | cymbal
+
+// `start` and `length` are in ticks, and `height` is in semitones above the keynote.
+pub data Sound { instrument: Instrument, start: Int, length: Int, height: Int }
+
+pub fn Sound.new(instrument: Instrument, start: Int, length: Int = 1, height: Int = 0) -> Sound {
+  Sound { instrument, start, length, height }
+}
+
+pub fn arrange(band: Performance, chords: [Chord]) -> List<Sound> {
+  var sounds = [-16, -12, -8, -4, -2, -1].map(start => Sound(:snare, start))
+  for note in band.medley.notes {
+    sounds.push(Sound(:cornet, note.start, note.length(), semitones(note.pitch)))
+    sounds.push(Sound(:euphonium, note.start, note.length(), semitones(note.pitch) - 12))
+  }
+
+  for cell in 0..(chords.size - cells_per_bar) { sounds.append(oom_pah(cell, chords[cell])) }
+  for change in band.switches { sounds.append(flourish(change)) }
+  sounds + final_chord(band.medley.length() - ticks_per_bar, band.has_arrived())
+}
+
+fn oom_pah(cell: Int, chord: Chord) -> List<Sound> {
+  oom = cell * ticks_per_cell
+  pah = oom + ticks_per_beat
+  var sounds: List<Sound> = [Sound(:tuba, oom, 4, semitones(chord.root) - 24), Sound(:snare, pah)]
+  for step in [0, 2, 4] {
+    sounds.push(Sound(:horn, pah, 3, semitones((chord.root + step) % 7) - 12))
+  }
+
+  if cell % cells_per_bar == 0 { sounds.push(Sound(:bass_drum, oom)) }
+  if cell % cells_per_bar == 1 { sounds.push(Sound(:snare, pah + 3)) }
+  if cell % cells_per_phrase == 0 { sounds.push(Sound(:cymbal, oom)) }
+  sounds
+}
+
+// The rougher a switch is, the more of the band falls over it.
+fn flourish(change: Switch) -> List<Sound> {
+  match change.reaction() {
+    :unnoticed => [Sound(:bell, change.at, height: 19), Sound(:bell, change.at + 1, height: 24)]
+    :eyebrow => [Sound(:groan, change.at, 2, 6)]
+    :murmur => [1, 6].map(height => Sound(:groan, change.at, 4, height))
+    :gasp => [-11, 1, 6, 13].map(height => Sound(:groan, change.at, 7, height))
+  }
+}
+
+// The chord sags if it ends the wrong anthem.
+fn final_chord(start: Int, has_arrived: Bool) -> List<Sound> {
+  voice = if has_arrived { Instrument.horn } else { Instrument.groan }
+  [-8, -5, 0, 4].map(height => Sound(voice, start, ticks_per_bar, height))
+    + [Sound(:tuba, start, ticks_per_bar, -24), Sound(:bass_drum, start), Sound(:cymbal, start)]
+}

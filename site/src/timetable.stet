@@ -1,0 +1,36 @@
+// The game keeps time by its frames, and sounds are booked ahead on the audio clock. This works out
+// which sounds to book at each frame, and for when.
+import ./arrangement { Sound }
+
+// These are in seconds.
+const lookahead = 0.3
+const tolerated_drift = 0.06
+
+// `origin` is the audio clock's time for tick 0, and `next_tick` is the first that isn't booked.
+pub type Timetable { pub readonly seconds_per_tick: F64, next_tick: Int, origin: F64? = none }
+
+pub fn Timetable.new(seconds_per_tick: F64, first_tick: Int) -> Timetable {
+  Timetable { seconds_per_tick, next_tick: first_tick }
+}
+
+// Returns the sounds that have come due since the last call, each with its time.
+pub fn Timetable.book(edit self, sounds: [Sound], position: F64, now: F64) -> List<(Sound, F64)> {
+  // Both clocks jitter, and following that would make the band's rhythm uneven.
+  measured = now - position * @seconds_per_tick
+  origin = if @origin is some(kept) and (kept - measured).abs() < tolerated_drift {
+    kept
+  } else {
+    measured
+  }
+
+  @origin = origin
+
+  from = @next_tick
+  while F64(@next_tick) < position + lookahead / @seconds_per_tick { @next_tick += 1 }
+  sounds
+    .filter(due => from <= due.start < @next_tick)
+    .map(due => (due, origin + F64(due.start) * @seconds_per_tick))
+}
+
+// Has everything from this tick on be booked again.
+pub fn Timetable.reopen(edit self, tick: Int) { @next_tick = min(@next_tick, tick) }
