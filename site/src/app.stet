@@ -1,11 +1,26 @@
+import icons { Icon }
+import ./audio { Audio, BrowserAudio }
 import ./controls { Controls }
 import ./game
 import ./ribbons { Ribbons }
 import ./route_map { RouteMap }
+import ./speaker
+
+with Audio = BrowserAudio {}
 
 view Page() {
   <main class="dark" on.keydown={handle_key(event)}>
-    <header><h1><em>"Sorry,"</em>" Wrong Anthem"</h1></header>
+    <header>
+      <h1><em>"Sorry,"</em>" Wrong Anthem"</h1>
+      <button
+        class="ghost icon"
+        aria-label="Mute"
+        aria-pressed={speaker.is_muted}
+        on.click={speaker.toggle_mute()}
+      >
+        if speaker.is_muted { <Icon name={icons.volume_x}/> } else { <Icon name={icons.volume_2}/> }
+      </button>
+    </header>
     <div class="stand"><Ribbons/></div>
     <RouteMap/>
     <Controls/>

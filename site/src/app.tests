@@ -1,7 +1,7 @@
 import test_tabs { css, open_tab, wait }
-import ./playing { embarrassment, now_playing, started, text_of, wait_ticks }
+import ./playing { Listener, embarrassment, now_playing, started, text_of, wait_ticks }
 
-with test_tabs
+with test_tabs, Audio = Listener {}
 
 test "the button says what a switch would cost, note by note" {
   tab = started()

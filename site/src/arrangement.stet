@@ -5,6 +5,9 @@ import ./performance { Performance, Switch }
 import ./plan { cells_per_bar }
 import ./tune { ticks_per_bar, ticks_per_beat }
 
+// The drums count the band in for a bar before the first note.
+pub const count_in = -ticks_per_bar
+
 // A `groan` is a trombone that slides off its note.
 pub type Instrument = cornet | euphonium | horn | tuba | groan | bell | snare | bass_drum | cymbal
 
@@ -16,7 +19,7 @@ pub fn Sound.new(instrument: Instrument, start: Int, length: Int = 1, height: In
 }
 
 pub fn arrange(band: Performance, chords: [Chord]) -> List<Sound> {
-  var sounds = [-16, -12, -8, -4, -2, -1].map(start => Sound(:snare, start))
+  var sounds = [0, 4, 8, 12, 14, 15].map(tick => Sound(:snare, count_in + tick))
   for note in band.medley.notes {
     sounds.push(Sound(:cornet, note.start, note.length(), semitones(note.pitch)))
     sounds.push(Sound(:euphonium, note.start, note.length(), semitones(note.pitch) - 12))

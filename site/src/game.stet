@@ -1,13 +1,12 @@
 // The state of the page, and everything that changes it.
 import ./agreement { suggested_lane }
+import ./arrangement { arrange, count_in }
 import ./performance { Performance }
 import ./programme { Programme }
+import ./speaker
 import ./tune { ticks_per_bar }
 
 pub type Phase = briefing | performing | paused | finished
-
-// The drums count the band in for a bar before the first note.
-const count_in = -F64(ticks_per_bar)
 
 pub var today = Programme(:courtesy, 1)
 pub var phase = Phase.briefing
@@ -24,6 +23,7 @@ pub live goal = @today.ceremony.goal()
 pub live tick = @position.floor().to_int_clamped(-ticks_per_bar, @length)
 pub live lane = @band.lane()
 pub live junctions = agreement.junctions(@today.ceremony.tunes)
+pub live sounds = arrange(@band, @today.chords)
 pub live chances = agreement.chances(@band)
 pub live pointer = if @aim is none { suggested_lane(@band, @chances, @tick) } else { @aim }
 
@@ -37,16 +37,23 @@ fn matched_now() -> Size? {
 pub fn begin() {
   @band = Performance(@today.ceremony.tunes)
   @aim = none
-  @position = count_in
-  @phase = :performing
+  @position = F64(count_in)
+  play(:performing)
+}
+
+fn play(next: Phase) {
+  @phase = next
+  speaker.start(@today.occasion.seconds_per_tick(), @tick)
 }
 
 pub fn pause() {
-  if @phase == :performing { @phase = :paused }
+  if @phase != :performing { return }
+  @phase = :paused
+  speaker.hush()
 }
 
 pub fn resume() {
-  if @phase == :paused { @phase = :performing }
+  if @phase == :paused { play(:performing) }
 }
 
 // Moves the pointer up or down by one ribbon, passing over the one that's being played.
@@ -64,6 +71,7 @@ pub fn switch_to(target: Int) {
   if @phase != :performing or target == @lane or not @band.can_switch(@tick) { return }
   @band.switch_to(target, @tick)
   @aim = none
+  if @band.switches.last() is some(made) { speaker.rebook_from(made.at) }
 }
 
 task keep_time {
@@ -77,6 +85,7 @@ task keep_time {
     seconds = min(now - last_frame, 250.0) / 1000.0
     last_frame = now
     @position = min(@position + seconds / @today.occasion.seconds_per_tick(), F64(@length))
+    speaker.follow(@sounds, @position)
   }
 
   @phase = :finished

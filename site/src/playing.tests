@@ -3,7 +3,22 @@
 //
 //   Flamingola and Turnipstan: at 48, 51, 52 and 56, until 64
 //   Turnipstan and Fjordinary: at 72, 74, 76, 80 and 86, until 88
+import ./arrangement { Sound }
+import ./audio { Audio }
 import test_tabs { BrowserTab, css, open_tab, wait }
+
+// Keeps the sounds that have been played and not called off.
+pub data Listener { heard: List<Sound> = [] }
+
+pub Listener is Audio {
+  fn wake(self) -> Audio.wake { :awake }
+
+  fn clock(self) -> F64? { 0.0 }
+
+  fn play(edit self, played: Sound, _at: F64, _seconds_per_tick: F64) { @heard.push(played) }
+
+  fn call_off(edit self, from_tick: Int) { @heard.retain(played => played.start < from_tick) }
+}
 
 pub fn wait_ticks(ticks: Int, tempo: Int = 84) { wait(15s * ticks / tempo) }
 

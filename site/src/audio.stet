@@ -1,0 +1,64 @@
+// The browser's sound, behind a port so that a test can listen in its place.
+import ./arrangement { Sound }
+import ./synthesizer { Synthesizer }
+import browser
+
+pub port Audio {
+  // A browser allows sound only after a click or a key press, so call this from one.
+  wake() within 5s -> awake | unavailable
+
+  // Returns the time of what's reaching the ear just now, or none while nothing can be played.
+  clock() -> F64?
+  play(played: Sound, at: F64, seconds_per_tick: F64)
+
+  // Silences every sound that starts at this tick or later.
+  call_off(from_tick: Int)
+}
+
+type Output { context: AudioContext, band: Synthesizer }
+type Booking { tick: Int, at: F64, control: GainNode }
+
+// No sound lasts for this many seconds.
+const longest_ring = 4.0
+
+var output: Output? = none
+var bookings: List<Booking> = []
+
+pub data BrowserAudio {}
+
+pub BrowserAudio is Audio {
+  fn wake(self) -> Audio.wake {
+    if audio.output is none and window.supports("AudioContext") {
+      made = AudioContext()
+      audio.output = Output { context: made, band: Synthesizer(made) }
+    }
+
+    context = audio.output?.context else return :unavailable
+    await context.resume() catch _ { return :unavailable }
+    :awake
+  }
+
+  // Wireless headphones can be a good part of a beat behind. Not every browser can say by how much.
+  fn clock(self) -> F64? {
+    context = try audio.output?.context
+    if context.state != :running { return none }
+    delay = if context.supports("outputLatency") { min(context.output_latency, 0.2) } else { 0.0 }
+    context.current_time - delay
+  }
+
+  fn play(self, played: Sound, at: F64, seconds_per_tick: F64) {
+    Output { context, band } = audio.output else return
+    now = context.current_time
+    control = band.play(played, max(at, now), seconds_per_tick)
+    audio.bookings.retain(booking => booking.at > now - longest_ring)
+    audio.bookings.push(Booking { tick: played.start, at, control })
+  }
+
+  // Cutting a sound dead would click, so it's faded quickly.
+  fn call_off(self, from_tick: Int) {
+    now = audio.output?.context.current_time else return
+    for booking in audio.bookings {
+      if booking.tick >= from_tick { booking.control.gain.set_target_at_time(0, now, 0.01) }
+    }
+  }
+}

@@ -1,0 +1,36 @@
+import test_tabs
+import ./playing { Listener, started, wait_ticks }
+
+with test_tabs, Audio = Listener {}
+
+fn cornet_notes(heard: [Sound], from: Int, until: Int) -> List<(Int, Int)> {
+  heard
+    .filter(played => played.instrument == :cornet and from <= played.start < until)
+    .map(played => (played.start, played.height))
+}
+
+test "a switch at the last moment is heard, with no note doubled or dropped" {
+  tab = started()
+  wait_ticks(63)
+  tab.press("space")
+  wait_ticks(10)
+  expect cornet_notes(Audio.heard, 52, 73) == [(52, 11), (56, 7), (64, 0), (68, 0), (72, 4)]
+}
+
+test "nothing is heard of the notes that pass while the page is muted" {
+  tab = started()
+  tab.click("Mute")
+  wait_ticks(8)
+  expect Audio.heard.is_empty()
+  tab.click("Mute")
+  wait_ticks(8)
+  expect cornet_notes(Audio.heard, 0, 16) == [(12, 2), (14, 0)]
+}
+
+test "a pause silences the band" {
+  tab = started()
+  expect not Audio.heard.is_empty()
+  tab.click("Pause")
+  wait_ticks(8)
+  expect Audio.heard.is_empty()
+}
