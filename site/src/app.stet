@@ -4,6 +4,7 @@ import ./controls { Controls }
 import ./game
 import ./ribbons { Ribbons }
 import ./route_map { RouteMap }
+import ./scene { Scene }
 import ./speaker
 
 with Audio = BrowserAudio {}
@@ -21,6 +22,7 @@ view Page() {
         if speaker.is_muted { <Icon name={icons.volume_x}/> } else { <Icon name={icons.volume_2}/> }
       </button>
     </header>
+    <Scene/>
     <div class="stand"><Ribbons/></div>
     <RouteMap/>
     <Controls/>

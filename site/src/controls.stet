@@ -28,7 +28,7 @@ pub view Controls() {
 }
 
 view Embarrassment() {
-  live total = game.band.embarrassment()
+  live total = game.embarrassment
 
   <div class="gauge">
     <p class="embarrassment">"Embarrassment " <strong>"{@total}"</strong></p>

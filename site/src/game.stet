@@ -1,12 +1,14 @@
 // The state of the page, and everything that changes it.
 import ./agreement { suggested_lane }
 import ./arrangement { arrange, count_in }
-import ./performance { Performance }
+import ./performance { Performance, Switch }
 import ./programme { Programme }
 import ./speaker
-import ./tune { ticks_per_bar }
+import ./tune { ticks_per_bar, ticks_per_beat }
 
 pub type Phase = briefing | performing | paused | finished
+
+const reaction_time = 3 * ticks_per_beat
 
 pub var today = Programme(:courtesy, 1)
 pub var phase = Phase.briefing
@@ -26,6 +28,13 @@ pub live junctions = agreement.junctions(@today.ceremony.tunes)
 pub live sounds = arrange(@band, @today.chords)
 pub live chances = agreement.chances(@band)
 pub live pointer = if @aim is none { suggested_lane(@band, @chances, @tick) } else { @aim }
+
+pub live embarrassment = @band.embarrassment()
+pub live verdict = @band.verdict()
+pub live is_final_chord = @tick >= @length - ticks_per_bar
+
+// The latest switch, for as long as the delegation is reacting to it.
+pub live fresh_switch: Switch? = @band.switches.last_where(change => @tick < change.at + reaction_time)
 
 // How many notes would have matched, if the player pressed now.
 pub live matching = matched_now() else 0

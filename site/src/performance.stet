@@ -1,5 +1,5 @@
 // What the band plays as it's switched from tune to tune.
-import ./embarrassment { Reaction, reaction_to }
+import ./embarrassment { Reaction, Verdict, reaction_to, verdict }
 import ./tune { Note, Tune, ticks_per_beat }
 
 // The band needs this long after one switch before it can take another. That also keeps a button
@@ -35,6 +35,8 @@ pub fn Performance.lane(self) -> Int { @switches.last()?.to else 0 }
 pub fn Performance.has_arrived(self) -> Bool { @lane() == @tunes.size - 1 }
 
 pub fn Performance.embarrassment(self) -> Int { embarrassment_of(@switches) }
+
+pub fn Performance.verdict(self) -> Verdict { verdict(@has_arrived(), @embarrassment()) }
 
 pub fn embarrassment_of(switches: [Switch]) -> Int {
   switches.sum(change => change.reaction().embarrassment)
