@@ -42,9 +42,9 @@ pub fn junctions(tunes: [Tune]) -> List<Agreement> {
   found.filter(run => run.is_smooth()).sorted_by(run => run.end())
 }
 
-// Lists the runs of any length that the band's next switch could use, earliest first.
+// Lists the runs of any length that the band's next switch could use, earliest first. A run that
+// was under way at the last switch is left out, or it would tempt the player straight back.
 pub fn chances(band: Performance) -> List<Agreement> {
-  ready = band.switches.last().map(latest => latest.at + page_turn) else 0
   var found = List<Agreement>()
   for to, other in band.tunes {
     if to == band.lane() { continue }
@@ -53,7 +53,11 @@ pub fn chances(band: Performance) -> List<Agreement> {
     }
   }
 
-  found.filter(run => run.end() > ready).sorted_by(run => run.end())
+  if band.switches.last() is some(latest) {
+    found.retain(run => run.start() >= latest.at and run.end() > latest.at + page_turn)
+  }
+
+  found.sorted_by(run => run.end())
 }
 
 // The pointer stays this long after a chance has gone, so that a late press at least goes to the

@@ -34,3 +34,9 @@ test "the pointer lingers for a beat, then falls back on the right anthem, and t
   band.switch_to(2, 24)
   expect suggested_lane(band, chances(band), 32) is none
 }
+
+test "the pointer doesn't swing back over the bridge that was just crossed" {
+  var band = Performance(three_tunes())
+  band.switch_to(1, 4)
+  expect suggested_lane(band, chances(band), 12) == 2
+}

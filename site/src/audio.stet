@@ -1,7 +1,7 @@
 // The browser's sound, behind a port so that a test can listen in its place.
+import browser
 import ./arrangement { Sound }
 import ./synthesizer { Synthesizer }
-import browser
 
 pub port Audio {
   // A browser allows sound only after a click or a key press, so call this from one.

@@ -15,7 +15,10 @@ pub view Backdrop(occasion: Occasion, guest: Country) {
     <Town/>
     <rect class="ground" x="-1100" y="210" width="2200" height="50"/>
     <Palace guest={guest}/>
-    <path class="stone steps" d="M110 246h560v15H110zM170 234h490v12H170zM226 222h424v12H226zM284 210h356v12H284z"/>
+    <path
+      class="stone steps"
+      d="M110 246h560v15H110zM170 234h490v12H170zM226 222h424v12H226zM284 210h356v12H284z"
+    />
     <path class="carpet" d="M70 249H173v-12h56v-12h58v-12h200"/>
     <Crowd/>
     for swag in 0..5 { <Bunting x={110 - 240 * (swag + 1)}/> }

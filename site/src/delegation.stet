@@ -44,7 +44,14 @@ view Ambassador(mood: Mood, blush: F64) {
 
 view Duchess(mood: Mood, blush: F64) {
   <path class="national" d="M-25 0l12-42-3-14q2-12 12-12h8q10 0 12 12l-3 14 12 42z"/>
-  <path d="M-9-62q9 14 18 0" fill="none" stroke="white" stroke-width="3.5" stroke-dasharray="0 4.5" stroke-linecap="round"/>
+  <path
+    d="M-9-62q9 14 18 0"
+    fill="none"
+    stroke="white"
+    stroke-width="3.5"
+    stroke-dasharray="0 4.5"
+    stroke-linecap="round"
+  />
   <ellipse cy="-84" rx="22" ry="18" fill="#e4e2ec"/>
   <Head skin={:brown} mood={mood} blush={blush}>
     <Hat mood={mood}>
@@ -64,7 +71,12 @@ view General(mood: Mood, blush: F64) {
   />
   <Head skin={:tan} mood={mood} blush={blush}>
     <Hat mood={mood}>
-      <path d="M-30-12q14-6 18-17 12-9 24 0 4 11 18 17z" fill="#262637" stroke="#f7c948" stroke-width="1.5"/>
+      <path
+        d="M-30-12q14-6 18-17 12-9 24 0 4 11 18 17z"
+        fill="#262637"
+        stroke="#f7c948"
+        stroke-width="1.5"
+      />
       <circle class="national" cy="-22" r="5"/>
     </Hat>
   </Head>

@@ -34,7 +34,8 @@ pub live verdict = @band.verdict()
 pub live is_final_chord = @tick >= @length - ticks_per_bar
 
 // The latest switch, for as long as the delegation is reacting to it.
-pub live fresh_switch: Switch? = @band.switches.last_where(change => @tick < change.at + reaction_time)
+pub live fresh_switch: Switch? =
+  @band.switches.last_where(change => @tick < change.at + reaction_time)
 
 // How many notes would have matched, if the player pressed now.
 pub live matching = matched_now() else 0

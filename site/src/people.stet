@@ -3,10 +3,10 @@
 pub type Mood = solemn | pleased | puzzled | uneasy | aghast | blowing
 
 pub table Skin | color: Literal {
-  pale | "#f6d3b8"
-  tan | "#d9a377"
-  brown | "#a56b45"
-  deep | "#7a4b31"
+  pale         | "#f6d3b8"
+  tan          | "#d9a377"
+  brown        | "#a56b45"
+  deep         | "#7a4b31"
 }
 
 pub view Body(coat: Literal, trousers: Literal) {
@@ -27,11 +27,11 @@ pub view Head(skin: Skin, mood: Mood, blush: F64, children: view()) {
 }
 
 table brows_and_mouth(mood: Mood) -> Str {
-  :solemn => "M-10-7h6M4-7h6M-4 9h8"
+  :solemn  => "M-10-7h6M4-7h6M-4 9h8"
   :pleased => "M-10-8q3-2 6 0M4-8q3-2 6 0M-6 7q6 7 12 0"
   :puzzled => "M-10-5h6M3-10q4-5 8 0M-4 10l8-2"
-  :uneasy => "M-10-9l7 3M10-9l-7 3M-5 11q5-6 10 0"
-  :aghast => "M-11-10q4-4 8-2M11-10q-4-4-8-2"
+  :uneasy  => "M-10-9l7 3M10-9l-7 3M-5 11q5-6 10 0"
+  :aghast  => "M-11-10q4-4 8-2M11-10q-4-4-8-2"
   :blowing => "M-10-7l6-2M10-7l-6-2M-4 5q-5 4 0 8"
 }
 

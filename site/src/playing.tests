@@ -3,9 +3,9 @@
 //
 //   Flamingola and Turnipstan: at 48, 51, 52 and 56, until 64
 //   Turnipstan and Fjordinary: at 72, 74, 76, 80 and 86, until 88
+import test_tabs { BrowserTab, css, open_tab, wait }
 import ./arrangement { Sound }
 import ./audio { Audio }
-import test_tabs { BrowserTab, css, open_tab, wait }
 
 // Keeps the sounds that have been played and not called off.
 pub data Listener { heard: List<Sound> = [] }

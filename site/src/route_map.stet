@@ -19,11 +19,23 @@ pub view RouteMap() {
     <svg height={@lands.size * lane_gap} role="img" aria-label="A map of the whole ceremony">
       for lane, land in @lands key lane {
         <g transform="translate(-24 {level(lane) - 6}) scale(0.6)"><Cloth land={land}/></g>
-        <line class="track tint-{land.hue.name}" x1="0" x2="100%" y1={level(lane)} y2={level(lane)}/>
+        <line
+          class="track tint-{land.hue.name}"
+          x1="0"
+          x2="100%"
+          y1={level(lane)}
+          y2={level(lane)}
+        />
       }
       if game.today.occasion.is_marked() { <Junctions/> }
       <Trail stretches={game.band.stretches()}/>
-      <line class="finish" x1={across(game.length - ticks_per_bar)} x2={across(game.length - ticks_per_bar)} y1="0" y2="100%"/>
+      <line
+        class="finish"
+        x1={across(game.length - ticks_per_bar)}
+        x2={across(game.length - ticks_per_bar)}
+        y1="0"
+        y2="100%"
+      />
       <text x="100%" dx="4" y={level(game.goal) + 5}>"★"</text>
       <line class="now" x1={@now} x2={@now} y1="0" y2="100%"/>
     </svg>

@@ -1,7 +1,7 @@
 // Makes the band's instruments out of oscillators, filters and noise.
-import ./arrangement { Sound }
 import browser
 import random
+import ./arrangement { Sound }
 
 // This is E flat, as brass bands like it.
 const keynote_hertz = 311.13
@@ -50,10 +50,20 @@ pub fn Synthesizer.play(self, played: Sound, at: F64, seconds_per_tick: F64) -> 
 
 // Two players, not quite in tune, lip up to the note. What makes a sawtooth sound like brass is
 // that it gets brighter as it gets louder.
-fn Synthesizer.blow(self, brass: Brass, hertz: F64, at: F64, end: F64, sag_cents: F64 = 0.0) -> GainNode {
+fn Synthesizer.blow(
+  self,
+  brass: Brass,
+  hertz: F64,
+  at: F64,
+  end: F64,
+  sag_cents: F64 = 0.0,
+) -> GainNode {
   bore = BiquadFilterNode(@context, type: :lowpass, q: 1.5)
   bore.frequency.set_value_at_time(hertz, at)
-  bore.frequency.linear_ramp_to_value_at_time(hertz * brass.brightness * 1.4, at + brass.attack * 2.0)
+  bore.frequency.linear_ramp_to_value_at_time(
+    hertz * brass.brightness * 1.4,
+    at + brass.attack * 2.0,
+  )
   bore.frequency.set_target_at_time(hertz * brass.brightness, at + brass.attack * 2.0, 0.1)
   for (cents, share) in [(-2.0, 1.0), (7.0, 0.45)] {
     lips = OscillatorNode(@context, type: :sawtooth, frequency: hertz)
