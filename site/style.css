@@ -37,6 +37,27 @@ h1 em { color: var(--gold); font-weight: 400; }
 /* The music stand holds the ribbons, and any paper that's laid over them. */
 .stand { position: relative; display: grid; flex: 1; min-height: 17rem; }
 
+.paper {
+  position: relative;
+  display: grid;
+  gap: 0.45rem 1.2rem;
+  place-self: center end;
+  margin: 0.5rem 1.5rem;
+  padding: 0.8rem 1.3rem;
+  rotate: -0.6deg;
+  background: #f7efdc;
+  color: #241a1a;
+  font: 1rem / 1.35 var(--font-heading);
+  box-shadow: 0 8px 30px #000a;
+}
+
+.paper p, .paper h2 { margin: 0; }
+.paper h2 { font-weight: 700; line-height: 1.2; }
+
+@media (width < 760px) {
+  .paper { place-self: center; margin: 0.6rem; padding: 0.8rem 1rem; }
+}
+
 @media (prefers-reduced-motion: reduce) {
   * { animation: none !important; }
 }

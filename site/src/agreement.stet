@@ -60,6 +60,19 @@ pub fn chances(band: Performance) -> List<Agreement> {
   found.sorted_by(run => run.end())
 }
 
+// Lists the notes that matched before each switch that the band made.
+pub fn taken(band: Performance) -> List<Agreement> {
+  var found = List<Agreement>()
+  for i, change in band.switches {
+    if change.matched == 0 { continue }
+    before = band.medley.notes.filter(note => note.end <= change.at)
+    from = band.switches.get(i - 1)?.to else 0
+    found.push(Agreement { from, to: change.to, notes: before[before.size - change.matched..] })
+  }
+
+  found
+}
+
 // The pointer stays this long after a chance has gone, so that a late press at least goes to the
 // tune that the player meant.
 const linger = ticks_per_beat

@@ -1,7 +1,9 @@
 import icons { Icon }
 import ./audio { Audio, BrowserAudio }
+import ./briefing { Briefing }
 import ./controls { Controls }
 import ./game
+import ./newspaper { Newspaper }
 import ./ribbons { Ribbons }
 import ./route_map { RouteMap }
 import ./scene { Scene }
@@ -23,7 +25,11 @@ view Page() {
       </button>
     </header>
     <Scene/>
-    <div class="stand"><Ribbons/></div>
+    <div class="stand">
+      <Ribbons/>
+      if game.phase == :briefing { <Briefing/> }
+      if game.phase is :finished | :replaying { <Newspaper/> }
+    </div>
     <RouteMap/>
     <Controls/>
   </main>

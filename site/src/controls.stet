@@ -7,9 +7,7 @@ pub view Controls() {
   <div class="controls">
     <Embarrassment/>
     match game.phase {
-      :briefing | :finished => <button class="big" autofocus on.click={game.begin()}>
-        "Take the baton"
-      </button>
+      :briefing => <button class="big" autofocus on.click={game.begin()}>"Take the baton"</button>
       :performing => {
         <SwitchButton/>
         <div class="beside">
@@ -23,6 +21,10 @@ pub view Controls() {
         <button class="big" autofocus on.click={game.resume()}>"Play on"</button>
         <div class="beside"><button on.click={game.begin()}>"Start again"</button></div>
       }
+      :finished | :replaying => <button class="big" on.click={game.begin()}>"Try again"</button>
+      :demonstrating => <button class="big" autofocus on.click={game.stop_playback()}>
+        "Back to the paper"
+      </button>
     }
   </div>
 }

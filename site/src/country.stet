@@ -14,7 +14,7 @@ const gazetteer: List<(Text, Text, Hue, Pattern)> = [
   ("Drizzlemark", "It May Yet Brighten", :blue, :stripes),
   ("Low Soggia", "Above the Waves, Mostly", :blue, :chevron),
   ("Nearlande", "So Close, Our Homeland", :blue, :disc),
-  ("Fjordinary", "Another Lovely Inlet", :blue, :bend),
+  ("Fjordinary", "Another Lovely Inlet", :blue, :cross),
   ("Turnipstan", "Deep Are Our Roots", :green, :disc),
   ("Upper Mossia", "Slowly We Spread", :green, :cross),
   ("Gherkinia", "Preserve Us", :green, :diamond),

@@ -1,18 +1,19 @@
 // The state of the page, and everything that changes it.
 import ./agreement { suggested_lane }
 import ./arrangement { arrange, count_in }
-import ./performance { Performance, Switch }
+import ./performance { Performance, Switch, embarrassment_of }
 import ./programme { Programme }
 import ./speaker
 import ./tune { ticks_per_bar, ticks_per_beat }
 
-pub type Phase = briefing | performing | paused | finished
+// After a performance, the player's medley is replayed, and a smooth route can be demonstrated.
+pub type Phase = briefing | performing | paused | replaying | demonstrating | finished
 
 const reaction_time = 3 * ticks_per_beat
 
 pub var today = Programme(:courtesy, 1)
 pub var phase = Phase.briefing
-pub var band = Performance(@today.ceremony.tunes)
+var attempt = Performance(@today.ceremony.tunes)
 
 // How far the music has got, in ticks.
 pub var position = 0.0
@@ -22,20 +23,33 @@ var aim: Int? = none
 
 pub live length = @today.ceremony.length()
 pub live goal = @today.ceremony.goal()
-pub live tick = @position.floor().to_int_clamped(-ticks_per_bar, @length)
-pub live lane = @band.lane()
 pub live junctions = agreement.junctions(@today.ceremony.tunes)
-pub live sounds = arrange(@band, @today.chords)
-pub live chances = agreement.chances(@band)
-pub live pointer = if @aim is none { suggested_lane(@band, @chances, @tick) } else { @aim }
-
-pub live embarrassment = @band.embarrassment()
-pub live verdict = @band.verdict()
+pub live tick = @position.floor().to_int_clamped(count_in, @length)
 pub live is_final_chord = @tick >= @length - ticks_per_bar
+live is_over = @phase is :replaying | :demonstrating | :finished
+pub live is_marked = @is_over or @today.occasion.is_marked()
+
+// The performance that's being seen and heard.
+pub live band = if @phase == :demonstrating { @today.ceremony.played_perfectly() } else { @attempt }
+pub live sounds = arrange(@band, @today.chords)
+pub live verdict = @band.verdict()
+pub live passages = if @is_over { agreement.taken(@band) } else { agreement.chances(@band) }
+
+// A switch shows as soon as it's ordered, but in a playback it waits for its turn.
+live switches_so_far = @band.switches.filter(change => not @is_over or change.at <= @tick)
+pub live lane = @switches_so_far.last()?.to else 0
+pub live embarrassment = embarrassment_of(@switches_so_far)
 
 // The latest switch, for as long as the delegation is reacting to it.
 pub live fresh_switch: Switch? =
-  @band.switches.last_where(change => @tick < change.at + reaction_time)
+  @switches_so_far.last_where(change => @tick < change.at + reaction_time)
+
+pub live pointer = pointed_lane()
+
+fn pointed_lane() -> Int? {
+  if @is_over { return none }
+  if @aim is none { suggested_lane(@band, @passages, @tick) } else { @aim }
+}
 
 // How many notes would have matched, if the player pressed now.
 pub live matching = matched_now() else 0
@@ -45,10 +59,24 @@ fn matched_now() -> Size? {
 }
 
 pub fn begin() {
-  @band = Performance(@today.ceremony.tunes)
+  @attempt = Performance(@today.ceremony.tunes)
   @aim = none
+  play_from_top(:performing)
+}
+
+pub fn replay() { play_from_top(:replaying) }
+
+pub fn demonstrate() { play_from_top(:demonstrating) }
+
+pub fn stop_playback() {
+  @phase = :finished
+  @position = F64(@length)
+  speaker.hush()
+}
+
+fn play_from_top(next: Phase) {
   @position = F64(count_in)
-  play(:performing)
+  play(next)
 }
 
 fn play(next: Phase) {
@@ -78,17 +106,17 @@ pub fn press() {
 }
 
 pub fn switch_to(target: Int) {
-  if @phase != :performing or target == @lane or not @band.can_switch(@tick) { return }
-  @band.switch_to(target, @tick)
+  if @phase != :performing or target == @lane or not @attempt.can_switch(@tick) { return }
+  @attempt.switch_to(target, @tick)
   @aim = none
-  if @band.switches.last() is some(made) { speaker.rebook_from(made.at) }
+  if @attempt.switches.last() is some(made) { speaker.rebook_from(made.at) }
 }
 
 task keep_time {
-  run while @phase == :performing
+  run while @phase is :performing | :replaying | :demonstrating
 
   var last_frame = await Window.next_frame()
-  while @tick < @length {
+  loop {
     now = await Window.next_frame()
 
     // If the page stalls, the band waits for it, so that no chance slips by unseen.
@@ -96,9 +124,12 @@ task keep_time {
     last_frame = now
     @position = min(@position + seconds / @today.occasion.seconds_per_tick(), F64(@length))
     speaker.follow(@sounds, @position)
+    if @tick == @length { reach_end() }
   }
+}
 
-  @phase = :finished
+fn reach_end() {
+  if @phase == :performing { replay() } else { @phase = :finished }
 }
 
 task pause_when_hidden {

@@ -4,11 +4,12 @@
 //   Flamingola and Turnipstan: at 48, 51, 52 and 56, until 64
 //   Turnipstan and Fjordinary: at 72, 74, 76, 80 and 86, until 88
 import test_tabs { BrowserTab, css, open_tab, wait }
-import ./arrangement { Sound }
+import ./arrangement { Sound, count_in }
 import ./audio { Audio }
 
-// Keeps the sounds that have been played and not called off.
-pub data Listener { heard: List<Sound> = [] }
+// Keeps the sounds that have been played and not called off. `earlier` has those from before the
+// band was last hushed.
+pub data Listener { heard: List<Sound> = [], earlier: List<Sound> = [] }
 
 pub Listener is Audio {
   fn wake(self) -> Audio.wake { :awake }
@@ -17,7 +18,10 @@ pub Listener is Audio {
 
   fn play(edit self, played: Sound, _at: F64, _seconds_per_tick: F64) { @heard.push(played) }
 
-  fn call_off(edit self, from_tick: Int) { @heard.retain(played => played.start < from_tick) }
+  fn call_off(edit self, from_tick: Int) {
+    if from_tick == count_in { @earlier = @heard }
+    @heard.retain(played => played.start < from_tick)
+  }
 }
 
 pub fn wait_ticks(ticks: Int, tempo: Int = 84) { wait(15s * ticks / tempo) }
@@ -33,6 +37,18 @@ pub fn started() -> BrowserTab {
   tab = open_tab("/")
   take_baton(tab)
   tab
+}
+
+// Presses Space at each of these ticks of the first ceremony, and waits for it to end.
+pub fn play_through(tab: BrowserTab, presses: [Int]) {
+  var now = 0
+  for tick in presses {
+    wait_ticks(tick - now)
+    tab.press("space")
+    now = tick
+  }
+
+  wait_ticks(129 - now)
 }
 
 pub fn text_of(tab: BrowserTab, selector: Str) -> Text { tab.texts(css(selector)).join("|") }

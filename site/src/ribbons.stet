@@ -4,7 +4,7 @@ import ./agreement { Agreement }
 import ./composer { highest_pitch, lowest_pitch }
 import ./flag { Flag }
 import ./game
-import ./tune { Note, Tune }
+import ./tune { Note, Tune, ticks_per_beat }
 
 // A lane is measured in steps of the scale, with room above the notes for their numbers.
 const headroom = 4
@@ -12,16 +12,23 @@ const lane_height = headroom + highest_pitch - lowest_pitch + 2
 
 fn depth(note: Note) -> Int { headroom + highest_pitch - note.pitch }
 
+// During the briefing the first bridge is brought into view, to show what the note means.
+fn scroll() -> F64 {
+  if game.phase != :briefing or not game.is_marked { return game.position }
+  first = game.passages.first_where(run => run.is_smooth()) else return game.position
+  F64(first.start() - ticks_per_beat)
+}
+
 pub view Ribbons() {
   <div class="ribbons" style.--lanes={game.band.tunes.size} style.--length={game.length}>
     <div
       class="roll"
-      style.translate="{-100.0 * game.position / F64(game.length)}%"
+      style.translate="{-100.0 * scroll() / F64(game.length)}%"
       aria-hidden="true"
     >
       for lane, anthem in game.band.tunes key lane { <Ribbon lane={lane} anthem={anthem}/> }
-      if game.today.occasion.is_marked() {
-        for run in game.chances key (run.to, run.start()) {
+      if game.is_marked {
+        for run in game.passages key (run.to, run.start()) {
           if run.notes.size > 1 { <Passage run={run}/> }
         }
       }
@@ -29,7 +36,7 @@ pub view Ribbons() {
     </div>
     <div class="past"></div>
     for lane in 0..game.band.tunes.size { <LaneButton lane={lane}/> }
-    <Player/>
+    if game.phase != :briefing { <Bead/> }
     if game.pointer is some(lane) { <div class="pointer" style.--lane={lane}></div> }
   </div>
 }
@@ -126,7 +133,7 @@ view LaneButton(lane: Int) {
 }
 
 // A bead that rides on the note that the band is playing.
-view Player() {
+view Bead() {
   live anthem = game.band.tunes[game.lane]
 
   if @anthem.index_at(game.tick.clamp(0, game.length - 1)) is some(i) {

@@ -27,7 +27,7 @@ pub view RouteMap() {
           y2={level(lane)}
         />
       }
-      if game.today.occasion.is_marked() { <Junctions/> }
+      if game.is_marked { <Junctions/> }
       <Trail stretches={game.band.stretches()}/>
       <line
         class="finish"

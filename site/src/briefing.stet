@@ -1,0 +1,42 @@
+// The note that's passed to the conductor before a ceremony.
+import ./flag { Flag }
+import ./game
+import ./occasion { Occasion }
+
+table advice(occasion: Occasion) -> Str {
+  :courtesy => "There’s no direct way, so you’ll have to go through a third country."
+  :trade    => "Not every bridge leads onward. Trace a way to the ★ on the map first."
+  :state    => "The pointer offers every bridge, even the dead ends. Let those go by."
+  :wedding  => "The band has been at the champagne. Some bridges last only a beat."
+  :summit   => "Six nations, one quick march, and the peace depends on it."
+  :midnight => "The lamps are out, so no bridges are marked. Look for notes of the same shape."
+}
+
+pub view Briefing() {
+  live wrong = game.today.countries[0]
+  live guest = game.today.countries[game.goal]
+
+  <article class="paper briefing">
+    <p class="dateline">"Urgent · {game.today.occasion.title} No. {game.today.number}"</p>
+    <h2>
+      "That’s the anthem of " <span><Flag land={@wrong}/> " {@wrong.name}."</span>
+      " Our guests are from " <span><Flag land={@guest}/> " {@guest.name}!"</span>
+    </h2>
+    <p>
+      "The band can’t stop. Slip it from tune to tune, and reach theirs before the final chord. "
+      "Nobody notices a switch " <strong>"if the last three notes matched"</strong>
+      if game.today.occasion.is_marked() {
+        ", so press while a " <mark>"gold bridge"</mark> " crosses the line"
+      }
+      "."
+    </p>
+    <p class="advice">{advice(game.today.occasion)}</p>
+    <p class="keys">
+      <span class="keyboard">
+        <kbd>"Space"</kbd> " switches to the pointer’s tune. "
+        <kbd>"↑"</kbd> " " <kbd>"↓"</kbd> " move the pointer. "
+      </span>
+      "Tapping a ribbon switches to it."
+    </p>
+  </article>
+}

@@ -1,0 +1,30 @@
+.newspaper { grid-template-columns: 1fr 1fr; max-width: 42rem; outline: none; animation: arrive 0.6s ease-out; }
+@keyframes arrive { from { rotate: -360deg; scale: 0; } }
+
+.masthead {
+  grid-column: 1 / -1;
+  border-bottom: 3px double;
+  font-variant: small-caps;
+  font-size: 1.1rem;
+  letter-spacing: 0.18em;
+  text-align: center;
+}
+
+.report { display: grid; gap: 0.4rem; align-content: start; font-size: 0.92rem; }
+h2 { font-size: 1.4rem; }
+.score { display: flex; gap: 0.7rem; align-items: center; font-size: 1.9rem; }
+.total { font: 600 0.8rem var(--font-sans); }
+
+ol { max-height: 9.6rem; margin: 0; padding: 0; overflow-y: auto; font-size: 0.9rem; }
+li { display: flex; gap: 0.4rem; align-items: center; margin: 0; padding: 2px 0; border-bottom: 1px solid #0002; }
+small { margin-left: auto; color: #5b5140; font: 0.75rem var(--font-sans); white-space: nowrap; }
+em { width: 1.8rem; color: #23702c; font: 700 0.8rem var(--font-sans); text-align: right; }
+.rough { color: #b3232f; }
+
+footer { grid-column: 1 / -1; display: flex; flex-wrap: wrap; gap: 0.4rem; }
+button { border-color: #a89c82; background: #fffaf0; color: inherit; font-family: var(--font-sans); outline-color: #241a1a; }
+button:hover { background: var(--gold); }
+
+@media (width < 760px) {
+  .newspaper { grid-template-columns: 1fr; }
+}

@@ -1,0 +1,80 @@
+// The evening paper's report of a ceremony, which shows while the medley is played back.
+import icons { Icon }
+import ./country { Country }
+import ./embarrassment { Verdict }
+import ./flag { Flag }
+import ./game
+import ./medals { MedalRow }
+import ./performance { Switch }
+import ./tune { ticks_per_bar }
+
+fn headline(verdict: Verdict, guest: Country, last: Country) -> Text {
+  match verdict {
+    :flawless => "Ambassador of {guest.name} weeps at faultless anthem"
+    :passable => "“A bold arrangement,” says {guest.name}"
+    :awkward => "Band finds anthem of {guest.name}, eventually"
+    :scandal => "{guest.name} recalls its ambassador"
+    :wrong_anthem => "{guest.name} welcomed with anthem of {last.name}"
+  }
+}
+
+table story(verdict: Verdict) -> Str {
+  :flawless     => "“It seemed longer than I remember,” he said, “and more beautiful.”"
+  :passable     => "The palace puts any irregularity down to a change in the wind."
+  :awkward      => "Lunch was eaten in silence. The conductor has been offered a post at a lighthouse."
+  :scandal      => "The right tune was reached at last, but by then the delegation was in its cars."
+  :wrong_anthem => "“Sorry,” said the conductor. Both countries have asked for an explanation."
+}
+
+pub view Newspaper() {
+  live lands = game.today.countries
+
+  <article class="paper newspaper" aria-labelledby="headline" tabindex="-1" autofocus>
+    <p class="masthead">"The Evening Protocol"</p>
+    <div class="report">
+      <h2 id="headline">{headline(game.verdict, @lands[game.goal], @lands[game.band.lane()])}</h2>
+      <p>{story(game.verdict)}</p>
+      <p class="score">
+        <MedalRow won={game.verdict.medals}/>
+        <span class="total">"Embarrassment in all: {game.band.embarrassment()}"</span>
+      </p>
+    </div>
+    <ol aria-label="The medley" tabindex="0">
+      <li><Flag land={@lands[0]}/><b>{@lands[0].name}</b>" "<small>"from the top"</small></li>
+      for change in game.band.switches { <Entry change={change} land={@lands[change.to]}/> }
+    </ol>
+    <Playback/>
+  </article>
+}
+
+view Entry(change: Switch, land: Country) {
+  live cost = change.reaction().embarrassment
+
+  <li>
+    <Flag land={land}/>
+    <b>{land.name}</b>
+    " "
+    <small>"bar {change.at / ticks_per_bar + 1}, {change.matched} matched"</small>
+    " "
+    <em class.rough={@cost > 0}>
+      if @cost > 0 { "+{@cost}" } else { "✓" }
+    </em>
+  </li>
+}
+
+view Playback() {
+  live is_playing = game.phase == :replaying
+
+  <footer>
+    <button class="small" on.click={if @is_playing { game.stop_playback() } else { game.replay() }}>
+      if @is_playing {
+        <Icon name={icons.square}/> "Stop the medley"
+      } else {
+        <Icon name={icons.play}/> "Hear the medley"
+      }
+    </button>
+    <button class="small" on.click={game.demonstrate()}>
+      <Icon name={icons.route}/>"Hear a smooth route"
+    </button>
+  </footer>
+}

@@ -1,0 +1,59 @@
+import test_tabs { css }
+import ./audio { Audio }
+import ./playing { Listener, now_playing, play_through, started, text_of, wait_ticks }
+
+with test_tabs, Audio = Listener {}
+
+test "the paper's verdict follows how the ceremony went" {
+  (presses, title, total, won) = each(
+    ([54, 80], "Ambassador of Fjordinary weeps at faultless anthem", 0, 3),
+    ([51, 74], "“A bold arrangement,” says Fjordinary", 30, 2),
+    ([54, 90], "Band finds anthem of Fjordinary, eventually", 70, 1),
+    ([46, 72], "Fjordinary recalls its ambassador", 110, 0),
+    ([54, 113], "Fjordinary welcomed with anthem of Turnipstan", 0, 0),
+  )
+  tab = started()
+  play_through(tab, presses)
+  expect text_of(tab, "#headline") == title
+  expect text_of(tab, ".total") == "Embarrassment in all: {total}"
+  expect tab.name_of(css(".score .medals")) == "{won} of 3 medals"
+}
+
+test "the paper lists each switch" {
+  tab = started()
+  play_through(tab, [58, 74])
+  expect text_of(tab, "li b") == "Flamingola|Turnipstan|Fjordinary"
+  expect text_of(tab, "li small") == "from the top|bar 5, 4 matched|bar 5, 2 matched"
+  expect text_of(tab, "li em") == "✓|+15"
+}
+
+test "the whole medley is then played back, just as it was performed" {
+  tab = started()
+  play_through(tab, [54, 80])
+  performed = Audio.earlier.filter(played => played.instrument == :cornet)
+  expect performed.sum(played => played.length) == 128
+  var visited = List<Text>()
+  for ticks in [40, 40, 70] {
+    wait_ticks(ticks)
+    tab.press("space")
+    visited.push(now_playing(tab))
+  }
+
+  expect visited == ["Flamingola", "Turnipstan", "Fjordinary"]
+  expect Audio.heard.filter(played => played.instrument == :cornet) == performed
+  tab.click("Hear the medley")
+  wait_ticks(20)
+  tab.click("Stop the medley")
+  expect Audio.heard.is_empty() and tab.is_visible("Hear the medley")
+}
+
+test "hearing a smooth route leaves the player's own result alone" {
+  tab = started()
+  play_through(tab, [])
+  tab.click("Hear a smooth route")
+  wait_ticks(16 + 84)
+  expect now_playing(tab) == "Fjordinary"
+  expect text_of(tab, ".caption") == "Nobody noticed. 3 notes matched."
+  if each(true, false) { tab.click("Back to the paper") } else { wait_ticks(50) }
+  expect text_of(tab, "#headline") == "Fjordinary welcomed with anthem of Flamingola"
+}
