@@ -34,6 +34,8 @@ main > header { display: flex; gap: 0.4rem; align-items: center; padding: 0.4rem
 h1 { margin: 0 auto 0 0; font-size: clamp(1rem, 4vw, 1.5rem); white-space: nowrap; }
 h1 em { color: var(--gold); font-weight: 400; }
 
+dialog { background: var(--night); color: var(--cream); }
+
 /* The music stand holds the ribbons, and any paper that's laid over them. */
 .stand { position: relative; display: grid; flex: 1; min-height: 17rem; }
 

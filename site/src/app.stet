@@ -2,6 +2,7 @@ import icons { Icon }
 import ./audio { Audio, BrowserAudio }
 import ./briefing { Briefing }
 import ./controls { Controls }
+import ./engagements { Engagements }
 import ./game
 import ./newspaper { Newspaper }
 import ./ribbons { Ribbons }
@@ -12,9 +13,26 @@ import ./speaker
 with Audio = BrowserAudio {}
 
 view Page() {
+  var is_choosing = false
+
+  fn choose() {
+    game.pause()
+    @is_choosing = true
+  }
+
+  // The focus would otherwise go back to the header, and Space would open the list again.
+  action close_list() {
+    restart if running
+
+    @is_choosing = false
+    await next_draw()
+    Window.focus("baton")
+  }
+
   <main class="dark" on.keydown={handle_key(event)}>
     <header>
       <h1><em>"Sorry,"</em>" Wrong Anthem"</h1>
+      <button class="ghost" on.click={choose()}><Icon name={icons.medal}/>"Engagements"</button>
       <button
         class="ghost icon"
         aria-label="Mute"
@@ -32,6 +50,7 @@ view Page() {
     </div>
     <RouteMap/>
     <Controls/>
+    if @is_choosing { <Engagements on.close={close_list()}/> }
   </main>
 }
 

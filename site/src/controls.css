@@ -6,7 +6,7 @@
   padding: 0.7rem 1rem;
 }
 
-.big {
+#baton {
   display: flex;
   flex-direction: column;
   gap: 0;
@@ -21,11 +21,13 @@
   transition: none;
 }
 
-.big small { color: inherit; font: 500 0.78rem var(--font-sans); }
-.big:active { scale: 0.98; }
-.switch:not(.smooth) { border-color: #59639a; background: #28305a; color: var(--cream); }
+#baton small { color: inherit; font: 500 0.78rem var(--font-sans); }
+#baton:active { scale: 0.98; }
+#baton.switch:not(.smooth) { border-color: #59639a; background: #28305a; color: var(--cream); }
 .smooth { box-shadow: 0 0 30px #ffd36699; }
 
+.beside button { background: #28305a; }
+.beside button:hover { background: #384279; }
 .beside { display: flex; flex-wrap: wrap; gap: 0.5rem; align-items: center; justify-content: end; }
 .gauge { flex: 1; max-width: 13rem; }
 .gauge p { display: flex; justify-content: space-between; margin: 0 0 4px; font-size: 0.85rem; }
@@ -36,5 +38,5 @@
 
 @media (width < 760px) {
   .controls { grid-template-columns: minmax(8.5rem, 1fr) minmax(55%, auto); column-gap: 1rem; }
-  .big { grid-area: 2 / 1 / 3 / 3; }
+  #baton { grid-area: 2 / 1 / 3 / 3; }
 }

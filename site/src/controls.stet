@@ -7,7 +7,10 @@ pub view Controls() {
   <div class="controls">
     <Embarrassment/>
     match game.phase {
-      :briefing => <button class="big" autofocus on.click={game.begin()}>"Take the baton"</button>
+      :briefing => {
+        <button id="baton" autofocus on.click={game.begin()}>"Take the baton"</button>
+        <div class="beside"><NewAnthems/></div>
+      }
       :performing => {
         <SwitchButton/>
         <div class="beside">
@@ -18,15 +21,33 @@ pub view Controls() {
         </div>
       }
       :paused => {
-        <button class="big" autofocus on.click={game.resume()}>"Play on"</button>
+        <button id="baton" autofocus on.click={game.resume()}>"Play on"</button>
         <div class="beside"><button on.click={game.begin()}>"Start again"</button></div>
       }
-      :finished | :replaying => <button class="big" on.click={game.begin()}>"Try again"</button>
-      :demonstrating => <button class="big" autofocus on.click={game.stop_playback()}>
+      :finished | :replaying => <Afterward/>
+      :demonstrating => <button id="baton" autofocus on.click={game.stop_playback()}>
         "Back to the paper"
       </button>
     }
   </div>
+}
+
+view Afterward() {
+  live promotion = if game.verdict.medals > 0 { game.today.occasion.next() } else { none }
+
+  if @promotion is some(next) {
+    <button id="baton" on.click={game.open_new(next)}>"Next: {next.title}"</button>
+  } else {
+    <button id="baton" on.click={game.begin()}>"Try again"</button>
+  }
+  <div class="beside">
+    if @promotion is not none { <button on.click={game.begin()}>"Try again"</button> }
+    <NewAnthems/>
+  </div>
+}
+
+view NewAnthems() {
+  <button on.click={game.open_new(game.today.occasion)}>"New anthems"</button>
 }
 
 view Embarrassment() {
@@ -43,7 +64,8 @@ view SwitchButton() {
   live is_ready = game.band.can_switch(game.tick)
 
   <button
-    class="big switch"
+    id="baton"
+    class="switch"
     class.smooth={@is_ready and game.matching >= smooth_run}
     autofocus
     on.pointerdown={if event.button == 0 { game.press() }}

@@ -1,8 +1,11 @@
 // The state of the page, and everything that changes it.
+import router
 import ./agreement { suggested_lane }
 import ./arrangement { arrange, count_in }
+import ./career
+import ./occasion { Occasion }
 import ./performance { Performance, Switch, embarrassment_of }
-import ./programme { Programme }
+import ./programme { Number, Programme, highest_number }
 import ./speaker
 import ./tune { ticks_per_bar, ticks_per_beat }
 
@@ -11,7 +14,7 @@ pub type Phase = briefing | performing | paused | replaying | demonstrating | fi
 
 const reaction_time = 3 * ticks_per_beat
 
-pub var today = Programme(:courtesy, 1)
+pub var today = linked_programme() else suggested_programme()
 pub var phase = Phase.briefing
 var attempt = Performance(@today.ceremony.tunes)
 
@@ -58,9 +61,36 @@ fn matched_now() -> Size? {
   @band.medley.matched(try @band.medley.index_at(@tick), @band.tunes[try @pointer])
 }
 
-pub fn begin() {
+fn linked_programme() -> Programme? {
+  occasion = try Occasion.from_name(try router.query("occasion"))
+  Programme(occasion, try Number.of(try router.query("no")?.to_int()))
+}
+
+// A newcomer always gets the same gentle ceremony.
+fn suggested_programme() -> Programme {
+  if career.best(:courtesy) == 0 { return Programme(:courtesy, 1) }
+  Programme(career.next_engagement(), 1 + Random.below(highest_number))
+}
+
+// Opens any ceremony of this kind but the one that's showing.
+pub fn open_new(occasion: Occasion) {
+  @today =
+    Programme(occasion, 1 + (@today.number + Random.below(highest_number - 1)) % highest_number)
+  start_afresh()
+  @phase = :briefing
+  @position = 0.0
+  speaker.hush()
+}
+
+// The ceremony goes in the address, so that it can be sent to a friend.
+fn start_afresh() {
   @attempt = Performance(@today.ceremony.tunes)
   @aim = none
+  router.replace("?occasion={@today.occasion.name}&no={@today.number}")
+}
+
+pub fn begin() {
+  start_afresh()
   play_from_top(:performing)
 }
 
@@ -129,7 +159,12 @@ task keep_time {
 }
 
 fn reach_end() {
-  if @phase == :performing { replay() } else { @phase = :finished }
+  if @phase == :performing {
+    career.award(@today.occasion, @verdict.medals)
+    replay()
+  } else {
+    @phase = :finished
+  }
 }
 
 task pause_when_hidden {

@@ -21,11 +21,7 @@ fn scroll() -> F64 {
 
 pub view Ribbons() {
   <div class="ribbons" style.--lanes={game.band.tunes.size} style.--length={game.length}>
-    <div
-      class="roll"
-      style.translate="{-100.0 * scroll() / F64(game.length)}%"
-      aria-hidden="true"
-    >
+    <div class="roll" style.translate="{-100.0 * scroll() / F64(game.length)}%" aria-hidden="true">
       for lane, anthem in game.band.tunes key lane { <Ribbon lane={lane} anthem={anthem}/> }
       if game.is_marked {
         for run in game.passages key (run.to, run.start()) {

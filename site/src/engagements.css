@@ -1,0 +1,16 @@
+.diary { display: grid; gap: 2px; }
+
+.diary button {
+  display: flex;
+  gap: 1rem;
+  align-items: center;
+  justify-content: space-between;
+  padding: 0.5rem 0.8rem;
+  font-size: 1.7rem;
+  text-align: start;
+}
+
+.diary button:hover, [aria-current] { background: #ffffff14; }
+span { display: grid; flex: 1; }
+strong { font: 600 1.1rem / 1.4 var(--font-heading); }
+small { color: #aab2d5; font-size: 0.8rem; }

@@ -1,0 +1,71 @@
+import test_tabs { BrowserTab, css, open_tab }
+import ./audio { Audio }
+import ./playing { Listener, play_through, started, take_baton, text_of, wait_ticks }
+
+with test_tabs, Audio = Listener {}
+
+fn medals_listed(tab: BrowserTab) -> Text {
+  tab.click("Engagements")
+  names = [1, 2].map(row => tab.name_of(css(".diary button:nth-child({row}) .medals")))
+  tab.click("Close")
+  names.join(", ")
+}
+
+test "the best result is kept, and the next visit moves on" {
+  tab = started()
+  play_through(tab, [51, 80])
+  tab.click("Try again")
+  wait_ticks(150)
+  expect text_of(tab, "#headline") == "Fjordinary welcomed with anthem of Flamingola"
+  tab.click("Hear a smooth route")
+  wait_ticks(150)
+  tab.visit("/")
+  expect medals_listed(tab) == "2 of 3 medals, 0 of 3 medals"
+  expect text_of(tab, ".dateline").contains("Trade Mission")
+}
+
+test "a medal leads on to the next occasion, with a clean slate" {
+  tab = started()
+  play_through(tab, [54, 90])
+  tab.click("Next: Trade Mission")
+  expect tab.count(css(".lane")) == 4 and text_of(tab, ".embarrassment strong") == "0"
+  expect tab.is_focused("Take the baton") and Audio.heard.is_empty()
+}
+
+test "the address brings back the same ceremony" {
+  tab = open_tab("/?occasion=state&no=1")
+  first = text_of(tab, ".lane strong")
+  expect first == "Insomnia Minor|Borschtia|Hedgemony|Isle of Ahem|Blancmange"
+  tab.click("New anthems")
+  second = text_of(tab, ".lane strong")
+  tab.reload()
+  expect text_of(tab, ".lane strong") == second and second != first
+}
+
+test "an address that makes no sense is ignored" {
+  tab = open_tab(
+    each("/?occasion=picnic&no=2", "/?occasion=state&no=1000", "/?occasion=state&no=x")
+  )
+  expect text_of(tab, ".dateline").ends_with("Courtesy Call No. 1")
+}
+
+test "opening the list pauses the band, and a smaller occasion can be picked from there" {
+  tab = open_tab("/?occasion=state&no=1")
+  take_baton(tab, tempo: 100)
+  tab.click("Ribbon of Blancmange")
+  tab.press("up")
+  _ = medals_listed(tab)
+  expect tab.is_visible("Play on")
+  tab.click("Engagements")
+  tab.click(css(".diary button:first-child"))
+  expect tab.count(css(".lane")) == 3 and tab.is_focused("Take the baton")
+}
+
+test "at midnight nothing is marked, but a smooth switch is still smooth" {
+  tab = open_tab("/?occasion=midnight&no=1")
+  take_baton(tab, tempo: 92)
+  expect tab.count(css(".bridge, .shared, .junction")) == 0
+  wait_ticks(30, tempo: 92)
+  tab.press("space")
+  expect text_of(tab, ".caption").starts_with("Nobody noticed.")
+}
