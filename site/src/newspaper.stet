@@ -6,6 +6,7 @@ import ./flag { Flag }
 import ./game
 import ./medals { MedalRow }
 import ./performance { Switch }
+import ./recording
 import ./tune { ticks_per_bar }
 
 fn headline(verdict: Verdict, guest: Country, last: Country) -> Text {
@@ -62,6 +63,12 @@ view Entry(change: Switch, land: Country) {
   </li>
 }
 
+fn save_medley() {
+  name = "Nearly the anthem of {game.today.countries[game.goal].name}"
+  sounds = game.sounds
+  await recording.download(sounds, game.today.occasion.seconds_per_tick(), name)
+}
+
 view Playback() {
   live is_playing = game.phase == :replaying
 
@@ -73,6 +80,7 @@ view Playback() {
         <Icon name={icons.play}/> "Hear the medley"
       }
     </button>
+    <button class="small" on.click={await save_medley()}><Icon name={icons.download}/>"Save the medley"</button>
     <button class="small" on.click={game.demonstrate()}>
       <Icon name={icons.route}/>"Hear a smooth route"
     </button>
