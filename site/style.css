@@ -24,7 +24,7 @@ main {
   display: flex;
   flex-direction: column;
   max-width: 1440px;
-  min-height: min(100dvh, 1000px);
+  height: min(100dvh, 1000px);
   margin: 0 auto;
   background: var(--ink);
   color: var(--cream);
@@ -37,7 +37,7 @@ h1 em { color: var(--gold); font-weight: 400; }
 dialog { background: var(--night); color: var(--cream); }
 
 /* The music stand holds the ribbons, and any paper that's laid over them. */
-.stand { position: relative; display: grid; flex: 1; min-height: 17rem; }
+.stand { position: relative; display: grid; flex: 1 0 auto; min-height: min(16rem, 33dvh); }
 
 .paper {
   position: relative;

@@ -1,3 +1,4 @@
+h2 { font: 700 1.4rem var(--font-heading); }
 .diary { display: grid; gap: 2px; }
 
 .diary button {

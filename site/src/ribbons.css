@@ -54,14 +54,19 @@ path {
   line-height: 1;
 }
 
-.bridge {
-  background: url(/chevron.svg) center 0 / 22px 26px repeat-y, #ffd36622;
+.bridge { overflow: clip; background: #ffc53d38; }
+
+.bridge::before {
+  content: "";
+  position: absolute;
+  inset: -26px 0 0;
+  background: url(/chevron.svg) center 0 / 22px 26px repeat-y;
   animation: flow 0.7s linear infinite;
 }
 
 .bridge.upward { scale: 1 -1; }
-.bridge.open { background-color: #ffd36655; box-shadow: 0 0 28px #ffd36688; }
-@keyframes flow { to { background-position: center 26px, 0 0; } }
+.bridge.open { background: #ffc53d66; box-shadow: 0 0 28px #ffd36688; }
+@keyframes flow { to { translate: 0 26px; } }
 
 .final-chord {
   position: absolute;
@@ -78,7 +83,7 @@ path {
   inset: 0 auto 0 0;
   width: calc(var(--now) + 1px);
   border-right: 2px solid var(--cream);
-  background: linear-gradient(90deg, var(--night) 58%, #141a3333);
+  background: linear-gradient(90deg, var(--night) 64%, #141a3333);
 }
 
 .lane {
@@ -133,11 +138,16 @@ path {
   transition: top 140ms ease-out;
 }
 
+@media (width < 760px) or (height < 520px) {
+  .name { display: flex; }
+  .name small span { display: none; }
+}
+
 @media (width < 760px) {
   .ribbons { --tick: 8.5px; --now: 3.6rem; --stroke: 5px; }
   .past { background: #141a33aa; }
   .lane { align-items: start; padding: 2px 0 0 8px; }
-  .name { display: flex; gap: 0.3rem; padding-right: 4px; background: #141a33cc; font-size: 0.65rem; }
+  .name { gap: 0.3rem; padding-right: 4px; background: #141a33cc; font-size: 0.65rem; }
   .name strong { font-size: 0.75rem; }
   .pointer { width: 30px; height: 22px; margin-top: 7px; }
 }

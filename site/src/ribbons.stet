@@ -123,7 +123,7 @@ view LaneButton(lane: Int) {
     <span class="name">
       <Flag land={@land}/>
       <strong>{@land.name}</strong>
-      if lane == game.goal { <small>"★ The right one"</small> }
+      if lane == game.goal { <small>"★"<span>" The right one"</span></small> }
     </span>
   </button>
 }

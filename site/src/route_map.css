@@ -13,7 +13,7 @@ text { fill: var(--gold); font-size: 15px; }
 .track { stroke: var(--bright); stroke-width: 1.5; opacity: 0.5; }
 .trail { stroke: var(--bright); stroke-width: 4; }
 .leap { stroke: white; stroke-width: 3; }
-.junction { fill: var(--gold); stroke: var(--gold); stroke-width: 2; }
+.junction { fill: var(--gold); stroke: var(--gold); stroke-width: 3.5; }
 .gone { opacity: 0.45; }
 .finish { stroke: var(--cream); stroke-dasharray: 2 4; }
 .now { stroke: var(--cream); stroke-width: 1.5; }

@@ -1,5 +1,10 @@
-.scene { position: relative; }
-svg { display: block; width: 100%; height: min(clamp(130px, 29dvh, 290px), 39vw); }
+/* The scene gives up its room first, so that the ribbons and the button stay on the screen. */
+.scene { position: relative; flex: 0 1 min(29dvh, 290px, 36vw); min-height: 96px; }
+svg { position: absolute; width: 100%; height: 100%; }
+
+@media (height < 520px) {
+  .scene { display: none; }
+}
 
 .hoisted { animation: hoist 0.7s ease-out; }
 @keyframes hoist { from { translate: 0 140px; } }
@@ -34,6 +39,7 @@ svg { display: block; width: 100%; height: min(clamp(130px, 29dvh, 290px), 39vw)
 @keyframes pop { from { scale: 0.4; } }
 
 .caption {
+  flex: none;
   margin: 0;
   padding: 0.35rem 0.5rem;
   text-align: center;
