@@ -44,13 +44,16 @@ pub view RouteMap() {
 
 fn across(tick: Int) -> Text { percent(F64(tick), game.length) }
 
+// Like a bridge on the ribbons, a junction is as wide as the time in which it can be crossed.
 view Junctions() {
   for run in game.junctions key (run.from, run.to, run.end()) {
-    x = across(run.end())
+    opens = run.opens() else continue
+    (left, right) = (across(opens), across(run.end()))
+    (top, bottom) = (level(run.from), level(run.to))
     <g class="junction" class.gone={run.end() <= game.tick}>
-      <line x1={x} x2={x} y1={level(run.from)} y2={level(run.to)}/>
-      <circle cx={x} cy={level(run.from)} r="4"/>
-      <circle cx={x} cy={level(run.to)} r="4"/>
+      <rect x={left} y={top} width={across(run.end() - opens)} height={bottom - top}/>
+      <line x1={left} x2={right} y1={top} y2={top}/>
+      <line x1={left} x2={right} y1={bottom} y2={bottom}/>
     </g>
   }
 }
