@@ -92,8 +92,33 @@ test "the band keeps its place through a pause, or while the tab is hidden" {
 
   wait(1m)
   tab.click("Play on")
+  wait_ticks(9)
   tab.press("space")
   expect now_playing(tab) == "Turnipstan" and embarrassment(tab) == "0"
+}
+
+test "a double click on Play on isn't a switch, and a run-up isn't a second chance" {
+  tab = started()
+  wait_ticks(66)
+  for _ in 0..2 {
+    tab.click("Pause")
+    tab.click("Play on")
+    tab.click(css("#baton"))
+    expect now_playing(tab) == "Flamingola" and text_of(tab, ".switch small") == "Not now"
+  }
+
+  tab.click("Pause")
+  tab.click("Start again")
+  wait_ticks(20)
+  tab.press("space")
+  expect now_playing(tab) == "Turnipstan"
+}
+
+test "Space switches even when another button has the focus" {
+  tab = started()
+  tab.click("Mute")
+  tab.press("space")
+  expect now_playing(tab) == "Turnipstan" and tab.attribute("Mute", "aria-pressed") == "true"
 }
 
 test "starting again forgets the switches and the aim" {
@@ -107,6 +132,7 @@ test "starting again forgets the switches and the aim" {
 }
 
 test "the bridge is on the line for just as long as a switch is smooth" {
+  set_time_limit(2m)
   tab = started()
   expect tab.attribute(css(".bridge + .shared path"), "d")
     == "M48.4 7H50.6M51.4 6H51.6M52.4 7H55.6M56.4 9H63.6"

@@ -61,12 +61,10 @@ view Embarrassment() {
 
 // Timing matters, so a pointer acts as it goes down. A click with no count is from the keyboard.
 view SwitchButton() {
-  live is_ready = game.band.can_switch(game.tick)
-
   <button
     id="baton"
     class="switch"
-    class.smooth={@is_ready and game.matching >= smooth_run}
+    class.smooth={game.can_switch and game.matching >= smooth_run}
     autofocus
     on.pointerdown={if event.button == 0 { game.press() }}
     on.click={if event.click_count == 0 { game.press() }}
@@ -74,7 +72,7 @@ view SwitchButton() {
     if game.pointer is some(lane) {
       <span>"Switch to {game.today.countries[lane].name}"</span>
       <small>
-        if @is_ready { {price(game.matching)} } else { "Not now" }
+        if game.can_switch { {price(game.matching)} } else { "Not now" }
       </small>
     } else {
       <span>"Hold steady"</span>

@@ -13,6 +13,7 @@ import ./tune { ticks_per_bar, ticks_per_beat }
 pub type Phase = briefing | performing | paused | replaying | demonstrating | finished
 
 const reaction_time = 3 * ticks_per_beat
+const run_up = 2 * ticks_per_beat
 
 pub var today = linked_programme() else suggested_programme()
 pub var phase = Phase.briefing
@@ -23,6 +24,9 @@ pub var position = 0.0
 
 // The lane that the player has moved the pointer to, since the last switch.
 var aim: Int? = none
+
+// After a pause the band takes a run-up, and can't be switched until it's back at this tick.
+var paused_at = count_in
 
 pub live length = @today.ceremony.length()
 pub live goal = @today.ceremony.goal()
@@ -47,6 +51,7 @@ pub live embarrassment = embarrassment_of(@switches_so_far)
 pub live fresh_switch: Switch? =
   @switches_so_far.last_where(change => @tick < change.at + reaction_time)
 
+pub live can_switch = @phase == :performing and @tick >= @paused_at and @attempt.can_switch(@tick)
 pub live pointer = pointed_lane()
 
 fn pointed_lane() -> Int? {
@@ -86,6 +91,7 @@ pub fn open_new(occasion: Occasion) {
 fn start_afresh() {
   @attempt = Performance(@today.ceremony.tunes)
   @aim = none
+  @paused_at = count_in
   router.replace("?occasion={@today.occasion.name}&no={@today.number}")
 }
 
@@ -117,11 +123,14 @@ fn play(next: Phase) {
 pub fn pause() {
   if @phase != :performing { return }
   @phase = :paused
+  @paused_at = max(@paused_at, @tick)
   speaker.hush()
 }
 
 pub fn resume() {
-  if @phase == :paused { play(:performing) }
+  if @phase != :paused { return }
+  @position = F64(max(@paused_at - run_up, count_in))
+  play(:performing)
 }
 
 // Moves the pointer up or down by one ribbon, passing over the one that's being played.
@@ -136,7 +145,7 @@ pub fn press() {
 }
 
 pub fn switch_to(target: Int) {
-  if @phase != :performing or target == @lane or not @attempt.can_switch(@tick) { return }
+  if not @can_switch or target == @lane { return }
   @attempt.switch_to(target, @tick)
   @aim = none
   if @attempt.switches.last() is some(made) { speaker.rebook_from(made.at) }
