@@ -65,8 +65,7 @@ view Entry(change: Switch, land: Country) {
 
 fn save_medley() {
   name = "Nearly the anthem of {game.today.countries[game.goal].name}"
-  sounds = game.sounds
-  await recording.download(sounds, game.today.occasion.seconds_per_tick(), name)
+  recording.download(game.sounds, game.today.occasion.seconds_per_tick(), name)
 }
 
 view Playback() {
@@ -80,7 +79,13 @@ view Playback() {
         <Icon name={icons.play}/> "Hear the medley"
       }
     </button>
-    <button class="small" on.click={await save_medley()}><Icon name={icons.download}/>"Save the medley"</button>
+    <button class="small" on.click={save_medley()}>
+      <Icon name={icons.download}/> if recording.download.running {
+        "Recording…"
+      } else {
+        "Save the medley"
+      }
+    </button>
     <button class="small" on.click={game.demonstrate()}>
       <Icon name={icons.route}/>"Hear a smooth route"
     </button>

@@ -2,23 +2,46 @@
 import browser
 import ./arrangement { Sound }
 import ./synthesizer { Synthesizer }
+import ./tune { ticks_per_bar }
 import ./wav
 
 const samples_per_second = 44_100
-const seconds_of_echo = 1.5
+const samples_of_echo = 2 * samples_per_second
 
-pub fn download(sounds: [Sound], seconds_per_tick: F64, name: Str) {
+// The browser works on every booked sound for the whole of a take, so short takes are far quicker.
+const ticks_per_take = 2 * ticks_per_bar
+
+// A new limiter starts out closed, and would swallow the first beat of a take.
+const ticks_of_warm_up = 4
+
+pub action download(sounds: List<Sound>, seconds_per_tick: F64, name: Text) {
+  skip if running
+
   ticks = sounds.map(played => played.start + played.length).max() else 0
-  seconds = F64(ticks) * seconds_per_tick + seconds_of_echo
-  studio = OfflineAudioContext(1, (seconds * F64(samples_per_second)).ceil(), samples_per_second)
+  var samples = List.filled(samples_in(ticks, seconds_per_tick) + samples_of_echo, F32(0.0))
+  for first in 0..ticks by ticks_per_take {
+    recorded = await record_take(sounds, first, seconds_per_tick)
+    offset = samples_in(first, seconds_per_tick)
+    for i in 0..min(recorded.size, samples.size - offset) { samples[offset + i] += recorded[i] }
+  }
+
+  Files.download(File([Uint8Array(wav.encode(samples, samples_per_second))], "{name}.wav"))
+}
+
+fn record_take(sounds: [Sound], first: Int, seconds_per_tick: F64) -> List<F32> {
+  size = samples_in(ticks_of_warm_up + ticks_per_take, seconds_per_tick) + samples_of_echo
+  studio = OfflineAudioContext(1, size, samples_per_second)
   band = Synthesizer(studio)
-  for played in sounds {
-    is_count_in = played.start < 0
-    if not is_count_in {
-      _ = band.play(played, F64(played.start) * seconds_per_tick, seconds_per_tick)
-    }
+  for played in sounds.filter(due => first <= due.start < first + ticks_per_take) {
+    tick = ticks_of_warm_up + played.start - first
+    _ = band.play(played, F64(tick) * seconds_per_tick, seconds_per_tick)
   }
 
   samples = (await studio.start_rendering()).get_channel_data(0).list()
-  Files.download(File([Uint8Array(wav.encode(samples, samples_per_second))], "{name}.wav"))
+  samples[samples_in(ticks_of_warm_up, seconds_per_tick)..]
+}
+
+fn samples_in(ticks: Int, seconds_per_tick: F64) -> Int {
+  (F64(ticks) * seconds_per_tick * F64(samples_per_second)).round().to_int()
+    else panic("a medley lasts less than a minute")
 }
