@@ -40,3 +40,10 @@ test "the pointer doesn't swing back over the bridge that was just crossed" {
   band.switch_to(1, 4)
   expect suggested_lane(band, chances(band), 12) == 2
 }
+
+test "a playback marks the notes that matched before each switch" {
+  var band = Performance(three_tunes())
+  for (lane, tick) in [(1, 12), (2, 28), (1, 40)] { band.switch_to(lane, tick) }
+  expect outline(taken(band)) == [(1, 4, 16), (2, 28, 32)]
+  expect taken(band).map(run => run.from) == [0, 1]
+}

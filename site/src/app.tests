@@ -3,6 +3,17 @@ import ./playing { Listener, embarrassment, now_playing, started, text_of, wait_
 
 with test_tabs, Audio = Listener {}
 
+test "the first screen names both countries, and draws each tune on its own ribbon" {
+  tab = open_tab("/")
+  expect text_of(tab, ".briefing h2 span") == "Flamingola.|Fjordinary!"
+  expect text_of(tab, ".lane strong, .lane small")
+    == "Flamingola|Turnipstan|Fjordinary|★ The right one"
+  for i, opening in ["M0.4 9H3.6M4.4 10H7.6", "M0.4 13H3.6M4.4 13H7.6", "M0.4 11H2.6M3.4 10H3.6"] {
+    drawn = tab.attribute(css(".ribbon:nth-child({i + 1}) .notes"), "d") else ""
+    expect drawn.starts_with(opening)
+  }
+}
+
 test "the button says what a switch would cost, note by note" {
   tab = started()
   var seen = List<Text>()

@@ -46,3 +46,21 @@ test "the tunes stay in range, and end together on the keynote" (
 test "another number gives other tunes" {
   expect Programme(:state, 7).ceremony.tunes != Programme(:state, 8).ceremony.tunes
 }
+
+test "a switch on a bridge is smooth, however the band got there" (
+  occasion: Occasion,
+  number: Number,
+  first_press: u8,
+) {
+  var band = Performance(Programme(occasion, number).ceremony.tunes)
+  band.switch_to(1, first_press)
+  for run in chances(band) {
+    opens = run.opens() else continue
+    for tick in [opens, run.end() - 1] {
+      var crossed = copy band
+      crossed.switch_to(run.to, tick)
+      expect crossed.embarrassment() == band.embarrassment()
+      expect crossed.lane() == run.to or not band.can_switch(tick)
+    }
+  }
+}
