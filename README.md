@@ -54,8 +54,8 @@ with less than 100.
 ## What's only tested
 
 - Every one of those ceremonies can be won with the button alone, and none by one smooth switch.
-- The figures in the table, when a press is refused, the pointer, the bridges, the map, the paper,
-  the saved medals and the address.
+- The figures in the table and their total, when a press is refused, the pointer, the bridges, the
+  map, the paper, the saved medals and the address.
 - The band is given the medley's notes once each, and the playback has the same ones. The saved
   file of one medley is measured for pitch and clipping. No test can say whether it sounds good.
 
