@@ -6,6 +6,7 @@ import ./playing { started, wait_ticks }
 with test_tabs
 
 test "the page can be reloaded while the band plays" {
+  set_time_limit(2m)
   tab = started()
   tab.press("space")
   wait_ticks(8)

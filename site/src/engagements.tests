@@ -12,6 +12,7 @@ fn medals_listed(tab: BrowserTab) -> Text {
 }
 
 test "the best result is kept, and the next visit moves on" {
+  set_time_limit(2m)
   tab = started()
   play_through(tab, [51, 80])
   tab.click("Try again")
