@@ -37,13 +37,25 @@ pub table Verdict | medals: Medals {
 }
 
 pub fn verdict(has_arrived: Bool, embarrassment: Int) -> Verdict {
+  proved require embarrassment >= 0
+
+  // The figures are written out, so that a change to a constant can't move these lines unnoticed.
   claim (result.medals == 3) == (has_arrived and embarrassment == 0)
-  claim (result.medals == 0) == (not has_arrived or embarrassment >= incident)
+  claim (result.medals == 2) == (has_arrived and 0 < embarrassment < 40)
+  claim (result.medals == 1) == (has_arrived and 40 <= embarrassment < 100)
+  claim (result.medals == 0) == (not has_arrived or embarrassment >= 100)
+  claim (result == :wrong_anthem) == not has_arrived
 
   if not has_arrived { return :wrong_anthem }
   if embarrassment == 0 { return :flawless }
   if embarrassment < Reaction.murmur.embarrassment { return :passable }
   if embarrassment < incident { :awkward } else { :scandal }
+}
+
+pub proof fn doing_better_never_wins_less(has_arrived: Bool, less: Int, more: Int) {
+  require 0 <= less <= more
+  claim verdict(has_arrived, less).medals >= verdict(has_arrived, more).medals
+  claim verdict(true, more).medals >= verdict(false, less).medals
 }
 
 expect [0, 15, 30, 40, 95, 100].map(total => verdict(true, total).medals) == [3, 2, 2, 1, 1, 0]

@@ -34,11 +34,33 @@ pub fn Performance.lane(self) -> Int { @switches.last()?.to else 0 }
 
 pub fn Performance.has_arrived(self) -> Bool { @lane() == @tunes.size - 1 }
 
-pub fn Performance.embarrassment(self) -> Int { embarrassment_of(@switches) }
+pub fn Performance.embarrassment(self) -> Int {
+  claim result == bill_for(@switches)
 
-pub fn Performance.verdict(self) -> Verdict { verdict(@has_arrived(), @embarrassment()) }
+  embarrassment_of(@switches)
+}
+
+pub fn Performance.verdict(self) -> Verdict {
+  spec is_right_anthem = (@switches.last()?.to else 0) == @tunes.size - 1
+  claim result == verdict(is_right_anthem, bill_for(@switches))
+
+  // Full marks are never kept from a smooth performance, and never given to any other.
+  claim (result.medals == 3) == (is_right_anthem and @switches.all(change => change.matched >= 3))
+
+  verdict(@has_arrived(), @embarrassment())
+}
+
+// This is README.md's table, kept apart from the one that the game reads.
+spec fn price(matched: Size) -> Int {
+  if matched == 0 { 70 } else if matched == 1 { 40 } else if matched == 2 { 15 } else { 0 }
+}
+
+spec fn bill_for(switches: [Switch]) -> Int { switches.sum(change => price(change.matched)) }
 
 pub fn embarrassment_of(switches: [Switch]) -> Int {
+  claim result == bill_for(switches)
+  claim (result == 0) == switches.all(change => change.matched >= 3)
+
   switches.sum(change => change.reaction().embarrassment)
 }
 
@@ -57,6 +79,9 @@ pub fn Performance.switch_to(edit self, lane: Int, tick: Int) {
   spec is_taken = before.can_switch(tick) and lane != before.lane()
   claim @tunes == before.tunes
   claim is_taken or identical(self, before)
+
+  // Embarrassment is never worked off, and one press never costs more than one switch.
+  claim before.embarrassment() <= @embarrassment() <= before.embarrassment() + 70
 
   // Nothing that has begun to sound is taken back.
   claim every note in before.medley.notes { note.start > tick or @medley.notes.has(note) }
