@@ -21,6 +21,10 @@ pub type Performance {
   // Switching never adds or drops a beat.
   claim every anthem in @tunes { anthem.length() == @medley.length() }
   claim every change in @switches { 0 <= change.to < @tunes.size }
+  // The band stays in each tune that it enters for more than a beat.
+  claim every later in 0..@switches.size {
+    every earlier in 0..later { @switches[earlier].at + page_turn < @switches[later].at }
+  }
 
 // The band always begins in the first lane, and the right anthem is always in the last.
 pub fn Performance.new(tunes: List<Tune>) -> Performance {
@@ -66,6 +70,9 @@ pub fn embarrassment_of(switches: [Switch]) -> Int {
 
 // The last note is the final chord, and by then it's too late.
 pub fn Performance.can_switch(self, tick: Int) -> Bool {
+  spec has_had_a_beat = every change in @switches { tick >= change.at + 4 }
+  claim result == (0 <= tick < @medley.final_chord() and has_had_a_beat)
+
   sounding = @medley.index_at(tick) else return false
   if @switches.last() is some(latest) and tick - latest.at < page_turn { return false }
   @medley.notes[sounding].end < @medley.length()
@@ -79,6 +86,9 @@ pub fn Performance.switch_to(edit self, lane: Int, tick: Int) {
   spec is_taken = before.can_switch(tick) and lane != before.lane()
   claim @tunes == before.tunes
   claim is_taken or identical(self, before)
+
+  // A press that's allowed does switch, and pressing twice doesn't switch twice.
+  claim if is_taken { @lane() == lane and not @can_switch(tick) }
 
   // Embarrassment is never worked off, and one press never costs more than one switch.
   claim before.embarrassment() <= @embarrassment() <= before.embarrassment() + 70

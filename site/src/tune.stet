@@ -21,6 +21,9 @@ pub fn Tune.new() -> Tune { Tune { notes: [] } }
 
 pub fn Tune.length(self) -> Int { @notes.last()?.end else 0 }
 
+// Returns the tick at which the last note begins. The band holds that one as the final chord.
+pub fn Tune.final_chord(self) -> Int { @notes.last()?.start else 0 }
+
 pub fn Tune.add(edit self, pitch: Int, length: Int) {
   require length > 0
 
