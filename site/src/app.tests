@@ -91,6 +91,16 @@ test "a press during the count-in does nothing" {
   expect now_playing(tab) == "Flamingola" and text_of(tab, ".switch small") == "Not now"
 }
 
+test "a press on the tick before the final chord is in time, and one on the next tick isn't" {
+  (tick, says, ends_in) =
+    each((111, "Would cost 70 embarrassment", "Fjordinary"), (112, "Not now", "Flamingola"))
+  tab = started()
+  wait_ticks(tick)
+  expect text_of(tab, ".switch small") == says
+  tab.press("space")
+  expect now_playing(tab) == ends_in
+}
+
 test "the band keeps its place through a pause, or while the tab is hidden" {
   tab = started()
   wait_ticks(58)

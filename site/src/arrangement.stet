@@ -27,7 +27,7 @@ pub fn arrange(band: Performance, chords: [Chord]) -> List<Sound> {
 
   for cell in 0..(chords.size - cells_per_bar) { sounds.append(oom_pah(cell, chords[cell])) }
   for change in band.switches { sounds.append(flourish(change)) }
-  sounds + final_chord(band.medley.length() - ticks_per_bar, band.has_arrived())
+  sounds + final_chord(band.medley.final_chord(), band.has_arrived())
 }
 
 fn oom_pah(cell: Int, chord: Chord) -> List<Sound> {

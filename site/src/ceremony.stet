@@ -1,6 +1,6 @@
 // A ceremony is a set of tunes that's known to have a smooth route through it.
 import ./performance { Performance, page_turn }
-import ./tune { Note, Tune }
+import ./tune { Note, Tune, ticks_per_bar }
 
 // Three notes in a row, on the last of which the band can slip into lane `to`.
 pub data Crossing { to: Int, first: Note, second: Note, third: Note }
@@ -8,15 +8,30 @@ pub data Crossing { to: Int, first: Note, second: Note, third: Note }
 // The band begins in the first lane, and the right anthem is in the last.
 pub type Ceremony { pub readonly tunes: List<Tune>, pub readonly route: List<Crossing> }
   claim is_route(@tunes, @route)
+  claim @tunes.all(anthem => ends_with_chord(anthem))
 
-// Returns none unless the route is a smooth one through these tunes.
+// Returns none unless the route is a smooth one through these tunes, and each ends with a chord.
 pub fn Ceremony.of(tunes: List<Tune>, route: List<Crossing>) -> Ceremony? {
+  if not tunes.all(anthem => ends_with_chord(anthem)) { return none }
   if is_route(tunes, route) { Ceremony { tunes, route } } else { none }
 }
+
+fn ends_with_chord(anthem: Tune) -> Bool { anthem.final_chord() == anthem.length() - ticks_per_bar }
 
 pub fn Ceremony.goal(self) -> Int { @tunes.size - 1 }
 
 pub fn Ceremony.length(self) -> Int { @tunes[0].length() }
+
+pub fn Ceremony.final_chord(self) -> Int { @tunes[0].final_chord() }
+
+// Whatever the player has done, the final chord is the last bar, and switching stops just there.
+pub proof fn Ceremony.closes_at_the_last_bar(self, band: Performance, tick: Int) {
+  require band.tunes == @tunes
+
+  spec has_had_a_beat = every change in band.switches { tick >= change.at + 4 }
+  claim band.medley.final_chord() == @final_chord() == @length() - 16
+  claim band.can_switch(tick) == (0 <= tick < @final_chord() and has_had_a_beat)
+}
 
 // Follows the route, by the same switches that a player makes.
 pub fn Ceremony.played_perfectly(self) -> Performance {

@@ -7,7 +7,7 @@ import ./occasion { Occasion }
 import ./performance { Performance, Switch, embarrassment_of }
 import ./programme { Number, Programme, highest_number }
 import ./speaker
-import ./tune { ticks_per_bar, ticks_per_beat }
+import ./tune { ticks_per_beat }
 
 // After a performance, the player's medley is replayed, and a smooth route can be demonstrated.
 pub type Phase = briefing | performing | paused | replaying | demonstrating | finished
@@ -32,7 +32,7 @@ pub live length = @today.ceremony.length()
 pub live goal = @today.ceremony.goal()
 pub live junctions = agreement.junctions(@today.ceremony.tunes)
 pub live tick = @position.floor().to_int_clamped(count_in, @length)
-pub live is_final_chord = @tick >= @length - ticks_per_bar
+pub live is_final_chord = @tick >= @today.ceremony.final_chord()
 live is_over = @phase is :replaying | :demonstrating | :finished
 pub live is_marked = @is_over or @today.occasion.is_marked()
 
@@ -53,6 +53,10 @@ pub live fresh_switch: Switch? =
 
 pub live can_switch = @phase == :performing and @tick >= @paused_at and @attempt.can_switch(@tick)
 pub live pointer = pointed_lane()
+
+// What's proved of a ceremony holds on the page only while the band has that ceremony's tunes.
+tested claim @attempt.tunes == @today.ceremony.tunes
+tested claim not (@can_switch and @is_final_chord)
 
 fn pointed_lane() -> Int? {
   if @is_over { return none }

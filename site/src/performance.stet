@@ -21,10 +21,19 @@ pub type Performance {
   // Switching never adds or drops a beat.
   claim every anthem in @tunes { anthem.length() == @medley.length() }
   claim every change in @switches { 0 <= change.to < @tunes.size }
+  // If the tunes reach their final chord together, no switch moves it or breaks into it.
+  claim if @tunes.size > 0 and end_together(@tunes) {
+    @medley.final_chord() == @tunes[0].final_chord()
+      and every change in @switches { change.at <= @medley.final_chord() }
+  }
   // The band stays in each tune that it enters for more than a beat.
   claim every later in 0..@switches.size {
     every earlier in 0..later { @switches[earlier].at + page_turn < @switches[later].at }
   }
+
+spec fn end_together(tunes: [Tune]) -> Bool {
+  every anthem in tunes { anthem.final_chord() == tunes[0].final_chord() }
+}
 
 // The band always begins in the first lane, and the right anthem is always in the last.
 pub fn Performance.new(tunes: List<Tune>) -> Performance {

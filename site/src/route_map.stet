@@ -2,7 +2,6 @@
 import ./flag { Cloth }
 import ./game
 import ./performance { Stretch }
-import ./tune { ticks_per_bar }
 
 const lane_gap = 14
 
@@ -13,6 +12,7 @@ fn percent(tick: F64, length: Int) -> Text { "{(100.0 * tick / F64(length)).to_f
 pub view RouteMap() {
   live lands = game.today.countries
   live now = percent(max(game.position, 0.0), game.length)
+  live finish = across(game.today.ceremony.final_chord())
 
   <div class="route-map">
     <span>"The whole ceremony"</span>
@@ -29,13 +29,7 @@ pub view RouteMap() {
       }
       if game.is_marked { <Junctions/> }
       <Trail stretches={game.band.stretches()}/>
-      <line
-        class="finish"
-        x1={across(game.length - ticks_per_bar)}
-        x2={across(game.length - ticks_per_bar)}
-        y1="0"
-        y2="100%"
-      />
+      <line class="finish" x1={@finish} x2={@finish} y1="0" y2="100%"/>
       <text x="100%" dx="4" y={level(game.goal) + 5}>"★"</text>
       <line class="now" x1={@now} x2={@now} y1="0" y2="100%"/>
     </svg>

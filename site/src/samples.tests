@@ -16,6 +16,13 @@ pub fn tune_of(notes: [(Int, Int)]) -> Tune {
 // Makes a tune whose notes each last a beat.
 pub fn beats(pitches: [Int]) -> Tune { tune_of(pitches.map(pitch => (pitch, 4))) }
 
+// The same, but the last note is held for a bar, as a ceremony's final chord is.
+pub fn anthem(pitches: [Int]) -> Tune {
+  var made = beats(pitches[..pitches.size - 1])
+  made.add(pitches[pitches.size - 1], 16)
+  made
+}
+
 // Cuts or pads a sketch to 24 ticks.
 pub fn fitted(sketch: Sketch) -> Tune {
   var made = Tune()

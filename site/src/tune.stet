@@ -61,6 +61,7 @@ pub fn Tune.spliced(self, last: Int, other: Tune) -> Tune {
   require 0 <= last < @notes.size and other.length() == @length()
   spec seam = @notes[last].end
   claim result.length() == @length()
+  claim if seam <= other.final_chord() { result.final_chord() == other.final_chord() }
   claim result.notes.size > last and every i in 0..=last { result.notes[i] == @notes[i] }
   claim every note in other.notes {
     if note.end > seam {
