@@ -1,14 +1,20 @@
 // A ceremony is a set of tunes that's known to have a smooth route through it.
 import ./performance { Performance, page_turn }
-import ./tune { Note, Tune, ticks_per_bar }
+import ./tune { Note, Tune, ticks_per_bar, ticks_per_beat }
 
-// Three notes in a row, on the last of which the band can slip into lane `to`.
-pub data Crossing { to: Int, first: Note, second: Note, third: Note }
+// Three or more notes in a row. From the third on, the band can slip into lane `to`.
+pub data Crossing { to: Int, notes: List<Note> } where notes.size >= 3
+
+pub fn Crossing.opens(self) -> Int { @notes[2].start }
+
+pub fn Crossing.closes(self) -> Int { @notes[@notes.size - 1].end }
 
 // The band begins in the first lane, and the right anthem is in the last.
 pub type Ceremony { pub readonly tunes: List<Tune>, pub readonly route: List<Crossing> }
   claim is_route(@tunes, @route)
   claim @tunes.all(anthem => ends_with_chord(anthem))
+  // The player has at least a beat in which to make each switch.
+  claim every crossing in @route { crossing.closes() - crossing.opens() >= 4 }
 
 // Returns none unless the route is a smooth one through these tunes, and each ends with a chord.
 pub fn Ceremony.of(tunes: List<Tune>, route: List<Crossing>) -> Ceremony? {
@@ -33,8 +39,17 @@ pub proof fn Ceremony.closes_at_the_last_bar(self, band: Performance, tick: Int)
   claim band.can_switch(tick) == (0 <= tick < @final_chord() and has_had_a_beat)
 }
 
-// Follows the route, by the same switches that a player makes.
 pub fn Ceremony.played_perfectly(self) -> Performance {
+  claim result.tunes == @tunes and result.verdict().medals == 3
+
+  @played_at(@route.map(crossing => crossing.opens()))
+}
+
+// Follows the route by the same switches that a player makes, pressing at these ticks. Any tick
+// will do while a crossing is open, however early or late the other presses were.
+pub fn Ceremony.played_at(self, presses: [Int]) -> Performance {
+  require presses.size == @route.size
+  require every step, crossing in @route { crossing.opens() <= presses[step] < crossing.closes() }
   claim result.tunes == @tunes and result.lane() == @tunes.size - 1
   claim every change in result.switches { change.matched >= 3 }
   claim result.embarrassment() == 0
@@ -42,47 +57,48 @@ pub fn Ceremony.played_perfectly(self) -> Performance {
   var band = Performance(@tunes)
   for step, crossing in @route {
     invariant band.tunes == @tunes and band.lane() == lane_before(@route, step)
-    invariant band.switches.size == step and band.embarrassment() == 0
-    invariant step == 0 or band.switches[step - 1].at == @route[step - 1].third.end
+    invariant (band.switches.last()?.at else 0) <= tick_before(@route, step)
     invariant every change in band.switches { change.matched >= 3 }
     invariant every note in @tunes[band.lane()].notes {
       note.start < tick_before(@route, step) or band.medley.notes.has(note)
     }
 
-    cross(edit band, crossing)
+    cross(edit band, crossing, presses[step])
   }
 
   band
 }
 
-// Switching on the third of three shared notes goes unnoticed.
-fn cross(edit band: Performance, crossing: Crossing) {
+// Switching on the third shared note, or on a later one, goes unnoticed.
+fn cross(edit band: Performance, crossing: Crossing, tick: Int) {
   proved require 0 <= crossing.to < band.tunes.size and crossing.to != band.lane()
   proved require crossing.is_in(band.medley) and crossing.is_in(band.tunes[crossing.to])
-  proved require crossing.third.end < band.medley.length()
-  proved require crossing.first.start - (band.switches.last()?.at else 0) >= page_turn
+  proved require crossing.opens() <= tick < crossing.closes() < band.medley.length()
+  proved require crossing.notes[0].start - (band.switches.last()?.at else 0) >= page_turn
   claim band.tunes == old band.tunes
   claim band.switches.last() is some(made)
     and band.switches == old band.switches + [made]
     and made.to == crossing.to
-    and made.at == crossing.third.end
+    and made.at <= crossing.closes()
     and made.matched >= 3
   claim every note in band.tunes[crossing.to].notes {
-    note.start < crossing.third.end or band.medley.notes.has(note)
+    note.start < crossing.closes() or band.medley.notes.has(note)
   }
 
-  spec last = band.medley.index_at(crossing.third.start) else 0
-  prove band.medley.notes[last] == crossing.third
-  prove last >= 1 and band.medley.notes[last - 1] == crossing.second
-  prove last >= 2 and band.medley.notes[last - 2] == crossing.first
-  prove band.can_switch(crossing.third.start)
-  band.switch_to(crossing.to, crossing.third.start)
+  spec shared = crossing.notes.find_where(note => tick < note.end) else 0
+  spec last = band.medley.index_at(tick) else 0
+  prove shared >= 2 and band.medley.notes[last] == crossing.notes[shared]
+  prove last >= 1 and band.medley.notes[last - 1] == crossing.notes[shared - 1]
+  prove last >= 2 and band.medley.notes[last - 2] == crossing.notes[shared - 2]
+  prove band.can_switch(tick)
+  band.switch_to(crossing.to, tick)
 }
 
 fn is_route(tunes: [Tune], route: [Crossing]) -> Bool {
   tunes.size >= 2
     and tunes.all(anthem => anthem.length() == tunes[0].length())
     and route.all(crossing => 0 <= crossing.to < tunes.size)
+    and route.all(crossing => crossing.closes() - crossing.opens() >= ticks_per_beat)
     and lane_before(route, route.size) == tunes.size - 1
     and every step in 0..route.size { can_cross(tunes, route, step) }
 }
@@ -93,23 +109,20 @@ fn can_cross(tunes: [Tune], route: [Crossing], step: Int) -> Bool {
   from != crossing.to
     and crossing.is_in(tunes[from])
     and crossing.is_in(tunes[crossing.to])
-    and crossing.first.start - tick_before(route, step) >= page_turn
-    and crossing.third.end < tunes[0].length()
+    and crossing.notes.all(note => note.start - tick_before(route, step) >= page_turn)
+    and crossing.closes() < tunes[0].length()
 }
 
 fn Crossing.is_in(self, anthem: Tune) -> Bool {
-  @first.end == @second.start
-    and @second.end == @third.start
-    and anthem.notes.has(@first)
-    and anthem.notes.has(@second)
-    and anthem.notes.has(@third)
+  @notes.all(note => anthem.notes.has(note))
+    and every i in 1..@notes.size { @notes[i].start == @notes[i - 1].end }
 }
 
-// These two say which lane the band is in before a step of the route, and since when.
+// These two say which lane the band is in before a step of the route, and by when it got there.
 fn lane_before(route: [Crossing], step: Int) -> Int {
   if step == 0 { 0 } else { route[step - 1].to }
 }
 
 fn tick_before(route: [Crossing], step: Int) -> Int {
-  if step == 0 { 0 } else { route[step - 1].third.end }
+  if step == 0 { 0 } else { route[step - 1].closes() }
 }

@@ -1,4 +1,4 @@
-import ./samples { anthem, beats }
+import ./samples { anthem, beats, tune_of }
 
 fn three_tunes() -> List<Tune> {
   [
@@ -8,9 +8,8 @@ fn three_tunes() -> List<Tune> {
   ]
 }
 
-fn crossing_at(beat: Int, to: Int) -> Crossing {
-  notes = three_tunes()[to].notes
-  Crossing { to, first: notes[beat], second: notes[beat + 1], third: notes[beat + 2] }
+fn crossing_at(beat: Int, to: Int, count: Int = 3) -> Crossing {
+  Crossing { to, notes: three_tunes()[to].notes[beat..beat + count] }
 }
 
 test "the route leads through the middle tune to the last" {
@@ -38,4 +37,16 @@ test "a tune whose final chord isn't its whole last bar is refused" {
   tunes[lane] = beats(tunes[lane].notes.map(note => note.pitch) + [0, 0, 0])
   expect tunes[lane].length() == 48
   expect Ceremony.of(tunes, [crossing_at(1, 1), crossing_at(5, 2)]) is none
+}
+
+test "a crossing that goes on after the tunes part is refused" {
+  expect Ceremony.of(three_tunes()[..2], [crossing_at(1, 1)]) is not none
+  expect Ceremony.of(three_tunes()[..2], [crossing_at(1, 1, count: 4)]) is none
+}
+
+test "a crossing that's open for less than a beat is refused" {
+  (third, is_accepted) = each((3, false), (4, true))
+  tunes = [0, 9].map(own => tune_of([(own, 4), (1, 4), (2, 4), (3, third), (own, 16)]))
+  route = [Crossing { to: 1, notes: tunes[1].notes[1..4] }]
+  expect (Ceremony.of(tunes, route) is not none) == is_accepted
 }

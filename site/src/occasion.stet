@@ -1,4 +1,5 @@
 // The six kinds of ceremony, from the easiest to the hardest.
+import ./tune { ticks_per_beat }
 
 // `hops` is how many smooth switches it takes to reach the right anthem, and `detours` is how many
 // other shared passages the plan tries to add. `brevity` is the chance that a passage is a short
@@ -11,6 +12,17 @@ pub table Occasion | title: Str | tunes: Int | bars: Int | tempo: Int | hops: In
   wedding  | "Royal Wedding"    | 5 | 16 | 112 | 4 | 8  | 0.6
   summit   | "Peace Summit"     | 6 | 20 | 126 | 5 | 12 | 0.9
   midnight | "Midnight Arrival" | 4 | 16 | 92  | 3 | 5  | 0.2
+}
+
+// Each bridge of the route stays open for at least this many ticks.
+pub fn Occasion.leeway(self) -> Int {
+  if self is :courtesy | :trade { 2 * ticks_per_beat } else { ticks_per_beat }
+}
+
+// However quick the march, that's long enough for a person: 450 milliseconds, and 1.3 seconds for
+// a beginner. A tick lasts for 15,000 milliseconds divided by the tempo.
+claim every occasion: Occasion {
+  occasion.leeway() * 15_000 / occasion.tempo >= if Int(occasion) < 2 { 1300 } else { 450 }
 }
 
 // At midnight the shared passages aren't marked, so the player has to spot them.

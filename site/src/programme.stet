@@ -18,7 +18,7 @@ pub data Programme {
   ceremony: Ceremony,
   chords: List<Chord>,
   countries: List<Country>,
-}
+} where ceremony.route.all(crossing => crossing.closes() - crossing.opens() >= occasion.leeway())
 
 pub fn Programme.new(occasion: Occasion, number: Number) -> Programme {
   var rng = random.stream(number, Int(occasion))
@@ -31,14 +31,14 @@ pub fn Programme.new(occasion: Occasion, number: Number) -> Programme {
   Programme { occasion, number, ceremony, chords, countries }
 }
 
-// Finds the first three notes of each passage along a route.
+// Finds the notes of each passage along a route.
 fn crossings(route: [Passage], tunes: [Tune]) -> List<Crossing> {
   var lane = 0
   var found = List<Crossing>()
   for passage in route {
     lane = if lane == passage.upper { passage.lower } else { passage.upper }
-    notes = tunes[lane].notes.filter(note => note.start >= passage.cell * ticks_per_cell)
-    found.push(Crossing { to: lane, first: notes[0], second: notes[1], third: notes[2] })
+    notes = tunes[lane].notes.filter(note => passage.covers(note.start / ticks_per_cell, lane))
+    found.push(Crossing { to: lane, notes })
   }
 
   found

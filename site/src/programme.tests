@@ -1,12 +1,17 @@
 import ./agreement { chances, junctions, suggested_lane }
 import ./performance { Performance }
 
-// Follows the route with the button alone, leaving the pointer to itself.
-fn played_by_pointer(made: Ceremony) -> Performance {
+// Follows the route with the button alone, pressing on the first or the last tick of each crossing.
+// The pointer is left to itself, and has to be right at every tick in between too.
+fn played_by_pointer(made: Ceremony, is_late: Bool) -> Performance? {
   var band = Performance(made.tunes)
   for crossing in made.route {
-    tick = crossing.third.start
-    if suggested_lane(band, chances(band), tick) is some(lane) { band.switch_to(lane, tick) }
+    ahead = chances(band)
+    for tick in crossing.opens()..crossing.closes() {
+      if suggested_lane(band, ahead, tick) != crossing.to { return none }
+    }
+
+    band.switch_to(crossing.to, if is_late { crossing.closes() - 1 } else { crossing.opens() })
   }
 
   band
@@ -18,8 +23,13 @@ test "every ceremony can be won with one button, and none with one switch" {
   occasion = Occasion.all[each(0..Occasion.all.size)]
   for number in 1..=highest_number {
     made = Programme(occasion, number).ceremony
-    band = played_by_pointer(made)
-    expect (number, band.lane(), band.embarrassment()) == (number, occasion.tunes - 1, 0)
+    for is_late in [false, true] {
+      ending = played_by_pointer(made, is_late).map(band => (band.lane(), band.embarrassment()))
+      expect (number, ending) == (number, some((occasion.tunes - 1, 0)))
+    }
+
+    least = if Int(occasion) < 2 { 8 } else { 4 }
+    expect made.route.all(crossing => crossing.closes() - crossing.opens() >= least)
     direct = junctions(made.tunes).filter(run => run.from == 0 and run.to == made.goal())
     expect (number, direct.size) == (number, 0)
   }
