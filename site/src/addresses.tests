@@ -1,0 +1,60 @@
+// An address that's been sent to a friend has to go on meaning the same ceremony. If a test here
+// fails, a change to the composer, its tables or Stet's random numbers has broken those addresses.
+// So don't paste in the new figures. Give the new ceremonies addresses of their own.
+import codec
+import sha256
+import test_tabs { css, open_tab }
+import ./audio { Audio }
+import ./occasion { Occasion }
+import ./playing { Listener, text_of }
+import ./programme { Programme }
+
+fn written_out(made: Programme) -> Text {
+  var text = "No. {made.number} at {made.occasion.tempo}: "
+  text.add(made.chords.map(chord => "{chord.root}").join(" "))
+  for lane, anthem in made.ceremony.tunes {
+    text.add("\n{made.countries[lane].name}: ")
+    text.add(anthem.notes.map(note => "{note.pitch}/{note.length()}").join(" "))
+  }
+
+  text + "\n"
+}
+
+test "every address has the notes, chords, tempo and countries that it's always had" {
+  set_time_limit(5m)
+  (name, fingerprint) = each(
+    ("courtesy", "d9e4ab3a0b4c975c"),
+    ("trade", "d651d508c5c2beb2"),
+    ("state", "afa1dbd8dea82768"),
+    ("wedding", "ca10c74640d50753"),
+    ("summit", "f2662104830502cd"),
+    ("midnight", "3dec16b1c7032f85"),
+  )
+  occasion = Occasion.from_name(name) else panic("old addresses use this name")
+  var text = ""
+  for number in 1..=999 { text.add(written_out(Programme(occasion, number))) }
+  expect codec.hex(sha256.sha256(text))[..16] == fingerprint
+}
+
+// The page runs as JavaScript, and the test above doesn't.
+test "the page draws the ceremony that its address names" with test_tabs, Audio = Listener {} {
+  occasion = Occasion.all[each(0..Occasion.all.size)]
+  number = each(2, 999)
+  address = "/?occasion={occasion.name}&no={number}"
+  made = Programme(occasion, number)
+  tab = open_tab(address)
+  expect text_of(tab, ".lane strong") == made.countries.map(land => land.name).join("|")
+  for lane, anthem in made.ceremony.tunes {
+    strokes = anthem.notes.map(note => "M{note.start}.4 {13 - note.pitch}H{note.end - 1}.6")
+    expect tab.attribute(css(".ribbon:nth-child({lane + 1}) .notes"), "d") == strokes.join("")
+  }
+
+  tab.click("Take the baton")
+  expect tab.address() == address
+}
+
+test "beginning a ceremony puts it in the address" with test_tabs, Audio = Listener {} {
+  tab = open_tab("/")
+  tab.click("Take the baton")
+  expect tab.address() == "/?occasion=courtesy&no=1"
+}
