@@ -7,20 +7,36 @@ import test_tabs { BrowserTab, css, open_tab, wait }
 import ./arrangement { Sound, count_in }
 import ./audio { Audio }
 
-// Keeps the sounds that have been played and not called off. `earlier` has those from before the
-// band was last hushed.
-pub data Listener { heard: List<Sound> = [], earlier: List<Sound> = [] }
+// Returns the time in seconds, on the simulated clock that also brings the page its frames.
+pub fn seconds_now() -> F64 { F64(Clock.now().ms() % 86_400_000) / 1000.0 }
+
+// A sound as it reaches the ear, from `at` until it ends or is silenced.
+pub data Sounding { played: Sound, at: F64, until: F64 }
+
+// `heard` has the sounds that have been played and not called off, and `earlier` has those from
+// before the band was last hushed. `aloud` has all that has ever sounded, and all that's booked.
+pub data Listener { heard: List<Sound> = [], earlier: List<Sound> = [], aloud: List<Sounding> = [] }
 
 pub Listener is Audio {
   fn wake(self) -> Audio.wake { :awake }
 
-  fn clock(self) -> F64? { 0.0 }
+  fn clock(self) -> F64? { seconds_now() }
 
-  fn play(edit self, played: Sound, _at: F64, _seconds_per_tick: F64) { @heard.push(played) }
+  // As in a browser, a sound can't start before it's booked.
+  fn play(edit self, played: Sound, at: F64, seconds_per_tick: F64) {
+    start = max(at, seconds_now())
+    @heard.push(played)
+    @aloud.push(Sounding { played, at: start, until: start + F64(played.length) * seconds_per_tick })
+  }
 
   fn call_off(edit self, from_tick: Int) {
     if from_tick == count_in { @earlier = @heard }
     @heard.retain(played => played.start < from_tick)
+    now = seconds_now()
+    @aloud.retain(one => one.played.start < from_tick or one.at < now)
+    for edit one in @aloud {
+      if one.played.start >= from_tick { one.until = min(one.until, now) }
+    }
   }
 }
 

@@ -1,0 +1,109 @@
+// When the page's sounds reach the ear. The answers here are worked out by hand.
+import test_tabs { css, open_tab, wait }
+import ./arrangement { Instrument }
+import ./audio { Audio }
+import ./playing { Listener, Sounding, play_through, seconds_now, started, wait_ticks }
+
+with test_tabs, Audio = Listener {}
+
+// The tests have 20 frames a second.
+const frame = 0.05
+
+fn part(aloud: [Sounding], instrument: Instrument) -> List<Sounding> {
+  aloud.filter(one => one.played.instrument == instrument).sorted_by(one => millis(one.at))
+}
+
+fn millis(seconds: F64) -> Int { (seconds * 1000.0).round().to_int() else panic("not a time") }
+
+// Lists when each sound starts and ends, in milliseconds from the start of the first.
+fn spans(notes: [Sounding]) -> List<(Int, Int)> {
+  notes.map(one => (millis(one.at - notes[0].at), millis(one.until - notes[0].at)))
+}
+
+test "the band counts in for a bar, and then keeps the occasion's tempo" {
+  (name, ms_in_a_bar) = each(
+    ("courtesy", 2857),
+    ("trade", 2609),
+    ("state", 2400),
+    ("wedding", 2143),
+    ("summit", 1905),
+    ("midnight", 2609),
+  )
+  tab = open_tab("/?occasion={name}&no=1")
+  tab.set_frame_rate(20)
+  clicked = seconds_now()
+  tab.click("Take the baton")
+  wait(6s)
+  bars = part(Audio.aloud, :bass_drum)
+  expect millis(bars[1].at - bars[0].at) == ms_in_a_bar
+  expect ms_in_a_bar <= millis(bars[0].at - clicked) <= ms_in_a_bar + millis(frame)
+}
+
+// A tick of the first ceremony lasts for 178.57 milliseconds.
+test "after a switch in the middle of a note, the rest of the other note is played, in time" {
+  tab = started()
+  wait_ticks(12)
+  tab.click("Ribbon of Fjordinary")
+  wait_ticks(8)
+  tab.click("Ribbon of Turnipstan")
+  wait_ticks(12)
+
+  // The band comes in at tick 14 on a note that began at 12, and at 23 on one that began at 20.
+  notes = part(Audio.aloud, :cornet).filter(one => 12 <= one.played.start < 30)
+  expect notes.map(one => one.played.height) == [2, 0, 5, 9, 5, 7, 9]
+  expect spans(notes)
+    == [(0, 357), (357, 714), (714, 1429), (1429, 1964), (1964, 2143), (2143, 2857), (2857, 3214)]
+}
+
+test "a pause cuts the band off, and it comes back in time after a run-up of two beats" {
+  tab = started()
+  wait_ticks(58)
+  paused = seconds_now()
+  tab.press("escape")
+  wait(7s)
+  expect Audio.aloud.all(one => one.until <= paused)
+  resumed = seconds_now()
+  tab.click("Play on")
+  wait_ticks(10)
+  tab.press("space")
+  wait_ticks(12)
+
+  // It goes back to tick 50, so the first note to begin is a tick later.
+  notes = part(Audio.aloud, :cornet).filter(one => one.at > paused and one.played.start < 72)
+  expect notes.map(one => (one.played.start, one.played.height))
+    == [(51, 12), (52, 11), (56, 7), (64, 0), (68, 0)]
+  expect 179 <= millis(notes[0].at - resumed) <= 179 + millis(frame)
+  expect spans(notes) == [(0, 179), (179, 893), (893, 2321), (2321, 3036), (3036, 3750)]
+}
+
+test "the map's line gets to each bar as the drum marks it" {
+  tab = started()
+  wait_ticks(16)
+  for bar in 1..7 {
+    drum = part(Audio.aloud, :bass_drum)[bar]
+    by_ear = F64(bar * 16) + (seconds_now() - drum.at) * 84.0 / 15.0
+    percent = tab.attribute(css(".now"), "x1")?.strip_suffix("%")?.to_float() else panic("no line")
+    by_eye = percent * 1.28
+
+    // The picture is that of the last frame, and the map rounds to a hundredth of a percent.
+    expect -0.01 <= by_ear - by_eye <= frame * 84.0 / 15.0 + 0.01
+    if bar is 2 | 4 { tab.press("space") }
+    wait_ticks(16)
+  }
+}
+
+test "the playback has every sound of the performance, at the same moments" {
+  set_time_limit(2m)
+  tab = started()
+  play_through(tab, [12, 80])
+  counting_in = seconds_now()
+  wait_ticks(150)
+  music = Audio.aloud.filter(one => one.played.start >= 0)
+  for instrument in Instrument.all {
+    performed = part(music.filter(one => one.at < counting_in), instrument)
+    replayed = part(music.filter(one => one.at > counting_in), instrument)
+    expect performed.map(one => one.played) == replayed.map(one => one.played)
+    expect spans(performed).map(span => span.0) == spans(replayed).map(span => span.0)
+    if instrument == :cornet { expect spans(replayed).last() == some((20_000, 22_857)) }
+  }
+}
