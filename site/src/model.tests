@@ -1,0 +1,151 @@
+// Plays whole ceremonies on the page, beside a model that's written from README.md's rules. The
+// model shares nothing with the game but the tunes.
+import random
+import test_tabs { css, open_tab, wait }
+import ./audio { Audio }
+import ./playing { Listener, embarrassment, now_playing, seconds_now, text_of }
+import ./programme { Number, Programme }
+import ./tune { Note }
+
+with test_tabs, Audio = Listener {}
+
+type Model {
+  tunes: List<List<Note>>,
+  medley: List<Note>,
+  lane: Int = 0,
+  cost: Int = 0,
+  ready_at: Int = 0,
+}
+
+// A Courtesy Call lasts for 128 ticks, and its final chord begins at 112.
+fn Model.tap(edit self, lane: Int, tick: Int) {
+  if lane == @lane or tick < @ready_at or tick >= 112 { return }
+  begun = @medley.filter(note => note.start <= tick)
+  matched = begun.reversed().find_where(note => not @tunes[lane].has(note)) else begun.size
+  seam = begun[begun.size - 1].end
+  rest = @tunes[lane].filter(note => note.end > seam)
+  @medley = begun + rest.map(note => Note { ..note, start: max(note.start, seam) })
+  @cost += [70, 40, 15, 0][min(matched, 3)]
+  @lane = lane
+  @ready_at = seam + 4
+}
+
+fn Model.medals(self) -> Int {
+  if @lane == 2 {
+    [@cost == 0, @cost < 40, @cost < 100].count(is_won => is_won)
+  } else {
+    0
+  }
+}
+
+const seconds_a_tick = 15.0 / 84.0
+const frame_time = 0.05
+
+// The band plays from the tick `first`, which falls at the time `began`, until it's stopped.
+type Spell { first: Int, began: F64 }
+
+// Waits until the page is in the middle of a tick.
+fn Spell.reach(self, tick: Int) {
+  due = @began + (F64(tick - @first) + 0.5) * seconds_a_tick + frame_time
+  wait(Duration.from_float_seconds(max(due - seconds_now(), 0.0)) else panic("not a time"))
+}
+
+// The cornet has to have played just the medley's notes from `first` to `last`, each in its time.
+fn Spell.expect_heard(self, medley: [Note], last: Int) {
+  notes = medley.filter(note => @first <= note.start <= last)
+  heard = Audio.aloud.filter(
+    one => one.played.instrument == :cornet and @began <= one.at <= seconds_now()
+  )
+  scale = [-1, 0, 2, 4, 5, 7, 9, 11, 12, 14, 16]
+  expect heard.map(one => (one.played.start, one.played.length, one.played.height))
+    == notes.map(note => (note.start, note.end - note.start, scale[note.pitch + 1]))
+
+  // The band sets off at the next frame, and a note on the very first tick waits for one more.
+  var lags = List<F64>()
+  for i, note in notes {
+    lag = heard[i].at - @began - F64(note.start - @first) * seconds_a_tick
+    expect -0.001 < lag < 2.0 * frame_time + 0.001
+    if note.start > @first { lags.push(lag) }
+    expect (heard[i].until - heard[i].at - F64(note.end - note.start) * seconds_a_tick).abs()
+      < 0.001
+  }
+
+  expect lags.all(lag => (lag - lags[0]).abs() < 0.001)
+}
+
+type Move = tap(lane: Int) | rest
+
+// Each move comes with the number of ticks to wait before it.
+fn play_beside_model(number: Number, moves: [(Int, Move)]) {
+  made = Programme(:courtesy, number)
+  tunes = made.ceremony.tunes.map(anthem => anthem.notes)
+  var model = Model { tunes, medley: tunes[0] }
+  tab = open_tab("/?occasion=courtesy&no={number}")
+  tab.set_frame_rate(20)
+  var spell = Spell { first: -16, began: seconds_now() }
+  tab.click("Take the baton")
+  var tick = -16, furthest = -16
+  for (gap, move) in moves {
+    tick = min(tick + gap, 126)
+    furthest = max(furthest, tick)
+    spell.reach(tick)
+    match move {
+      :tap(lane) => {
+        tab.click("Ribbon of {made.countries[lane].name}")
+        model.tap(lane, tick)
+      }
+      :rest => {
+        spell.expect_heard(model.medley, tick)
+        tab.press("escape")
+        wait(1s)
+        expect Audio.aloud.all(one => one.until <= seconds_now() - 0.999)
+        model.ready_at = max(model.ready_at, furthest)
+        tick = max(furthest - 8, -16)
+        spell = Spell { first: tick, began: seconds_now() }
+        tab.click("Play on")
+      }
+    }
+
+    expect now_playing(tab) == made.countries[model.lane].name
+    expect embarrassment(tab) == "{model.cost}"
+  }
+
+  spell.reach(127)
+  spell.expect_heard(model.medley, 127)
+  expect tab.count(css(".newspaper")) == 0
+  spell.reach(128)
+  expect text_of(tab, ".total") == "Embarrassment in all: {model.cost}"
+  expect tab.name_of(css(".score .medals")) == "{model.medals()} of 3 medals"
+}
+
+// A game takes seconds to run, so there's a dozen, and not the 200 that parameters would bring.
+test "the page follows the rules, whenever the player taps or pauses" {
+  set_time_limit(2m)
+  var rng = random.new(each(1..=12))
+  count = rng.between(2, 16)
+  moves = List.filled_by(count, _ => {
+    (rng.below(300 / count), if rng.chance(0.3) { Move.rest } else { Move.tap(rng.below(3)) })
+  })
+
+  play_beside_model(rng.between(1, 999), moves)
+}
+
+test "the page follows the rules through a smooth route, with a pause on each bridge" {
+  set_time_limit(2m)
+  play_beside_model(1, [
+    (40, :rest),
+    (38, :rest),
+    (7, :tap(1)),
+    (1, :tap(1)),
+    (0, :rest),
+    (8, :tap(2)),
+    (30, :rest),
+    (8, :tap(2)),
+    (40, :rest),
+  ])
+}
+
+test "the page follows the rules for a player who taps at every tick" {
+  set_time_limit(2m)
+  play_beside_model(2, List.filled_by(142, i => (1, :tap(i % 3))))
+}
