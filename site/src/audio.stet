@@ -11,12 +11,13 @@ pub port Audio {
   clock() -> F64?
   play(played: Sound, at: F64, seconds_per_tick: F64)
 
-  // Silences every sound that starts at this tick or later.
-  call_off(from_tick: Int)
+  // These silence one sound and all of them, whether they've begun or not.
+  call_off(played: Sound)
+  hush()
 }
 
 type Output { context: AudioContext, band: Synthesizer }
-type Booking { tick: Int, at: F64, control: GainNode }
+type Booking { played: Sound, at: F64, control: GainNode }
 
 // No sound lasts for this many seconds.
 const longest_ring = 4.0
@@ -51,14 +52,22 @@ pub BrowserAudio is Audio {
     now = context.current_time
     control = band.play(played, max(at, now), seconds_per_tick)
     audio.bookings.retain(booking => booking.at > now - longest_ring)
-    audio.bookings.push(Booking { tick: played.start, at, control })
+    audio.bookings.push(Booking { played, at, control })
   }
 
-  // Cutting a sound dead would click, so it's faded quickly.
-  fn call_off(self, from_tick: Int) {
-    now = audio.output?.context.current_time else return
+  fn call_off(self, played: Sound) {
     for booking in audio.bookings {
-      if booking.tick >= from_tick { booking.control.gain.set_target_at_time(0, now, 0.01) }
+      if booking.played == played { fade_out(booking) }
     }
   }
+
+  fn hush(self) {
+    for booking in audio.bookings { fade_out(booking) }
+  }
+}
+
+// Cutting a sound dead would click, so it's faded quickly.
+fn fade_out(booking: Booking) {
+  now = @output?.context.current_time else return
+  booking.control.gain.set_target_at_time(0, now, 0.01)
 }

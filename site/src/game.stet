@@ -150,9 +150,10 @@ pub fn press() {
 
 pub fn switch_to(target: Int) {
   if not @can_switch or target == @lane { return }
+  before = @sounds
   @attempt.switch_to(target, @tick)
   @aim = none
-  if @attempt.switches.last() is some(made) { speaker.rebook_from(made.at) }
+  if @attempt.switches.last() is some(made) { speaker.revise(before, @sounds, made.at) }
 }
 
 task keep_time {

@@ -4,7 +4,7 @@
 //   Flamingola and Turnipstan: at 48, 51, 52 and 56, until 64
 //   Turnipstan and Fjordinary: at 72, 74, 76, 80 and 86, until 88
 import test_tabs { BrowserTab, css, open_tab, wait }
-import ./arrangement { Sound, count_in }
+import ./arrangement { Sound }
 import ./audio { Audio }
 
 // Returns the time in seconds, on the simulated clock that also brings the page its frames.
@@ -15,28 +15,38 @@ pub data Sounding { played: Sound, at: F64, until: F64 }
 
 // `heard` has the sounds that have been played and not called off, and `earlier` has those from
 // before the band was last hushed. `aloud` has all that has ever sounded, and all that's booked.
-pub data Listener { heard: List<Sound> = [], earlier: List<Sound> = [], aloud: List<Sounding> = [] }
+// `delay` is how many seconds a sound takes to get from the browser to the ear.
+pub data Listener { delay: F64 = 0.0, heard: List<Sound> = [], earlier: List<Sound> = [], aloud: List<Sounding> = [] }
 
 pub Listener is Audio {
   fn wake(self) -> Audio.wake { :awake }
 
   fn clock(self) -> F64? { seconds_now() }
 
-  // As in a browser, a sound can't start before it's booked.
+  // As in a browser, nothing can change what's already on its way to the ear.
   fn play(edit self, played: Sound, at: F64, seconds_per_tick: F64) {
-    start = max(at, seconds_now())
+    start = max(at, seconds_now() + @delay)
     @heard.push(played)
     @aloud.push(Sounding { played, at: start, until: start + F64(played.length) * seconds_per_tick })
   }
 
-  fn call_off(edit self, from_tick: Int) {
-    if from_tick == count_in { @earlier = @heard }
-    @heard.retain(played => played.start < from_tick)
-    now = seconds_now()
-    @aloud.retain(one => one.played.start < from_tick or one.at < now)
-    for edit one in @aloud {
-      if one.played.start >= from_tick { one.until = min(one.until, now) }
-    }
+  fn call_off(edit self, played: Sound) {
+    @heard.retain(other => other != played)
+    @silence(other => other == played)
+  }
+
+  fn hush(edit self) {
+    @earlier = @heard
+    @heard.clear()
+    @silence(_ => true)
+  }
+}
+
+fn Listener.silence(edit self, is_meant: fn(Sound) -> Bool) {
+  now = seconds_now() + @delay
+  @aloud.retain(one => one.at < now or not is_meant(one.played))
+  for edit one in @aloud {
+    if is_meant(one.played) { one.until = min(one.until, now) }
   }
 }
 

@@ -1,5 +1,5 @@
 // Plays the band's sounds aloud, in step with the game. Without audio, the game is just silent.
-import ./arrangement { Sound, count_in }
+import ./arrangement { Sound }
 import ./audio { Audio }
 import ./timetable { Timetable }
 
@@ -16,21 +16,23 @@ pub action start(seconds_per_tick: F64, first_tick: Int) {
 
 // This is called at every frame, with how far the game has got.
 pub fn follow(sounds: [Sound], position: F64) {
-  now = Audio.clock()
-
   // Sounds that can't be played are booked all the same, or they'd come in a heap later.
-  due = @schedule.book(sounds, position, now else 0.0)
-  if @is_muted or now is none { return }
+  play_aloud(@schedule.book(sounds, position, Audio.clock() else 0.0))
+}
+
+// Brings what's booked into line with a switch at the tick `from`.
+pub fn revise(before: [Sound], after: [Sound], from: Int) {
+  revision = @schedule.revise(before, after, from)
+  for played in revision.dropped { Audio.call_off(played) }
+  play_aloud(revision.added)
+}
+
+fn play_aloud(due: [(Sound, F64)]) {
+  if due.is_empty() or @is_muted or Audio.clock() is none { return }
   for (played, at) in due { Audio.play(played, at, @schedule.seconds_per_tick) }
 }
 
-// Calls off what's booked from this tick on, since a switch has changed it.
-pub fn rebook_from(tick: Int) {
-  Audio.call_off(tick)
-  @schedule.reopen(tick)
-}
-
-pub fn hush() { Audio.call_off(count_in) }
+pub fn hush() { Audio.hush() }
 
 pub fn toggle_mute() {
   @is_muted = not @is_muted

@@ -1,5 +1,5 @@
 import test_tabs
-import ./playing { Listener, started, wait_ticks }
+import ./playing { Listener, now_playing, started, wait_ticks }
 
 with test_tabs, Audio = Listener {}
 
@@ -33,4 +33,22 @@ test "a pause silences the band" {
   tab.click("Pause")
   wait_ticks(8)
   expect Audio.heard.is_empty()
+}
+
+test "a switch doesn't break the silence of a muted page" {
+  tab = started()
+  tab.click("Mute")
+  wait_ticks(63)
+  tab.press("space")
+  expect now_playing(tab) == "Turnipstan" and Audio.heard.is_empty()
+}
+
+test "arriving at the last moment turns the final groan into a chord" {
+  tab = started()
+  wait_ticks(111)
+  expect Audio.heard.count(played => played.instrument == :groan and played.length == 16) == 4
+  tab.press("space")
+  wait_ticks(4)
+  held = Audio.heard.filter(played => played.length == 16).map(played => played.instrument)
+  expect held.count(one => one == :horn) == 4 and not held.has(:groan)
 }

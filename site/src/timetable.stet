@@ -27,10 +27,24 @@ pub fn Timetable.book(edit self, sounds: [Sound], position: F64, now: F64) -> Li
 
   from = @next_tick
   while F64(@next_tick) < position + lookahead / @seconds_per_tick { @next_tick += 1 }
-  sounds
-    .filter(due => from <= due.start < @next_tick)
-    .map(due => (due, origin + F64(due.start) * @seconds_per_tick))
+  sounds.filter(due => from <= due.start < @next_tick).map(due => (due, @time_of(due, origin)))
 }
 
-// Has everything from this tick on be booked again.
-pub fn Timetable.reopen(edit self, tick: Int) { @next_tick = min(@next_tick, tick) }
+// What has to be called off, and what has to be booked in its place.
+pub data Revision { dropped: List<Sound> = [], added: List<(Sound, F64)> = [] }
+
+// A switch has changed the score from the tick `from` on. A sound that's in both versions is left
+// alone, since it may be on its way to the ear already, and would then be heard twice.
+pub fn Timetable.revise(self, before: [Sound], after: [Sound], from: Int) -> Revision {
+  origin = @origin else return Revision {}
+  booked = before.filter(due => from <= due.start < @next_tick)
+  wanted = after.filter(due => from <= due.start < @next_tick)
+  Revision {
+    dropped: booked.filter(due => not wanted.has(due)),
+    added: wanted.filter(due => not booked.has(due)).map(due => (due, @time_of(due, origin))),
+  }
+}
+
+fn Timetable.time_of(self, due: Sound, origin: F64) -> F64 {
+  origin + F64(due.start) * @seconds_per_tick
+}

@@ -19,10 +19,13 @@ test "after a stall, the sound falls in with the picture again" {
   expect schedule.book(drum_roll(), 1.0, 15.0) == [(Sound(:snare, 2), 15.25)]
 }
 
-test "a switch books again what it changed, and skips nothing before it" {
+test "a switch books again only what it changed, and skips nothing" {
   var schedule = Timetable(0.25, 0)
-  _ = schedule.book(drum_roll(), 0.0, 10.0)
-  schedule.reopen(1)
-  schedule.reopen(6)
-  expect schedule.book(drum_roll(), 1.0, 10.25).map(entry => entry.0.start) == [1, 2]
+  changed = drum_roll().map(due => if due.start is 0 | 2 { due } else { Sound(:bell, due.start) })
+  expect schedule.revise(drum_roll(), changed, 1) == Revision {}
+  _ = schedule.book(drum_roll(), 1.0, 10.25)
+  expect schedule.revise(drum_roll(), changed, 1)
+    == Revision { dropped: [Sound(:snare, 1)], added: [(Sound(:bell, 1), 10.25)] }
+  expect schedule.revise(drum_roll(), changed, 6) == Revision {}
+  expect schedule.book(changed, 2.0, 10.5) == [(Sound(:bell, 3), 10.75)]
 }

@@ -2,7 +2,7 @@
 import test_tabs { css, open_tab, wait }
 import ./arrangement { Instrument }
 import ./audio { Audio }
-import ./playing { Listener, Sounding, play_through, seconds_now, started, wait_ticks }
+import ./playing { Listener, Sounding, now_playing, play_through, seconds_now, started, wait_ticks }
 
 with test_tabs, Audio = Listener {}
 
@@ -106,4 +106,35 @@ test "the playback has every sound of the performance, at the same moments" {
     expect spans(performed).map(span => span.0) == spans(replayed).map(span => span.0)
     if instrument == :cornet { expect spans(replayed).last() == some((20_000, 22_857)) }
   }
+}
+
+test "a press at the end of a note adds no drumbeat, even in wireless headphones"
+    with Audio = Listener { delay: 0.2 } {
+  tab = started()
+  wait_ticks(63)
+  tab.press("space")
+  wait_ticks(20)
+  expect now_playing(tab) == "Turnipstan"
+  drums = part(Audio.aloud, :bass_drum).filter(one => 48 <= one.played.start <= 80)
+  expect spans(drums).map(span => span.0) == [0, 2857, 5714]
+}
+
+test "nor is a note that both tunes share played twice" with Audio = Listener { delay: 0.2 } {
+  tab = started()
+  wait_ticks(55)
+  tab.press("space")
+  wait_ticks(12)
+  expect now_playing(tab) == "Turnipstan"
+  notes = part(Audio.aloud, :cornet).filter(one => 52 <= one.played.start <= 64)
+  expect spans(notes) == [(0, 714), (714, 2143), (2143, 2857)]
+}
+
+test "a press at the end of a bridge is heard in time, and the old tune's next note isn't" {
+  tab = started()
+  wait_ticks(63)
+  tab.press("space")
+  wait_ticks(10)
+  notes = part(Audio.aloud, :cornet).filter(one => 56 <= one.played.start <= 68)
+  expect notes.map(one => one.played.height) == [7, 0, 0]
+  expect spans(notes) == [(0, 1429), (1429, 2143), (2143, 2857)]
 }
