@@ -3,7 +3,7 @@ import ./composer { ticks_per_cell }
 import ./harmony { Chord, cells_per_phrase, semitones }
 import ./performance { Performance, Switch }
 import ./plan { cells_per_bar }
-import ./tune { ticks_per_bar, ticks_per_beat }
+import ./tune { Note, ticks_per_bar, ticks_per_beat }
 
 // The drums count the band in for a bar before the first note.
 pub const count_in = -ticks_per_bar
@@ -19,18 +19,43 @@ pub fn Sound.new(instrument: Instrument, start: Int, length: Int = 1, height: In
 }
 
 pub fn arrange(band: Performance, chords: [Chord]) -> List<Sound> {
+  // The cornets have the medley's notes, once each and in order, and nothing else.
+  claim cornet_part(result) == as_written(band.medley.notes)
+
   var sounds = [0, 4, 8, 12, 14, 15].map(tick => Sound(:snare, count_in + tick))
-  for note in band.medley.notes {
+  for done, note in band.medley.notes {
+    invariant cornet_part(sounds) == as_written(band.medley.notes[..done])
+
     sounds.push(Sound(:cornet, note.start, note.length(), semitones(note.pitch)))
     sounds.push(Sound(:euphonium, note.start, note.length(), semitones(note.pitch) - 12))
   }
 
-  for cell in 0..(chords.size - cells_per_bar) { sounds.append(oom_pah(cell, chords[cell])) }
-  for change in band.switches { sounds.append(flourish(change)) }
+  for cell in 0..(chords.size - cells_per_bar) {
+    invariant cornet_part(sounds) == as_written(band.medley.notes)
+
+    sounds.append(oom_pah(cell, chords[cell]))
+  }
+
+  for change in band.switches {
+    invariant cornet_part(sounds) == as_written(band.medley.notes)
+
+    sounds.append(flourish(change))
+  }
+
   sounds + final_chord(band.medley.final_chord(), band.has_arrived())
 }
 
+spec fn cornet_part(sounds: [Sound]) -> [Sound] {
+  sounds.filter(played => played.instrument == :cornet)
+}
+
+spec fn as_written(notes: [Note]) -> [Sound] {
+  notes.map(note => Sound(:cornet, note.start, note.length(), semitones(note.pitch)))
+}
+
 fn oom_pah(cell: Int, chord: Chord) -> List<Sound> {
+  claim cornet_part(result).is_empty()
+
   oom = cell * ticks_per_cell
   pah = oom + ticks_per_beat
   var sounds: List<Sound> = [Sound(:tuba, oom, 4, semitones(chord.root) - 24), Sound(:snare, pah)]
@@ -46,6 +71,8 @@ fn oom_pah(cell: Int, chord: Chord) -> List<Sound> {
 
 // The rougher a switch is, the more of the band falls over it.
 fn flourish(change: Switch) -> List<Sound> {
+  claim cornet_part(result).is_empty()
+
   match change.reaction() {
     :unnoticed => [Sound(:bell, change.at, height: 19), Sound(:bell, change.at + 1, height: 24)]
     :eyebrow => [Sound(:groan, change.at, 2, 6)]
@@ -56,6 +83,8 @@ fn flourish(change: Switch) -> List<Sound> {
 
 // The chord sags if it ends the wrong anthem.
 fn final_chord(start: Int, has_arrived: Bool) -> List<Sound> {
+  claim cornet_part(result).is_empty()
+
   voice = if has_arrived { Instrument.horn } else { Instrument.groan }
   [-8, -5, 0, 4].map(height => Sound(voice, start, ticks_per_bar, height))
     + [Sound(:tuba, start, ticks_per_bar, -24), Sound(:bass_drum, start), Sound(:cymbal, start)]

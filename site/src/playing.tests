@@ -16,7 +16,12 @@ pub data Sounding { played: Sound, at: F64, until: F64 }
 // `heard` has the sounds that have been played and not called off, and `earlier` has those from
 // before the band was last hushed. `aloud` has all that has ever sounded, and all that's booked.
 // `delay` is how many seconds a sound takes to get from the browser to the ear.
-pub data Listener { delay: F64 = 0.0, heard: List<Sound> = [], earlier: List<Sound> = [], aloud: List<Sounding> = [] }
+pub data Listener {
+  delay: F64 = 0.0,
+  heard: List<Sound> = [],
+  earlier: List<Sound> = [],
+  aloud: List<Sounding> = [],
+}
 
 pub Listener is Audio {
   fn wake(self) -> Audio.wake { :awake }
@@ -27,7 +32,11 @@ pub Listener is Audio {
   fn play(edit self, played: Sound, at: F64, seconds_per_tick: F64) {
     start = max(at, seconds_now() + @delay)
     @heard.push(played)
-    @aloud.push(Sounding { played, at: start, until: start + F64(played.length) * seconds_per_tick })
+    @aloud.push(Sounding {
+      played,
+      at: start,
+      until: start + F64(played.length) * seconds_per_tick,
+    })
   }
 
   fn call_off(edit self, played: Sound) {

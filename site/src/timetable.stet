@@ -15,6 +15,11 @@ pub fn Timetable.new(seconds_per_tick: F64, first_tick: Int) -> Timetable {
 
 // Returns the sounds that have come due since the last call, each with its time.
 pub fn Timetable.book(edit self, sounds: [Sound], position: F64, now: F64) -> List<(Sound, F64)> {
+  // Each call carries on just where the last one stopped, so no sound is booked twice or skipped.
+  claim @next_tick >= old @next_tick
+  claim result.map(entry => entry.0)
+    == sounds.filter(due => old @next_tick <= due.start < @next_tick)
+
   // Both clocks jitter, and following that would make the band's rhythm uneven.
   measured = now - position * @seconds_per_tick
   origin = if @origin is some(kept) and (kept - measured).abs() < tolerated_drift {
@@ -36,6 +41,13 @@ pub data Revision { dropped: List<Sound> = [], added: List<(Sound, F64)> = [] }
 // A switch has changed the score from the tick `from` on. A sound that's in both versions is left
 // alone, since it may be on its way to the ear already, and would then be heard twice.
 pub fn Timetable.revise(self, before: [Sound], after: [Sound], from: Int) -> Revision {
+  claim every played: Sound {
+    is_booked = @origin is not none and from <= played.start < @next_tick
+    result.dropped.has(played) == (is_booked and before.has(played) and not after.has(played))
+      and result.added.any(entry => entry.0 == played)
+        == (is_booked and after.has(played) and not before.has(played))
+  }
+
   origin = @origin else return Revision {}
   booked = before.filter(due => from <= due.start < @next_tick)
   wanted = after.filter(due => from <= due.start < @next_tick)

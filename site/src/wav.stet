@@ -1,6 +1,8 @@
 // Writes sound as a WAV file, with one channel of 16-bit samples.
 
 pub fn encode(samples: [F32], per_second: u16) -> List<u8> {
+  claim result.size == 44 + 2 * samples.size
+
   data_size = u32(samples.size * 2)
   var file = List<u8>()
   file.extend("RIFF")
