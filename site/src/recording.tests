@@ -1,43 +1,93 @@
 import math { tau }
-import test_tabs { becomes_true }
+import test_tabs { BrowserTab, TestFile, becomes_true, open_tab }
 import ./audio { Audio }
-import ./playing { Listener, play_through, started }
+import ./harmony { semitones }
+import ./performance { Performance }
+import ./playing { Listener, play_through, started, take_baton, wait_ticks }
+import ./programme { Programme }
+import ./samples { pitch_by_tick }
 
-// Measures how strong a pitch is in some samples, given its semitones above the E flat over middle
-// C.
+// Measures how strong a pitch is, given its semitones above the E flat over middle C. This is
+// Goertzel's algorithm.
 fn strength(samples: [F64], height: Int) -> F64 {
-  turn = tau * 440.0 * 2.0.pow(F64(height - 6) / 12.0) / 44_100.0
-  var across = 0.0, along = 0.0
-  for i, sample in samples {
-    across += sample * (turn * F64(i)).sin()
-    along += sample * (turn * F64(i)).cos()
+  hertz = 440.0 * 2.0.pow(F64(height - 6) / 12.0)
+  swing = 2.0 * (tau * hertz / 44_100.0).cos()
+  var last = 0.0, previous = 0.0
+  for sample in samples { (last, previous) = (sample + swing * last - previous, last) }
+  last * last + previous * previous - swing * last * previous
+}
+
+fn loudest_pitch(samples: [F64], tick: Int, samples_a_tick: Int) -> Int {
+  heard = samples[tick * samples_a_tick..(tick + 1) * samples_a_tick]
+  strengths = List.filled_by(18, i => strength(heard, i - 1))
+  (strengths.find_where(one => strengths.all(other => other <= one)) else panic("no pitch")) - 1
+}
+
+// Lists the ticks at which the loudest note isn't the medley's. The euphoniums double the tune an
+// octave down, and are sometimes the louder, so either octave will do.
+fn wrong_ticks(samples: [F64], band: Performance, samples_a_tick: Int) -> List<Int> {
+  var wrong = List<Int>()
+  for tick, pitch in pitch_by_tick(band.medley) {
+    loudest = loudest_pitch(samples, tick, samples_a_tick)
+    if (loudest - semitones(pitch)) % 12 != 0 { wrong.push(tick) }
   }
 
-  across * across + along * along
+  wrong
 }
 
-// A tick of the first ceremony is 7,875 samples long.
-fn loudest_pitch(samples: [F64], tick: Int) -> Int {
-  strengths =
-    List.filled_by(17, height => strength(samples[tick * 7875..(tick + 1) * 7875], height))
-  strengths.find_where(one => strengths.all(other => other <= one)) else -1
+fn saved_medley(tab: BrowserTab) -> TestFile {
+  tab.click("Stop the medley")
+  tab.click("Save the medley")
+  expect becomes_true(2m, () => tab.downloads().size == 1)
+  tab.downloads()[0]
 }
 
-test "the saved file has the medley's pitches, and isn't clipped"
+fn samples_of(file: [u8]) -> List<F64> {
+  expect file.le32(24) == 44_100 and file.le32(40) == u32(file.size - 44)
+  List.filled_by((file.size - 44) / 2, i => F64(i16.wrap(file.le16(44 + 2 * i) else 0)) / 32768.0)
+}
+
+// A tick of the first ceremony is 7,875 samples long, and two seconds are left for the echo.
+test "the saved file has the medley's length and its pitch at every tick, and isn't clipped"
     with test_tabs, Audio = Listener {} {
   set_time_limit(3m)
   tab = started()
   play_through(tab, [54, 80])
-  tab.click("Stop the medley")
-  tab.click("Save the medley")
-  expect becomes_true(2m, () => tab.downloads().size == 1)
-  file = tab.downloads()[0]
+  file = saved_medley(tab)
   expect file.name == "Nearly the anthem of Fjordinary.wav"
-  samples = List.filled_by((file.body.size - 44) / 2, i => {
-    F64(i16.wrap(file.body.le16(44 + 2 * i) else 0)) / 32768.0
-  })
-
-  expect [1, 33, 57, 65, 89, 105, 116].map(tick => loudest_pitch(samples, tick))
+  samples = samples_of(file.body)
+  expect samples.size == 128 * 7875 + 88_200
+  expect [1, 33, 57, 65, 89, 105, 116].map(tick => loudest_pitch(samples, tick, 7875))
     == [7, 12, 7, 0, 4, 7, 12]
+  expect wrong_ticks(samples, Programme(:courtesy, 1).ceremony.played_at([54, 80]), 7875) == []
   expect samples.any(sample => sample.abs() > 0.3) and samples.all(sample => sample.abs() < 0.99)
+}
+
+// A tick of a summit is 5,250 samples long. Three of these switches come late in a take, so that
+// the trombones' groans ring on into the next.
+test "rough switches leave the longest medley's file in time, and no longer"
+    with test_tabs, Audio = Listener {} {
+  set_time_limit(5m)
+  made = Programme(:summit, 5)
+  var band = Performance(made.ceremony.tunes)
+  tab = open_tab("/?occasion=summit&no=5")
+  take_baton(tab, tempo: 126)
+  var now = 0
+  for (tick, lane) in [(26, 3), (90, 1), (155, 4), (286, 5)] {
+    wait_ticks(tick - now, tempo: 126)
+    tab.click("Ribbon of {made.countries[lane].name}")
+    band.switch_to(lane, tick)
+    now = tick
+  }
+
+  wait_ticks(321 - now, tempo: 126)
+  samples = samples_of(saved_medley(tab).body)
+  expect samples.size == 320 * 5250 + 88_200
+  expect samples.all(sample => sample.abs() < 0.99)
+  expect band.switches.map(change => change.at) == [28, 94, 158, 288]
+
+  // A groan can drown the tune for as long as it lasts, which is seven ticks at most.
+  expect wrong_ticks(samples, band, 5250)
+      .filter(tick => not band.switches.any(change => change.at <= tick < change.at + 7))
+    == []
 }
