@@ -7,13 +7,22 @@ import ./occasion { Occasion }
 data Career { medals: Map<Text, Medals> = Map() }
 Career is Json
 
+fn Career.best(self, name: Str) -> Medals { @medals.get(name) else 0 }
+
+// A result can only raise the best for its own occasion.
+fn Career.award(edit self, name: Str, won: Medals) {
+  claim @best(name) == max(won, old @best(name))
+  claim every other, kept in old @medals { @best(other) >= kept }
+  claim every other, _ in @medals { other == name or @best(other) == old @best(other) }
+
+  @medals[name] = max(won, @best(name))
+}
+
 live saved = storage.slot("career", Career {})
 
-pub fn best(occasion: Occasion) -> Medals { @saved.value.medals.get(occasion.name) else 0 }
+pub fn best(occasion: Occasion) -> Medals { @saved.value.best(occasion.name) }
 
-pub fn award(occasion: Occasion, won: Medals) {
-  @saved.change(it => it.medals[occasion.name] = max(won, it.medals.get(occasion.name) else 0))
-}
+pub fn award(occasion: Occasion, won: Medals) { @saved.change(it => it.award(occasion.name, won)) }
 
 // Returns the easiest occasion among those with the fewest medals.
 pub fn next_engagement() -> Occasion {

@@ -1,4 +1,4 @@
-import test_tabs { BrowserTab, css, open_tab }
+import test_tabs { BrowserTab, css, open_tab, wait }
 import ./audio { Audio }
 import ./playing { Listener, play_through, started, take_baton, text_of, wait_ticks }
 
@@ -23,6 +23,33 @@ test "the best result is kept, and the next visit moves on" {
   tab.visit("/")
   expect medals_listed(tab) == "2 of 3 medals, 0 of 3 medals"
   expect text_of(tab, ".dateline").contains("Trade Mission")
+}
+
+test "two tabs that play at once keep each other's medals" {
+  set_time_limit(2m)
+  (ours, theirs) = (open_tab("/"), open_tab("/?occasion=trade&no=1"))
+  for tab in [ours, theirs] {
+    tab.set_frame_rate(4)
+    tab.click("Take the baton")
+  }
+
+  // One rough switch straight to the right anthem is worth a medal.
+  wait(4s)
+  for tab in [ours, theirs] { tab.click(css(".lane", showing: "★")) }
+  wait(35s)
+  for tab in [ours, theirs] { expect medals_listed(tab) == "1 of 3 medals, 1 of 3 medals" }
+}
+
+test "medals that were saved by an earlier visit are read, and a damaged record is passed over" {
+  (record, listed) = each(
+    (`{"medals":{"courtesy":3,"trade":1}}`, "3 of 3 medals, 1 of 3 medals"),
+    (`{"medals":{"courtesy":4}}`, "0 of 3 medals, 0 of 3 medals"),
+    (`{"medals":{"cour`, "0 of 3 medals, 0 of 3 medals"),
+  )
+  tab = open_tab("/")
+  tab.store(:local, "career", record)
+  tab.reload()
+  expect medals_listed(tab) == listed
 }
 
 test "a medal leads on to the next occasion, with a clean slate" {
