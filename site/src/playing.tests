@@ -18,6 +18,7 @@ pub data Sounding { played: Sound, at: F64, until: F64 }
 // `delay` is how many seconds a sound takes to get from the browser to the ear.
 pub data Listener {
   delay: F64 = 0.0,
+  is_asleep: Bool = false,
   heard: List<Sound> = [],
   earlier: List<Sound> = [],
   aloud: List<Sounding> = [],
@@ -26,7 +27,9 @@ pub data Listener {
 pub Listener is Audio {
   fn wake(self) -> Audio.wake { :awake }
 
-  fn clock(self) -> F64? { seconds_now() }
+  fn clock(self) -> F64? {
+    if @is_asleep { none } else { seconds_now() }
+  }
 
   // As in a browser, nothing can change what's already on its way to the ear.
   fn play(edit self, played: Sound, at: F64, seconds_per_tick: F64) {

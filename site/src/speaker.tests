@@ -1,5 +1,5 @@
 import test_tabs
-import ./playing { Listener, now_playing, started, wait_ticks }
+import ./playing { Listener, now_playing, seconds_now, started, wait_ticks }
 
 with test_tabs, Audio = Listener {}
 
@@ -51,4 +51,19 @@ test "arriving at the last moment turns the final groan into a chord" {
   wait_ticks(4)
   held = Audio.heard.filter(played => played.length == 16).map(played => played.instrument)
   expect held.count(one => one == :horn) == 4 and not held.has(:groan)
+}
+
+test "the game goes on while the audio is asleep, and what was missed doesn't come in a heap" {
+  tab = started()
+  Audio.is_asleep = true
+  wait_ticks(25)
+  tab.press("space")
+  expect now_playing(tab) == "Turnipstan"
+  Audio.is_asleep = false
+  wait_ticks(11)
+  expect cornet_notes(Audio.heard, 0, 37) == [(0, 7), (30, 11), (32, 9), (36, 7)]
+
+  // The band is back in time, too, and tick 36 began less than a tick ago.
+  latest = Audio.aloud.last_where(one => one.played.start == 36) else panic("not played")
+  expect 0.0 < seconds_now() - latest.at < 15.0 / 84.0
 }
