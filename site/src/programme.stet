@@ -12,13 +12,16 @@ pub const highest_number = 999
 
 pub type Number = Int where 1 <= it <= highest_number
 
+// The bridges are as long as the occasion promises, and the accompaniment ends with the tunes.
 pub data Programme {
   occasion: Occasion,
   number: Number,
   ceremony: Ceremony,
   chords: List<Chord>,
   countries: List<Country>,
-} where ceremony.route.all(crossing => crossing.closes() - crossing.opens() >= occasion.leeway())
+}
+  where ceremony.route.all(crossing => crossing.closes() - crossing.opens() >= occasion.leeway())
+    and chords.size * ticks_per_cell == ceremony.length()
 
 pub fn Programme.new(occasion: Occasion, number: Number) -> Programme {
   var rng = random.stream(number, Int(occasion))
