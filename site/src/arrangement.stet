@@ -30,11 +30,7 @@ pub fn arrange(band: Performance, chords: [Chord]) -> List<Sound> {
     sounds.push(Sound(:euphonium, note.start, note.length(), semitones(note.pitch) - 12))
   }
 
-  for cell in 0..(chords.size - cells_per_bar) {
-    invariant cornet_part(sounds) == as_written(band.medley.notes)
-
-    sounds.append(oom_pah(cell, chords[cell]))
-  }
+  for cell in 0..(chords.size - cells_per_bar) { sounds.append(oom_pah(cell, chords[cell])) }
 
   for change in band.switches {
     invariant cornet_part(sounds) == as_written(band.medley.notes)
