@@ -138,3 +138,14 @@ test "a press at the end of a bridge is heard in time, and the old tune's next n
   expect notes.map(one => one.played.height) == [7, 0, 0]
   expect spans(notes) == [(0, 1429), (1429, 2143), (2143, 2857)]
 }
+
+// Each of these frames moves the band on by a quarter of a second, which is 1.4 ticks.
+test "when the page stalls the band waits, so a bridge can't slip by unseen" {
+  tab = started()
+  wait_ticks(46)
+  tab.set_frame_rate(1)
+  wait(8s)
+  expect tab.is_visible("Now! Nobody will notice")
+  notes = part(Audio.aloud, :cornet).filter(one => one.played.start >= 44)
+  expect notes.map(one => one.played.start) == [44, 46, 48, 51, 52, 56]
+}
