@@ -38,26 +38,62 @@ A note matches if the band played it, and the other tune has the same pitch and 
 Ending in the right anthem wins three medals with no embarrassment, two with less than 40, and one
 with less than 100.
 
+Each bridge on a ceremony's smooth route stays open for a beat or more, and for two beats in the
+first two occasions. After a pause the band takes a run-up of two beats, in which it can't be
+switched. An address always means the same ceremony.
+
 ## What's proved
 
 - **Switching never adds or drops a beat.** After any switches, the medley is exactly as long as
   each tune, with no gap or overlap. Notes that have begun stay as they were, and the rest are the
-  new tune's, at their own times (tune.stet, performance.stet).
+  new tune's, at their own ticks (tune.stet, performance.stet). The score gives the cornets just
+  those notes (arrangement.stet). Each frame books the score from where the last one stopped, and a
+  switch rebooks only what differs (timetable.stet). The proofs stop at ticks, so the moments at
+  which notes sound, and how high, are only tested.
 - **Embarrassment follows the match.** A switch records exactly the unbroken run of matching notes
-  before it. A run costs nothing just when it has three notes or more, and up to there each extra
-  note makes it cost less (those files, and embarrassment.stet).
-- **Every ceremony has a smooth route.** A ceremony can't be made without a route, and following
-  that by the player's own rules ends in the right anthem with no embarrassment (ceremony.stet).
-  That the composer always supplies such a route isn't proved. It's checked each time that a
-  ceremony is made, and a test makes all 5,994.
+  before it. The total is the sum of the table's prices for those runs, and never goes down
+  (performance.stet, embarrassment.stet).
+- **Medals follow the total,** with the lines just where the rules put them, and less embarrassment
+  never wins fewer. Adding a result to the record of best medals lowers none, and raises no other
+  occasion's (career.stet). Keeping that record in the browser is only tested.
+- **The band refuses a switch only when the rules say so:** before the first note, until a beat
+  after the last switch, in the final chord, or to the tune that it's in. It takes any other, and a
+  refusal changes nothing. Whatever has been played, the final chord is exactly the last bar
+  (performance.stet, ceremony.stet). The page also refuses during a pause and its run-up, which is
+  only tested.
+- **Every ceremony has a smooth route.** A ceremony can't be made without a route whose bridges each
+  last a beat or more. Pressing at any tick of each bridge, by the player's own rules, ends in the
+  right anthem with no embarrassment (ceremony.stet). At each occasion's tempo, the time that it
+  promises for a bridge is at least 0.45 seconds, and 1.3 in the first two (occasion.stet).
+
+The proofs say nothing about a call that panics, or about what the page draws.
+
+## What's checked at run time
+
+That the composer always supplies a sound ceremony isn't proved. Each time that one is made, it's
+checked for a smooth route, bridges as long as the occasion promises, a final chord of one bar, and
+chords that last as long as the tunes. A failure would panic, and a test makes all 5,994.
 
 ## What's only tested
 
-- Every one of those ceremonies can be won with the button alone, and none by one smooth switch.
-- The figures in the table and their total, when a press is refused, the pointer, the bridges, the
-  map, the paper, the saved medals and the address.
-- The band is given the medley's notes once each, and the playback has the same ones. The saved
-  file of one medley is measured for pitch and clipping. No test can say whether it sounds good.
+- Every one of those ceremonies can be won with the button alone, by pressing at the start of each
+  bridge or at its end, and the pointer is right at each tick between. None can be won by one smooth
+  switch.
+- Every address still gives the notes, chords, tempo and countries that it did at first
+  (addresses.tests). Twelve are also read back from the page.
+- The page agrees with a separate model of the rules through fourteen games of taps and pauses, on
+  the lane, the embarrassment, the medals, and each cornet note's pitch, start and length
+  (model.tests).
+- The band keeps each occasion's tempo, stays in step with the map, and plays the same in the
+  playback. A switch late in a note doubles no drumbeat (timing.tests).
+- Two saved files are measured for length, for clipping, and for the tune's note at every tick where
+  no groan covers it. The octave is checked at seven places.
+- The pointer, the bridges, the map, the paper and the saved medals, also with two tabs at once.
+
+The tests of timing listen in the browser's place. The few lines that pass their bookings to the real
+speakers (audio.stet) are tested only for panics, and no test can say whether the band sounds good.
+Sound that has left the browser can't be called back, so if a press comes just as the tunes part, the
+new tune's first note can be late by the output's delay. The notes after that delay are on time.
 
 ## The code
 
