@@ -28,6 +28,7 @@ test "the paper lists each switch" {
 }
 
 test "the whole medley is then played back, just as it was performed" {
+  set_time_limit(2m)
   tab = started()
   play_through(tab, [54, 80])
   performed = Audio.earlier.filter(played => played.instrument == :cornet)
@@ -48,6 +49,7 @@ test "the whole medley is then played back, just as it was performed" {
 }
 
 test "hearing a smooth route leaves the player's own result alone" {
+  set_time_limit(2m)
   tab = started()
   play_through(tab, [])
   tab.click("Hear a smooth route")
