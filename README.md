@@ -88,6 +88,8 @@ chords that last as long as the tunes. A failure would panic, and a test makes a
   playback. A switch late in a note doubles no drumbeat (timing.tests).
 - Two saved files are measured for length, for clipping, and for the tune's note at every tick where
   no groan covers it. The octave is checked at seven places.
+- After every event of a page test, the band has the tunes of the ceremony that's showing, and the
+  page offers no switch in the final chord (game.stet).
 - The pointer, the bridges, the map, the paper and the saved medals, also with two tabs at once.
 
 The tests of timing listen in the browser's place. The few lines that pass their bookings to the real
