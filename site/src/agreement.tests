@@ -1,4 +1,4 @@
-import ./samples { beats }
+import ./samples { Sketch, beats, fitted, pitch_by_tick }
 
 fn three_tunes() -> List<Tune> {
   [
@@ -46,4 +46,40 @@ test "a playback marks the notes that matched before each switch" {
   for (lane, tick) in [(1, 12), (2, 28), (1, 40)] { band.switch_to(lane, tick) }
   expect outline(taken(band)) == [(1, 4, 16), (2, 28, 32)]
   expect taken(band).map(run => run.from) == [0, 1]
+}
+
+type SampleLane = Int where 0 <= it <= 2
+type SampleTick = Int where 0 <= it < 24
+type SampleGame { a: Sketch, b: Sketch, c: Sketch, presses: List<(SampleTick, SampleLane)> }
+
+// Lists the band as it is at first, and after each press.
+fn SampleGame.stages(self) -> List<Performance> {
+  var band = Performance([fitted(@a), fitted(@b), fitted(@c)])
+  var stages: List<Performance> = [band]
+  for (tick, lane) in @presses.sorted() {
+    band.switch_to(lane, tick)
+    stages.push(band)
+  }
+
+  stages
+}
+
+fn sounds_in(note: Note, anthem: Tune) -> Bool {
+  pitch_by_tick(anthem)[note.start..note.end].all(pitch => pitch == note.pitch)
+}
+
+test "a marked note is on both of its ribbons, and no two marks have the same place" (
+  game: SampleGame,
+) {
+  for band in game.stages() {
+    for runs in [chances(band), taken(band)] {
+      for run in runs {
+        expect run.notes.all(note => sounds_in(note, band.tunes[run.from]))
+        expect run.notes.all(note => band.tunes[run.to].notes.has(note))
+      }
+
+      // The ribbons tell their marks apart by this key.
+      expect Set.of(runs.map(run => (run.to, run.start()))).size == runs.size
+    }
+  }
 }
