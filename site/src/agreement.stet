@@ -1,19 +1,30 @@
 // Finds where tunes agree, from their notes alone, and aims the pointer by that.
 import ./embarrassment { smooth_run }
-import ./performance { Performance, page_turn }
+import ./performance { Performance, Switch, page_turn }
 import ./tune { Note, Tune, ticks_per_beat }
 
-// An unbroken run of notes that the lanes `from` and `to` have in common.
-pub data Agreement { from: Int, to: Int, notes: List<Note> } where notes.size > 0
+// An unbroken run of notes that the lanes `from` and `to` have in common. `earlier` counts the
+// notes that matched just before these, while the band was in some other lane.
+pub data Agreement { from: Int, to: Int, notes: List<Note>, earlier: Size = 0 } where notes.size > 0
 
 pub fn Agreement.start(self) -> Int { @notes[0].start }
 
 pub fn Agreement.end(self) -> Int { @notes[@notes.size - 1].end }
 
+pub fn Agreement.matched(self) -> Int { @earlier + @notes.size }
+
 // Returns the first tick at which a switch would go unnoticed, if the run is long enough for that.
-pub fn Agreement.opens(self) -> Int? { @notes.get(smooth_run - 1)?.start }
+pub fn Agreement.opens(self) -> Int? { @notes.get(max(smooth_run - 1 - @earlier, 0))?.start }
 
 pub fn Agreement.is_smooth(self) -> Bool { @opens() is not none }
+
+// Returns the part of a run that comes after the switch which brought the band into `from`.
+fn Agreement.after(self, entry: Switch) -> Agreement {
+  require entry.at < @end()
+
+  notes = @notes.filter(note => note.start >= entry.at)
+  Agreement { ..self, notes, earlier: @matched() - notes.size }
+}
 
 // The final chord is left out, since there's no switching during it.
 fn shared_runs(ours: Tune, theirs: Tune) -> List<List<Note>> {
@@ -66,8 +77,10 @@ pub fn taken(band: Performance) -> List<Agreement> {
   for i, change in band.switches {
     if change.matched == 0 { continue }
     before = band.medley.notes.filter(note => note.end <= change.at)
-    from = band.switches.get(i - 1)?.to else 0
-    found.push(Agreement { from, to: change.to, notes: before[before.size - change.matched..] })
+    entry = band.switches.get(i - 1)
+    notes = before[before.size - change.matched..]
+    run = Agreement { from: entry?.to else 0, to: change.to, notes }
+    found.push(if entry is some(previous) { run.after(previous) } else { run })
   }
 
   found

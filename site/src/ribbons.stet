@@ -25,7 +25,7 @@ pub view Ribbons() {
       for lane, anthem in game.band.tunes key lane { <Ribbon lane={lane} anthem={anthem}/> }
       if game.is_marked {
         for run in game.passages key (run.to, run.start()) {
-          if run.notes.size > 1 { <Passage run={run}/> }
+          if run.matched() > 1 { <Passage run={run}/> }
         }
       }
       <div class="final-chord"><span>"Final chord"</span></div>
@@ -102,7 +102,7 @@ view SharedNotes(run: Agreement, lane: Int) {
         style.--middle={F64(note.start + note.end) / 2.0 - F64(run.start())}
         style.top="{100 * depth(note) / lane_height}%"
       >
-        "{i + 1}"
+        "{run.earlier + i + 1}"
       </b>
     }
   </div>
