@@ -1,5 +1,5 @@
 import test_tabs { css, open_tab, wait }
-import ./playing { Listener, embarrassment, now_playing, started, text_of, wait_ticks }
+import ./playing { Listener, embarrassment, now_playing, started, take_baton, text_of, wait_ticks }
 
 with test_tabs, Audio = Listener {}
 
@@ -41,6 +41,19 @@ test "a press goes where the pointer is, and costs what the button said" {
   wait_ticks(21)
   tab.click(css(".switch"))
   expect now_playing(tab) == "Fjordinary" and embarrassment(tab) == "55"
+}
+
+// Plumbria and Umbrage agree from tick 96 to 112. The note before, in the tune that the band is
+// leaving, happens to be Umbrage's too.
+test "a bridge that begins just after a rough switch is drawn, and the pointer swings to it" {
+  tab = open_tab("/?occasion=trade&no=9")
+  take_baton(tab, tempo: 92)
+  wait_ticks(94, tempo: 92)
+  tab.click("Ribbon of Plumbria")
+  wait_ticks(10, tempo: 92)
+  expect tab.count(css(".bridge.open")) == 1
+  tab.press("space")
+  expect now_playing(tab) == "Umbrage" and embarrassment(tab) == "70"
 }
 
 test "a stray press doesn't leave the right anthem, but an aimed one does" {
