@@ -83,3 +83,35 @@ test "a marked note is on both of its ribbons, and no two marks have the same pl
     }
   }
 }
+
+fn is_smooth_switch(band: Performance, lane: Int, tick: Int) -> Bool {
+  var crossed = copy band
+  crossed.switch_to(lane, tick)
+  crossed.switches.size > band.switches.size and crossed.embarrassment() == band.embarrassment()
+}
+
+fn is_on_line(run: Agreement, tick: Int) -> Bool {
+  run.opens() is some(opens) and opens <= tick < run.end()
+}
+
+// Whether this is the lane that the band last left, and every note since has been that lane's too.
+fn leads_straight_back(band: Performance, lane: Int, tick: Int) -> Bool {
+  latest = band.switches.last() else return false
+  since = band.medley.notes.filter(note => note.end >= latest.at and note.start <= tick)
+  lane == (band.switches.get(band.switches.size - 2)?.to else 0)
+    and since.all(note => band.tunes[lane].notes.has(note))
+}
+
+test "a bridge is on the line just when a switch is smooth, unless it would lead straight back" (
+  game: SampleGame,
+) {
+  for band in game.stages() {
+    ahead = chances(band)
+    for lane in 0..3 {
+      for tick in 0..24 {
+        expect ahead.any(run => run.to == lane and is_on_line(run, tick))
+          == (is_smooth_switch(band, lane, tick) and not leads_straight_back(band, lane, tick))
+      }
+    }
+  }
+}
