@@ -4,8 +4,10 @@ import ./performance { Performance, Switch, page_turn }
 import ./tune { Note, Tune, ticks_per_beat }
 
 // An unbroken run of notes that the lanes `from` and `to` have in common. `earlier` counts the
-// notes that matched just before these, while the band was in some other lane.
-pub data Agreement { from: Int, to: Int, notes: List<Note>, earlier: Size = 0 } where notes.size > 0
+// notes that matched just before these, while the band was in some other lane, and `ready_at` is
+// the first tick at which it can leave `from`.
+pub data Agreement { from: Int, to: Int, notes: List<Note>, earlier: Size = 0, ready_at: Int = 0 }
+  where notes.size > 0
 
 pub fn Agreement.start(self) -> Int { @notes[0].start }
 
@@ -14,16 +16,19 @@ pub fn Agreement.end(self) -> Int { @notes[@notes.size - 1].end }
 pub fn Agreement.matched(self) -> Int { @earlier + @notes.size }
 
 // Returns the first tick at which a switch would go unnoticed, if the run is long enough for that.
-pub fn Agreement.opens(self) -> Int? { @notes.get(max(smooth_run - 1 - @earlier, 0))?.start }
+pub fn Agreement.opens(self) -> Int? {
+  third = try @notes.get(max(smooth_run - 1 - @earlier, 0))
+  max(third.start, @ready_at)
+}
 
 pub fn Agreement.is_smooth(self) -> Bool { @opens() is not none }
 
 // Returns the part of a run that comes after the switch which brought the band into `from`.
 fn Agreement.after(self, entry: Switch) -> Agreement {
-  require entry.at < @end()
+  require entry.at + page_turn < @end()
 
   notes = @notes.filter(note => note.start >= entry.at)
-  Agreement { ..self, notes, earlier: @matched() - notes.size }
+  Agreement { ..self, notes, earlier: @matched() - notes.size, ready_at: entry.at + page_turn }
 }
 
 // The final chord is left out, since there's no switching during it.
@@ -53,8 +58,9 @@ pub fn junctions(tunes: [Tune]) -> List<Agreement> {
   found.filter(run => run.is_smooth()).sorted_by(run => run.end())
 }
 
-// Lists the runs of any length that the band's next switch could use, earliest first. A run that
-// was under way at the last switch is left out, or it would tempt the player straight back.
+// Lists the runs of any length that the band's next switch could use, earliest first. A run with
+// the lane that it has just left is skipped if it was under way then, or it would tempt the player
+// straight back.
 pub fn chances(band: Performance) -> List<Agreement> {
   var found = List<Agreement>()
   for to, other in band.tunes {
@@ -65,7 +71,11 @@ pub fn chances(band: Performance) -> List<Agreement> {
   }
 
   if band.switches.last() is some(latest) {
-    found.retain(run => run.start() >= latest.at and run.end() > latest.at + page_turn)
+    left = lane_before(band, band.switches.size - 1)
+    found = found
+      .filter(run => run.end() > latest.at + page_turn)
+      .filter(run => run.to != left or run.start() >= latest.at)
+      .map(run => run.after(latest))
   }
 
   found.sorted_by(run => run.end())
@@ -77,14 +87,16 @@ pub fn taken(band: Performance) -> List<Agreement> {
   for i, change in band.switches {
     if change.matched == 0 { continue }
     before = band.medley.notes.filter(note => note.end <= change.at)
-    entry = band.switches.get(i - 1)
     notes = before[before.size - change.matched..]
-    run = Agreement { from: entry?.to else 0, to: change.to, notes }
-    found.push(if entry is some(previous) { run.after(previous) } else { run })
+    run = Agreement { from: lane_before(band, i), to: change.to, notes }
+    found.push(if band.switches.get(i - 1) is some(entry) { run.after(entry) } else { run })
   }
 
   found
 }
+
+// Returns the lane that the band was in before the switch at this position.
+fn lane_before(band: Performance, switch: Int) -> Int { band.switches.get(switch - 1)?.to else 0 }
 
 // The pointer stays this long after a chance has gone, so that a late press at least goes to the
 // tune that the player meant.

@@ -70,7 +70,7 @@ test "a switch on a bridge is smooth, however the band got there" (
       var crossed = copy band
       crossed.switch_to(run.to, tick)
       expect crossed.embarrassment() == band.embarrassment()
-      expect crossed.lane() == run.to or not band.can_switch(tick)
+      expect crossed.lane() == run.to
     }
   }
 }
