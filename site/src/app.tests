@@ -56,6 +56,20 @@ test "a bridge that begins just after a rough switch is drawn, and the pointer s
   expect now_playing(tab) == "Umbrage" and embarrassment(tab) == "70"
 }
 
+// After this jump, a bridge to Insomnia Minor ends at tick 192, and one to Flamingola opens at 195.
+test "the pointer doesn't linger on a bridge that's gone while another is on the line" {
+  tab = open_tab("/?occasion=state&no=150")
+  tab.set_frame_rate(20)
+  tab.click("Take the baton")
+  wait_ticks(16 + 176, tempo: 100)
+  wait(75ms)  // This is half a tick.
+  tab.click("Ribbon of Borschtia")
+  wait_ticks(19, tempo: 100)
+  expect tab.count(css(".bridge.open")) == 1
+  tab.press("space")
+  expect now_playing(tab) == "Flamingola" and embarrassment(tab) == "70"
+}
+
 test "a stray press doesn't leave the right anthem, but an aimed one does" {
   tab = started()
   tab.click("Ribbon of Fjordinary")
