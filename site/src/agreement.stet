@@ -23,6 +23,10 @@ pub fn Agreement.opens(self) -> Int? {
 
 pub fn Agreement.is_smooth(self) -> Bool { @opens() is not none }
 
+pub fn Agreement.is_open(self, tick: Int) -> Bool {
+  @opens() is some(opens) and opens <= tick < @end()
+}
+
 // Returns the part of a run that comes after the switch which brought the band into `from`.
 fn Agreement.after(self, entry: Switch) -> Agreement {
   require entry.at + page_turn < @end()
@@ -106,6 +110,11 @@ const linger = ticks_per_beat
 // smooth switch, whether or not it leads anywhere, or failing that the right anthem. Once the band
 // is in the right anthem the pointer is put away, so that a stray press can't spoil things.
 pub fn suggested_lane(band: Performance, ahead: [Agreement], tick: Int) -> Int? {
+  // While any bridge is on the line, the pointer is on one that is.
+  claim if not band.has_arrived() and ahead.any(run => run.is_open(tick)) {
+    ahead.any(run => run.is_open(tick) and result == run.to)
+  }
+
   goal = band.tunes.size - 1
   if band.lane() == goal { return none }
   ahead.first_where(run => run.is_smooth() and tick < run.end() + linger)?.to else goal

@@ -90,10 +90,6 @@ fn is_smooth_switch(band: Performance, lane: Int, tick: Int) -> Bool {
   crossed.switches.size > band.switches.size and crossed.embarrassment() == band.embarrassment()
 }
 
-fn is_on_line(run: Agreement, tick: Int) -> Bool {
-  run.opens() is some(opens) and opens <= tick < run.end()
-}
-
 // Whether this is the lane that the band last left, and every note since has been that lane's too.
 fn leads_straight_back(band: Performance, lane: Int, tick: Int) -> Bool {
   latest = band.switches.last() else return false
@@ -109,7 +105,7 @@ test "a bridge is on the line just when a switch is smooth, unless it would lead
     ahead = chances(band)
     for lane in 0..3 {
       for tick in 0..24 {
-        expect ahead.any(run => run.to == lane and is_on_line(run, tick))
+        expect ahead.any(run => run.to == lane and run.is_open(tick))
           == (is_smooth_switch(band, lane, tick) and not leads_straight_back(band, lane, tick))
       }
     }

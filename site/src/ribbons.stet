@@ -72,7 +72,7 @@ view Passage(run: Agreement) {
     <div
       class="bridge"
       class.upward={run.to < run.from}
-      class.open={opens <= game.tick < run.end()}
+      class.open={run.is_open(game.tick)}
       style.--start={opens}
       style.--end={run.end()}
       style.--lane={min(run.from, run.to)}
