@@ -117,5 +117,6 @@ pub fn suggested_lane(band: Performance, ahead: [Agreement], tick: Int) -> Int? 
 
   goal = band.tunes.size - 1
   if band.lane() == goal { return none }
+  if ahead.first_where(run => run.is_open(tick)) is some(bridge) { return bridge.to }
   ahead.first_where(run => run.is_smooth() and tick < run.end() + linger)?.to else goal
 }
