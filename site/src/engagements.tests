@@ -25,6 +25,20 @@ test "the best result is kept, and the next visit moves on" {
   expect text_of(tab, ".dateline").contains("Trade Mission")
 }
 
+test "a player who moves on during the final chord keeps the medals" {
+  tab = started()
+  for ticks in [54, 26] {
+    wait_ticks(ticks)
+    tab.press("space")
+  }
+
+  wait_ticks(32)
+  expect tab.count(css(".confetti")) > 0
+  tab.click("Engagements")
+  tab.click(css(".diary button:nth-child(2)"))
+  expect medals_listed(tab) == "3 of 3 medals, 0 of 3 medals"
+}
+
 test "two tabs that play at once keep each other's medals" {
   set_time_limit(2m)
   (ours, theirs) = (open_tab("/"), open_tab("/?occasion=trade&no=1"))
