@@ -39,6 +39,13 @@ test "a player who moves on during the final chord keeps the medals" {
   expect medals_listed(tab) == "3 of 3 medals, 0 of 3 medals"
 }
 
+test "a ceremony that's given up before the final chord wins nothing" {
+  tab = started()
+  tab.click("Ribbon of Fjordinary")
+  wait_ticks(111)
+  expect medals_listed(tab) == "0 of 3 medals, 0 of 3 medals"
+}
+
 test "two tabs that play at once keep each other's medals" {
   set_time_limit(2m)
   (ours, theirs) = (open_tab("/"), open_tab("/?occasion=trade&no=1"))

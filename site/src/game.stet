@@ -58,6 +58,9 @@ pub live pointer = pointed_lane()
 tested claim @attempt.tunes == @today.ceremony.tunes
 tested claim not (@can_switch and @is_final_chord)
 
+// Once the result can't change, the player has its medals, whatever they do next.
+tested claim if @is_final_chord { career.best(@today.occasion) >= @attempt.verdict().medals }
+
 fn pointed_lane() -> Int? {
   if @is_over { return none }
   if @aim is none { suggested_lane(@band, @passages, @tick) } else { @aim }
