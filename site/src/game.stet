@@ -169,19 +169,20 @@ task keep_time {
     // If the page stalls, the band waits for it, so that no chance slips by unseen.
     seconds = min(now - last_frame, 250.0) / 1000.0
     last_frame = now
-    @position = min(@position + seconds / @today.occasion.seconds_per_tick(), F64(@length))
-    speaker.follow(@sounds, @position)
-    if @tick == @length { reach_end() }
+    advance(seconds)
   }
 }
 
+fn advance(seconds: F64) {
+  was_undecided = @phase == :performing and not @is_final_chord
+  @position = min(@position + seconds / @today.occasion.seconds_per_tick(), F64(@length))
+  if was_undecided and @is_final_chord { career.award(@today.occasion, @verdict.medals) }
+  speaker.follow(@sounds, @position)
+  if @tick == @length { reach_end() }
+}
+
 fn reach_end() {
-  if @phase == :performing {
-    career.award(@today.occasion, @verdict.medals)
-    replay()
-  } else {
-    @phase = :finished
-  }
+  if @phase == :performing { replay() } else { @phase = :finished }
 }
 
 task pause_when_hidden {
