@@ -139,6 +139,20 @@ test "a press at the end of a bridge is heard in time, and the old tune's next n
   expect spans(notes) == [(0, 1429), (1429, 2143), (2143, 2857)]
 }
 
+test "a note that a last-moment press makes late still ends on time"
+    with Audio = Listener { delay: 0.2 } {
+  tab = started()
+  wait_ticks(63)
+  tab.press("space")
+  wait_ticks(10)
+
+  // The old tune's next note has left the browser, so it sounds until the new one can take over.
+  notes = part(Audio.aloud, :cornet).filter(one => 56 <= one.played.start <= 68)
+  expect notes.map(one => one.played.height) == [7, 7, 0, 0]
+  expect spans(notes)[2].0 == spans(notes)[1].1
+  expect spans(notes)[2].1 == 2143 and spans(notes)[3] == (2143, 2857)
+}
+
 // Each of these frames moves the band on by a quarter of a second, which is 1.4 ticks.
 test "when the page stalls the band waits, so a bridge can't slip by unseen" {
   tab = started()
