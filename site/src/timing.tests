@@ -1,4 +1,5 @@
 // When the page's sounds reach the ear. The answers here are worked out by hand.
+import random
 import test_tabs { css, open_tab, wait }
 import ./arrangement { Instrument }
 import ./audio { Audio }
@@ -151,6 +152,27 @@ test "a note that a last-moment press makes late still ends on time"
   expect notes.map(one => one.played.height) == [7, 7, 0, 0]
   expect spans(notes)[2].0 == spans(notes)[1].1
   expect spans(notes)[2].1 == 2143 and spans(notes)[3] == (2143, 2857)
+}
+
+test "the cornets never play two notes at once, whenever the player taps or pauses"
+    with Audio = Listener { delay: 0.2 } {
+  set_time_limit(2m)
+  var rng = random.new(each(1..=4))
+  tab = started()
+  for _ in 0..30 {
+    wait(1ms * rng.between(100, 1200))
+    if rng.chance(0.25) {
+      tab.press("escape")
+      wait(1s)
+      tab.click("Play on")
+    } else {
+      tab.click("Ribbon of {["Flamingola", "Turnipstan", "Fjordinary"][rng.below(3)]}")
+    }
+  }
+
+  notes = spans(part(Audio.aloud, :cornet))
+  expect notes.size > 20
+  for i in 1..notes.size { expect notes[i - 1].1 <= notes[i].0 }
 }
 
 // Each of these frames moves the band on by a quarter of a second, which is 1.4 ticks.
