@@ -9,7 +9,9 @@ pub port Audio {
 
   // Returns the time of what's reaching the ear just now, or none while nothing can be played.
   clock() -> F64?
-  play(played: Sound, at: F64, seconds_per_tick: F64)
+
+  // If it's too late for `at`, the sound starts as soon as it can, and still ends at `until`.
+  play(played: Sound, at: F64, until: F64)
 
   // These silence one sound and all of them, whether they've begun or not.
   call_off(played: Sound)
@@ -47,10 +49,10 @@ pub BrowserAudio is Audio {
     context.current_time - delay
   }
 
-  fn play(self, played: Sound, at: F64, seconds_per_tick: F64) {
+  fn play(self, played: Sound, at: F64, until: F64) {
     Output { context, band } = audio.output else return
     now = context.current_time
-    control = band.play(played, max(at, now), seconds_per_tick)
+    control = band.play(played, max(at, now), until)
     audio.bookings.retain(booking => booking.at > now - longest_ring)
     audio.bookings.push(Booking { played, at, control })
   }

@@ -61,16 +61,16 @@ fn Spell.expect_heard(self, medley: [Note], last: Int) {
     == notes.map(note => (note.start, note.end - note.start, scale[note.pitch + 1]))
 
   // The band sets off at the next frame, and a note on the very first tick waits for one more.
+  // Every other start, and every end, keeps exactly the same time.
   var lags = List<F64>()
   for i, note in notes {
     lag = heard[i].at - @began - F64(note.start - @first) * seconds_a_tick
     expect -0.001 < lag < 2.0 * frame_time + 0.001
     if note.start > @first { lags.push(lag) }
-    expect (heard[i].until - heard[i].at - F64(note.end - note.start) * seconds_a_tick).abs()
-      < 0.001
+    lags.push(heard[i].until - @began - F64(note.end - @first) * seconds_a_tick)
   }
 
-  expect lags.all(lag => (lag - lags[0]).abs() < 0.001)
+  expect lags.all(lag => -0.001 < lag < frame_time + 0.001 and (lag - lags[0]).abs() < 0.001)
 }
 
 type Move = tap(lane: Int) | rest

@@ -32,14 +32,10 @@ pub Listener is Audio {
   }
 
   // As in a browser, nothing can change what's already on its way to the ear.
-  fn play(edit self, played: Sound, at: F64, seconds_per_tick: F64) {
+  fn play(edit self, played: Sound, at: F64, until: F64) {
     start = max(at, seconds_now() + @delay)
     @heard.push(played)
-    @aloud.push(Sounding {
-      played,
-      at: start,
-      until: start + F64(played.length) * seconds_per_tick,
-    })
+    @aloud.push(Sounding { played, at: start, until: max(start, until) })
   }
 
   fn call_off(edit self, played: Sound) {

@@ -33,8 +33,8 @@ fn record_take(sounds: [Sound], first: Int, seconds_per_tick: F64) -> List<F32> 
   studio = OfflineAudioContext(1, size, samples_per_second)
   band = Synthesizer(studio)
   for played in sounds.filter(due => first <= due.start < first + ticks_per_take) {
-    tick = ticks_of_warm_up + played.start - first
-    _ = band.play(played, F64(tick) * seconds_per_tick, seconds_per_tick)
+    at = F64(ticks_of_warm_up + played.start - first) * seconds_per_tick
+    _ = band.play(played, at, at + F64(played.length) * seconds_per_tick)
   }
 
   samples = (await studio.start_rendering()).get_channel_data(0).list()

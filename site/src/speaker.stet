@@ -29,7 +29,9 @@ pub fn revise(before: [Sound], after: [Sound], from: Int) {
 
 fn play_aloud(due: [(Sound, F64)]) {
   if due.is_empty() or @is_muted or Audio.clock() is none { return }
-  for (played, at) in due { Audio.play(played, at, @schedule.seconds_per_tick) }
+  for (played, at) in due {
+    Audio.play(played, at, at + F64(played.length) * @schedule.seconds_per_tick)
+  }
 }
 
 pub fn hush() { Audio.hush() }

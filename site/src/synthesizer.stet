@@ -9,6 +9,9 @@ const keynote_hertz = 311.13
 // `brightness` is how many harmonics get through, and `attack` is in seconds.
 type Brass { volume: F64, brightness: F64, attack: F64 }
 
+// A note begins to fade this many seconds before its end.
+const release = 0.04
+
 const cornet = Brass { volume: 0.17, brightness: 6.0, attack: 0.025 }
 const euphonium = Brass { volume: 0.08, brightness: 3.5, attack: 0.04 }
 const horn = Brass { volume: 0.05, brightness: 3.5, attack: 0.03 }
@@ -27,10 +30,10 @@ pub fn Synthesizer.new(context: BaseAudioContext) -> Synthesizer {
   Synthesizer { context, mixer, noise: noise_buffer(context) }
 }
 
-// Books a sound, and returns its volume control, by which it can be called off.
-pub fn Synthesizer.play(self, played: Sound, at: F64, seconds_per_tick: F64) -> GainNode {
+// Books a sound, and returns its volume control, by which it can be called off. Brass stops at
+// `end`, and what's struck rings for as long as it does.
+pub fn Synthesizer.play(self, played: Sound, at: F64, end: F64) -> GainNode {
   hertz = keynote_hertz * 2.0.pow(F64(played.height) / 12.0)
-  end = at + F64(played.length) * seconds_per_tick
   voice = match played.instrument {
     :cornet => @blow(cornet, hertz, at, end)
     :euphonium => @blow(euphonium, hertz, at, end)
@@ -58,6 +61,9 @@ fn Synthesizer.blow(
   end: F64,
   sag_cents: F64 = 0.0,
 ) -> GainNode {
+  // A late note with no time to speak is left out, since its swell would undo its fade.
+  if end - release <= at + brass.attack { return GainNode(@context) }
+
   bore = BiquadFilterNode(@context, type: :lowpass, q: 1.5)
   bore.frequency.set_value_at_time(hertz, at)
   bore.frequency.linear_ramp_to_value_at_time(
@@ -79,7 +85,7 @@ fn Synthesizer.blow(
   breath.gain.set_value_at_time(0, at)
   breath.gain.linear_ramp_to_value_at_time(brass.volume, at + brass.attack)
   breath.gain.set_target_at_time(brass.volume * 0.8, at + brass.attack, 0.1)
-  breath.gain.set_target_at_time(0, end - 0.04, 0.02)
+  breath.gain.set_target_at_time(0, end - release, 0.02)
   bore.connect(breath)
   breath
 }
