@@ -1,0 +1,120 @@
+#!/usr/bin/env python3
+"""Listens to what the built page gives the speakers, through Chromium's own Web Audio.
+
+The page tests put a listener in place of audio.stet, so this is what tests that file.
+"""
+import array, http.server, json, math, os, pathlib, queue, shutil, signal, subprocess, tempfile
+import threading
+
+SITE = pathlib.Path(os.environ["SITE"])
+SAMPLES_PER_SECOND = 22050
+SECONDS_PER_TICK = 15 / 84
+DELAY = 0.2
+
+# Each game has one key press. The first ceremony's first bridge ends at tick 64, whose sounds are
+# booked at 62.3 and leave the browser at 62.9.
+MOVES = {
+    "early": {"tick": 58, "key": " "},
+    "booked": {"tick": 62.5, "key": " "},
+    "late": {"tick": 63.7, "key": " "},
+    "paused": {"tick": 58, "key": "Escape"},
+}
+
+moves = list(MOVES.values())
+recordings = queue.Queue()
+
+
+class Recording:
+    def __init__(self, origin, data):
+        self.origin = origin
+        self.samples = array.array("f", data)
+
+    def between(self, first, last):
+        """Returns the samples that reach the ear while the ribbons go from one tick to another."""
+        start, end = (self.origin + tick * SECONDS_PER_TICK - DELAY for tick in (first, last))
+        return self.samples[round(start * SAMPLES_PER_SECOND) : round(end * SAMPLES_PER_SECOND)]
+
+
+class Handler(http.server.SimpleHTTPRequestHandler):
+    def __init__(self, *args):
+        super().__init__(*args, directory=SITE)
+
+    def reply(self, kind, text):
+        self.send_response(200)
+        self.send_header("content-type", kind)
+        self.end_headers()
+        self.wfile.write(text.encode())
+
+    def do_GET(self):
+        path = self.path.split("?")[0]
+        if path == "/":
+            page = (SITE / "index.html").read_text()
+            script = '<script src="/test.js"></script>'
+            self.reply("text/html", page.replace("<title>", script + "<title>"))
+        elif path == "/test.js":
+            self.reply("text/javascript", pathlib.Path(__file__).with_suffix(".js").read_text())
+        elif path == "/move":
+            self.reply("application/json", json.dumps(moves.pop(0) if moves else None))
+        else:
+            super().do_GET()
+
+    def do_POST(self):
+        data = self.rfile.read(int(self.headers["content-length"]))
+        recordings.put(Recording(float(self.path.split("?")[1]), data))
+        self.reply("text/plain", "")
+
+    def log_message(self, *args):
+        pass
+
+
+def record():
+    server = http.server.ThreadingHTTPServer(("127.0.0.1", 0), Handler)
+    threading.Thread(target=server.serve_forever, daemon=True).start()
+    program = os.environ.get("CHROME_PATH") or shutil.which("chromium") or "google-chrome"
+    with tempfile.TemporaryDirectory(ignore_cleanup_errors=True) as profile:
+        address = f"http://127.0.0.1:{server.server_port}/?occasion=courtesy&no=1"
+        flags = ["--headless", "--disable-gpu", f"--user-data-dir={profile}"]
+        if os.geteuid() == 0:
+            flags.append("--no-sandbox")  # Chromium won't start as root with its sandbox.
+        browser = subprocess.Popen(
+            [program, *flags, address],
+            stdout=subprocess.DEVNULL, stderr=subprocess.DEVNULL, start_new_session=True,
+        )
+        try:
+            return [recordings.get(timeout=120) for _ in MOVES]
+        finally:
+            os.killpg(browser.pid, signal.SIGKILL)
+            browser.wait()
+
+
+def loudness(samples):
+    return math.sqrt(sum(sample * sample for sample in samples) / len(samples))
+
+
+def difference(ours, theirs, first, last):
+    """Measures how two recordings differ, as a share of how loud the second is."""
+    pairs = zip(ours.between(first, last), theirs.between(first, last))
+    return loudness([a - b for a, b in pairs]) / loudness(theirs.between(first, last))
+
+
+def expect(title, figure, low, high):
+    print(f"{title}: {figure:.3f}")
+    assert low <= figure <= high, f"that should be from {low} to {high}"
+
+
+early, booked, late, paused = record()
+
+# The count-in's second drumbeat has only the echo of the first before it.
+before, after = loudness(early.between(-12.1, -12)), loudness(early.between(-12, -11.9))
+expect("a drumbeat reaches the ear as the ribbons get to it", before / after, 0, 0.1)
+
+expect("a note that's called off is never heard", difference(booked, early, 56, 72), 0, 0.001)
+
+heard = loudness(late.between(65.5, 68)) / loudness(early.between(65.5, 68))
+expect("a late note is played", heard, 0.8, 1.2)
+
+# What's left is the echo, which is that of a different start to the note.
+expect("a late note ends on time", difference(late, early, 68.5, 69), 0, 0.3)
+
+echo = loudness(paused.between(60, 68)) / loudness(early.between(60, 68))
+expect("a pause leaves only the echo", echo, 0, 0.15)
