@@ -14,6 +14,7 @@ test "the cornets play the medley, and the rhythm section carries on regardless"
   var band = two_tunes()
   band.switch_to(1, 0)
   expect part(band, :cornet) == [(0, 4, 0), (4, 4, 7), (8, 8, 11), (16, 16, 12)]
+  expect part(band, :euphonium) == [(0, 4, -12), (4, 4, -5), (8, 8, -1), (16, 16, 0)]
   expect part(band, :tuba) == [(0, 4, -24), (8, 4, -17), (16, 16, -24)]
   expect part(band, :snare) == part(two_tunes(), :snare)
 }

@@ -20,6 +20,9 @@ pub fn Timetable.book(edit self, sounds: [Sound], position: F64, now: F64) -> Li
   claim result.map(entry => entry.0)
     == sounds.filter(due => old @next_tick <= due.start < @next_tick)
 
+  // And it never stops short of the lookahead.
+  claim not (F64(@next_tick) < position + lookahead / @seconds_per_tick)
+
   // Both clocks jitter, and following that would make the band's rhythm uneven.
   measured = now - position * @seconds_per_tick
   origin = if @origin is some(kept) and (kept - measured).abs() < tolerated_drift {
