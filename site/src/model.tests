@@ -53,9 +53,10 @@ fn Spell.reach(self, tick: Int) {
 // The cornet has to have played just the medley's notes from `first` to `last`, each in its time.
 fn Spell.expect_heard(self, medley: [Note], last: Int) {
   notes = medley.filter(note => @first <= note.start <= last)
-  heard = Audio.aloud.filter(
+  var heard = Audio.aloud.filter(
     one => one.played.instrument == :cornet and @began <= one.at <= seconds_now()
   )
+  heard.sort_with((a, b) => a.at < b.at)
   scale = [-1, 0, 2, 4, 5, 7, 9, 11, 12, 14, 16]
   expect heard.map(one => (one.played.start, one.played.length, one.played.height))
     == notes.map(note => (note.start, note.end - note.start, scale[note.pitch + 1]))
@@ -118,10 +119,11 @@ fn play_beside_model(number: Number, moves: [(Int, Move)]) {
   expect tab.name_of(css(".score .medals")) == "{model.medals()} of 3 medals"
 }
 
-// A game takes seconds to run, so there's a dozen, and not the 200 that parameters would bring.
+// A game takes seconds to run, so there are thirteen, and not the 200 that parameters would bring.
+// In game 102, a switch books a note after one that sounds later.
 test "the page follows the rules, whenever the player taps or pauses" {
   set_time_limit(2m)
-  var rng = random.new(each(1..=12))
+  var rng = random.new(each(1, 2, 3, 4, 5, 6, 7, 8, 9, 10, 11, 12, 102))
   count = rng.between(2, 16)
   moves = List.filled_by(count, _ => {
     (rng.below(300 / count), if rng.chance(0.3) { Move.rest } else { Move.tap(rng.below(3)) })
