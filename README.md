@@ -7,10 +7,25 @@ read what the evening paper made of it while you hear your medley, which you can
 The page composes its own anthems and synthesizes its own sound. It's written in Stet, whose pages
 are experimental, and has only been tried in Chromium.
 
-    stet run --watch    # serves the page, and prints its address
-    stet test           # some of the tests need Chromium
+    stet run --watch     # serves the page, and prints its address
+    stet test --scripts  # some of the tests need Chromium, and the script needs Python too
     stet prove
-    stet release        # writes the site to site/dist
+    stet release         # writes the site to site/dist
+
+## Questions for the owner
+
+- **Should it count to arrive just as the final chord begins?** It does now, so a band can win
+  having played only that chord after its last switch. In about half of the Courtesy Calls, and a
+  few summits, the route's last bridge runs right up to the chord. Asking for a bar of the right
+  anthem would need new ceremonies, with new addresses.
+- **Should one rough jump straight to the right anthem win a medal?** It costs 70 at most, so it
+  always does, and the page then offers the next occasion. The alternative is to ask for at least
+  one anthem in between.
+- **Should the band come back in the middle of a note?** After a pause it waits for the next note
+  to begin, and after Mute for the next that's more than 0.3 seconds off. That can leave the rest of
+  the final chord silent.
+- **Should a medley be kept?** It's gone after a reload or at the next ceremony, with no warning,
+  unless it was saved as a file. Only medals are kept.
 
 ## How to play
 
@@ -29,14 +44,19 @@ When you press, the band finishes its note and goes on from the same place in th
 then needs a beat before it can switch again. There's no switching once the final chord has begun.
 
 Embarrassment depends on how many notes in a row matched, going back from the one that was sounding.
-A note matches if the band played it, and the other tune has the same pitch and length at that moment.
+A note matches if the band played it, and the other tune has the same pitch and length at that
+moment.
 
 | Notes matched | 0 | 1 | 2 | 3 or more |
 |-|-|-|-|-|
 | Embarrassment | 70 | 40 | 15 | 0 |
 
 Ending in the right anthem wins three medals with no embarrassment, two with less than 40, and one
-with less than 100.
+with less than 100. They're awarded as the final chord begins.
+
+Where bridges are marked, one is on the line just when a switch along it would be smooth. The way
+straight back to the tune that the band has just left isn't offered, though it's smooth for as long
+as the two go on agreeing.
 
 Each bridge on a ceremony's smooth route stays open for a beat or more, and for two beats in the
 first two occasions. After a pause the band takes a run-up of two beats, in which it can't be
@@ -47,9 +67,9 @@ switched. An address always means the same ceremony.
 - **Switching never adds or drops a beat.** After any switches, the medley is exactly as long as
   each tune, with no gap or overlap. Notes that have begun stay as they were, and the rest are the
   new tune's, at their own ticks (tune.stet, performance.stet). The score gives the cornets just
-  those notes (arrangement.stet). Each frame books the score from where the last one stopped, and a
-  switch rebooks only what differs (timetable.stet). The proofs stop at ticks, so the moments at
-  which notes sound, and how high, are only tested.
+  those notes (arrangement.stet). Each frame books the score from where the last one stopped to a
+  little way ahead, and a switch rebooks only what differs (timetable.stet). The proofs stop at
+  ticks, so the moments at which notes sound, how high, and the rest of the band are only tested.
 - **Embarrassment follows the match.** A switch records exactly the unbroken run of matching notes
   before it. The total is the sum of the table's prices for those runs, and never goes down
   (performance.stet, embarrassment.stet).
@@ -65,6 +85,9 @@ switched. An address always means the same ceremony.
   last a beat or more. Pressing at any tick of each bridge, by the player's own rules, ends in the
   right anthem with no embarrassment (ceremony.stet). At each occasion's tempo, the time that it
   promises for a bridge is at least 0.45 seconds, and 1.3 in the first two (occasion.stet).
+- **While any bridge is on the line, the pointer is on one that is,** in a performance, unless the
+  player has moved it or the band is in the right anthem (agreement.stet). Finding the bridges is
+  only tested.
 
 The proofs say nothing about a call that panics, or about what the page draws.
 
@@ -81,21 +104,28 @@ chords that last as long as the tunes. A failure would panic, and a test makes a
   switch.
 - Every address still gives the notes, chords, tempo and countries that it did at first
   (addresses.tests). Twelve are also read back from the page.
-- The page agrees with a separate model of the rules through fourteen games of taps and pauses, on
+- The page agrees with a separate model of the rules through fifteen games of taps and pauses, on
   the lane, the embarrassment, the medals, and each cornet note's pitch, start and length
   (model.tests).
 - The band keeps each occasion's tempo, stays in step with the map, and plays the same in the
-  playback. A switch late in a note doubles no drumbeat (timing.tests).
+  playback. A switch late in a note doubles no drumbeat, and a note that starts late doesn't run
+  into the next (timing.tests).
+- In Chromium's own audio, a drumbeat allows for the headphones' delay, a note that's called off
+  isn't heard, a late one ends on time, and a pause leaves only the echo (test/speakers.py).
+- In generated games, the bridges are just the smooth switches, and every marked note is on both of
+  its ribbons (agreement.tests).
 - Two saved files are measured for length, for clipping, and for the tune's note at every tick where
   no groan covers it. The octave is checked at seven places.
-- After every event of a page test, the band has the tunes of the ceremony that's showing, and the
-  page offers no switch in the final chord (game.stet).
-- The pointer, the bridges, the map, the paper and the saved medals, also with two tabs at once.
+- After every event of a page test, the band has the tunes of the ceremony that's showing. In the
+  final chord the page offers no switch, and the medals are in the record (game.stet).
+- Where the pointer waits between bridges, the map, the paper and the saved medals, also with two
+  tabs at once.
 
-The tests of timing listen in the browser's place. The few lines that pass their bookings to the real
-speakers (audio.stet) are tested only for panics, and no test can say whether the band sounds good.
-Sound that has left the browser can't be called back, so if a press comes just as the tunes part, the
-new tune's first note can be late by the output's delay. The notes after that delay are on time.
+The tests of timing listen in the browser's place, and the script gives Chromium's audio a clock of
+its own. So no test uses real speakers, and none can say whether the band sounds good. Sound that
+has left the browser can't be called back, so if a press comes just as the tunes part, the old tune
+can go on for as long as the output's delay. That time comes off the start of the new tune. The
+first sounds after a start or a pause can be late by as much.
 
 ## The code
 
