@@ -12,21 +12,6 @@ are experimental, and has only been tried in Chromium.
     stet prove
     stet release         # writes the site to site/dist
 
-## Questions for the owner
-
-- **Should it count to arrive just as the final chord begins?** It does now, so a band can win
-  having played only that chord after its last switch. In about half of the Courtesy Calls, and a
-  few summits, the route's last bridge runs right up to the chord. Asking for a bar of the right
-  anthem would need new ceremonies, with new addresses.
-- **Should one rough jump straight to the right anthem win a medal?** It costs 70 at most, so it
-  always does, and the page then offers the next occasion. The alternative is to ask for at least
-  one anthem in between.
-- **Should the band come back in the middle of a note?** After a pause it waits for the next note
-  to begin, and after Mute for the next that's more than 0.3 seconds off. That can leave the rest of
-  the final chord silent.
-- **Should a medley be kept?** It's gone after a reload or at the next ceremony, with no warning,
-  unless it was saved as a file. Only medals are kept.
-
 ## How to play
 
 - **Space**, or the big button, switches to the ribbon that the pointer is on. Press while a gold
@@ -36,7 +21,8 @@ are experimental, and has only been tried in Chromium.
 - **Escape** pauses.
 
 There are six occasions, with 999 ceremonies each. Once you've begun one, the page's address names
-it, so you can send it to a friend. Your best medals are kept in the browser.
+it, so you can send it to a friend. Your best medals are kept in the browser. A medley isn't
+kept, unless it's saved as a file.
 
 ## The rules
 
@@ -52,15 +38,33 @@ moment.
 | Embarrassment | 70 | 40 | 15 | 0 |
 
 Ending in the right anthem wins three medals with no embarrassment, two with less than 40, and one
-with less than 100. They're awarded as the final chord begins.
+with less than 100. They're awarded as the final chord begins, and arriving just then counts. One
+rough jump to the right anthem still wins what its embarrassment earns.
 
 Where bridges are marked, one is on the line just when a switch along it would be smooth. The way
 straight back to the tune that the band has just left isn't offered, though it's smooth for as long
 as the two go on agreeing.
 
+At Midnight Arrival the map shows its bridges during the briefing. From the moment that the band
+starts until the ceremony ends, paused or not, neither the map nor the ribbons have any.
+
 Each bridge on a ceremony's smooth route stays open for a beat or more, and for two beats in the
 first two occasions. After a pause the band takes a run-up of two beats, in which it can't be
 switched. An address always means the same ceremony.
+
+Nothing is played while the game is paused or muted. When sound comes back, in a performance or a
+playback, the player hears what an unbroken performance would be playing, in time, with nothing
+doubled. Every brass note that's under way comes in at once, at its own pitch, and ends on time,
+unless too little of it is left to speak. Drums, cymbals and bells whose moment has passed aren't
+struck, and everything that starts later is played once. A note can start late by the output's delay.
+
+At 360 by 640, 390 by 800, 844 by 390 and 1366 by 620, the big button and the whole map are always in
+view, without scrolling the page. The briefing and the paper scroll inside themselves if they have
+to, and the paper opens with its headline and medals showing. It can be put aside and brought back
+while the music goes on.
+
+Pausing, muting and putting the paper aside never change the medley, its embarrassment or its saved
+file.
 
 ## What's proved
 
