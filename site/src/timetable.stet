@@ -20,6 +20,16 @@ pub fn Timetable.book(edit self, sounds: [Sound], position: F64, now: F64) -> Li
   claim result.map(entry => entry.0)
     == sounds.filter(due => old @next_tick <= due.start < @next_tick)
 
+  // When nothing has been booked yet, no brass note that's under way is left out.
+  claim if old @origin is none {
+    every due in sounds {
+      is_brass = due.instrument is :cornet | :euphonium | :horn | :tuba | :groan
+      if is_brass and due.start < old @next_tick and position < F64(due.start + due.length) {
+        result.any(entry => entry.0 == due)
+      }
+    }
+  }
+
   // And it never stops short of the lookahead.
   claim not (F64(@next_tick) < position + lookahead / @seconds_per_tick)
 
