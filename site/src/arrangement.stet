@@ -11,6 +11,9 @@ pub const count_in = -ticks_per_bar
 // A `groan` is a trombone that slides off its note.
 pub type Instrument = cornet | euphonium | horn | tuba | groan | bell | snare | bass_drum | cymbal
 
+// Brass is blown for as long as its note lasts, and the rest are struck.
+pub fn Instrument.is_brass(self) -> Bool { self is :cornet | :euphonium | :horn | :tuba | :groan }
+
 // `start` and `length` are in ticks, and `height` is in semitones above the keynote.
 pub data Sound { instrument: Instrument, start: Int, length: Int, height: Int }
 

@@ -13,9 +13,10 @@ pub port Audio {
   // If it's too late for `at`, the sound starts as soon as it can, and still ends at `until`.
   play(played: Sound, at: F64, until: F64)
 
-  // These silence one sound and all of them, whether they've begun or not.
+  // These silence one sound and all of them, whether they've begun or not. What has left the
+  // browser can't be called back, so `hush` returns the time at which the silence reaches the ear.
   call_off(played: Sound)
-  hush()
+  hush() -> F64
 }
 
 type Output { context: AudioContext, band: Synthesizer }
@@ -63,8 +64,10 @@ pub BrowserAudio is Audio {
     }
   }
 
-  fn hush(self) {
+  fn hush(self) -> F64 {
     for booking in audio.bookings { fade_out(booking) }
+    audio.bookings.clear()
+    audio.output?.context.current_time else 0.0
   }
 }
 

@@ -98,6 +98,19 @@ test "a run-up begins with the notes that are under way" {
   ]
 }
 
+// The drum of tick 16 has left the browser by tick 15, and hasn't yet been heard.
+test "a double click on Mute doesn't strike a drum twice, even in wireless headphones" {
+  Audio.delay = 0.2
+  tab = started()
+  wait(15s * 14 / 84 + 50ms)
+  tab.click("Mute")
+  wait(60ms)
+  tab.click("Mute")
+  wait_ticks(4)
+  expect Audio.aloud.count(one => one.played == Sound(:bass_drum, 16)) == 1
+  expect Audio.heard.has(Sound(:cornet, 16, 4, 5))
+}
+
 // Sound is on from the time `opens` until `closes`. Only a pause moves `origin`, the time of
 // tick 0. That's known to within a frame, since the listener's clock can be a frame behind the
 // page's.

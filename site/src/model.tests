@@ -50,9 +50,9 @@ fn Spell.reach(self, tick: Int) {
   wait(Duration.from_float_seconds(max(due - seconds_now(), 0.0)) else panic("not a time"))
 }
 
-// The cornet has to have played just the medley's notes from `first` to `last`, each in its time.
+// The cornet has to have played just the notes that sound from `first` to `last`, each in its time.
 fn Spell.expect_heard(self, medley: [Note], last: Int) {
-  notes = medley.filter(note => @first <= note.start <= last)
+  notes = medley.filter(note => @first < note.end and note.start <= last)
   var heard = Audio.aloud.filter(
     one => one.played.instrument == :cornet and @began <= one.at <= seconds_now()
   )
@@ -61,11 +61,11 @@ fn Spell.expect_heard(self, medley: [Note], last: Int) {
   expect heard.map(one => (one.played.start, one.played.length, one.played.height))
     == notes.map(note => (note.start, note.end - note.start, scale[note.pitch + 1]))
 
-  // The band sets off at the next frame, and a note on the very first tick waits for one more.
-  // Every other start, and every end, keeps exactly the same time.
+  // The band sets off at the next frame, and a note that sounds on the very first tick waits for
+  // one more. Every other start, and every end, keeps exactly the same time.
   var lags = List<F64>()
   for i, note in notes {
-    lag = heard[i].at - @began - F64(note.start - @first) * seconds_a_tick
+    lag = heard[i].at - @began - F64(max(note.start - @first, 0)) * seconds_a_tick
     expect -0.001 < lag < 2.0 * frame_time + 0.001
     if note.start > @first { lags.push(lag) }
     lags.push(heard[i].until - @began - F64(note.end - @first) * seconds_a_tick)

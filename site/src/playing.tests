@@ -43,10 +43,11 @@ pub Listener is Audio {
     @silence(other => other == played)
   }
 
-  fn hush(edit self) {
+  fn hush(edit self) -> F64 {
     @earlier = @heard
     @heard.clear()
     @silence(_ => true)
+    seconds_now() + @delay
   }
 }
 

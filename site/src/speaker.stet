@@ -16,8 +16,13 @@ pub action start(seconds_per_tick: F64, first_tick: Int) {
 
 // This is called at every frame, with how far the game has got.
 pub fn follow(sounds: [Sound], position: F64) {
-  // Sounds that can't be played are booked all the same, or they'd come in a heap later.
-  play_aloud(@schedule.book(sounds, position, Audio.clock() else 0.0))
+  if not @is_muted and Audio.clock() is some(now) {
+    play_aloud(@schedule.book(sounds, position, now))
+  } else {
+    // Audio that has fallen asleep still has what was booked, and would play that late.
+    hush()
+    @schedule.let_pass(position)
+  }
 }
 
 // Brings what's booked into line with a switch at the tick `from`.
@@ -28,13 +33,13 @@ pub fn revise(before: [Sound], after: [Sound], from: Int) {
 }
 
 fn play_aloud(due: [(Sound, F64)]) {
-  if due.is_empty() or @is_muted or Audio.clock() is none { return }
   for (played, at) in due {
     Audio.play(played, at, at + F64(played.length) * @schedule.seconds_per_tick)
   }
 }
 
-pub fn hush() { Audio.hush() }
+// Silences the band. It comes back in at the next frame that can be heard.
+pub fn hush() { @schedule.cut_off(Audio.hush()) }
 
 pub fn toggle_mute() {
   @is_muted = not @is_muted

@@ -24,7 +24,7 @@ test "nothing is heard of the notes that pass while the page is muted" {
   expect Audio.heard.is_empty()
   tab.click("Mute")
   wait_ticks(8)
-  expect cornet_notes(Audio.heard, 0, 16) == [(12, 2), (14, 0)]
+  expect cornet_notes(Audio.heard, 0, 16) == [(8, 4), (12, 2), (14, 0)]
 }
 
 test "a pause silences the band" {
@@ -55,13 +55,16 @@ test "arriving at the last moment turns the final groan into a chord" {
 
 test "the game goes on while the audio is asleep, and what was missed doesn't come in a heap" {
   tab = started()
+  expect cornet_notes(Audio.heard, 0, 37) == [(0, 7)]
   Audio.is_asleep = true
   wait_ticks(25)
   tab.press("space")
   expect now_playing(tab) == "Turnipstan"
   Audio.is_asleep = false
   wait_ticks(11)
-  expect cornet_notes(Audio.heard, 0, 37) == [(0, 7), (30, 11), (32, 9), (36, 7)]
+
+  // The note that was booked before the audio fell asleep has been called off.
+  expect cornet_notes(Audio.heard, 0, 37) == [(24, 7), (30, 11), (32, 9), (36, 7)]
 
   // The band is back in time, too, and tick 36 began less than a tick ago.
   latest = Audio.aloud.last_where(one => one.played.start == 36) else panic("not played")

@@ -69,12 +69,13 @@ test "a pause cuts the band off, and it comes back in time after a run-up of two
   tab.press("space")
   wait_ticks(12)
 
-  // It goes back to tick 50, so the first note to begin is a tick later.
+  // It goes back to tick 50, in the middle of a note, and the next begins a tick later.
   notes = part(Audio.aloud, :cornet).filter(one => one.at > paused and one.played.start < 72)
   expect notes.map(one => (one.played.start, one.played.height))
-    == [(51, 12), (52, 11), (56, 7), (64, 0), (68, 0)]
-  expect 179 <= millis(notes[0].at - resumed) <= 179 + millis(frame)
-  expect spans(notes) == [(0, 179), (179, 893), (893, 2321), (2321, 3036), (3036, 3750)]
+    == [(48, 11), (51, 12), (52, 11), (56, 7), (64, 0), (68, 0)]
+  expect millis(notes[0].at - resumed) <= millis(frame) and notes[0].until == notes[1].at
+  expect 179 <= millis(notes[1].at - resumed) <= 179 + millis(frame)
+  expect spans(notes[1..]) == [(0, 179), (179, 893), (893, 2321), (2321, 3036), (3036, 3750)]
 }
 
 test "the map's line gets to each bar as the drum marks it" {
