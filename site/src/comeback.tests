@@ -1,6 +1,6 @@
 // What's heard when sound comes back, in the first ceremony.
 import random
-import test_tabs { css, open_tab, wait }
+import test_tabs { becomes_true, css, open_tab, wait }
 import ./arrangement { Instrument, Sound, arrange }
 import ./audio { Audio }
 import ./playing {
@@ -96,6 +96,27 @@ test "a run-up begins with the notes that are under way" {
     (:cornet, 7, 64, 68),
     (:tuba, -24, 64, 68),
   ]
+}
+
+// A hidden tab has no frames, so the playback waits, while the chord that was booked runs out.
+test "a playback that was hidden in the final chord comes back with the rest of it" {
+  set_time_limit(2m)
+  tab = started()
+  play_through(tab, [])
+  wait_ticks(15 + 116)
+  tab.hide()
+  wait(5s)
+  shown = seconds_now()
+  tab.show()
+  wait_ticks(2)
+  held = Audio.aloud.filter(one => one.at >= shown)
+  expect held.map(one => one.played.instrument)
+    == [:cornet, :euphonium, :groan, :groan, :groan, :groan, :tuba]
+  expect held.all(one => one.at <= shown + frame and one.until == held[0].until)
+
+  // The chord lasts for just as long as the playback does.
+  expect becomes_true(3s, () => tab.is_visible("Hear the medley"))
+  expect (seconds_now() - held[0].until).abs() <= 2.0 * frame
 }
 
 // The drum of tick 16 has left the browser by tick 15, and hasn't yet been heard.
