@@ -188,6 +188,8 @@ fn reach_end() {
 task pause_when_hidden {
   loop {
     await Window.wait_for(["visibilitychange"])
-    if not Window.is_visible() { pause() }
+
+    // A playback has been waiting for frames while its notes ran out, so it has to come back in.
+    if Window.is_visible() { speaker.hush() } else { pause() }
   }
 }
