@@ -29,20 +29,31 @@ async function frame() {
 // The first ceremony lasts for 128 ticks, and the ribbons move by a percentage of that.
 const position = () => -1.28 * parseFloat(document.querySelector(".roll").style.translate);
 
-async function play({ tick, key }) {
+// A move is the label of a button to click, or else a key to press.
+function make(move) {
+  const button = document.querySelector(`[aria-label="${move}"]`);
+  if (button) return button.click();
+  document.querySelector("main").dispatchEvent(new KeyboardEvent("keydown", { key: move }));
+}
+
+// The recording goes on for fifteen ticks after the last move.
+async function play(moves) {
   while (!document.querySelector("#baton")) await settle();
   document.querySelector("#baton").click();
   await frame();
   while (position() < -1 || now < 2) await frame();
   const origin = now - position() * 15 / 84;
 
-  while (position() < tick) await frame();
-  document.querySelector("main").dispatchEvent(new KeyboardEvent("keydown", { key }));
-  while (now < 18) await frame();
+  for (const [tick, move] of moves) {
+    while (position() < tick) await frame();
+    make(move);
+  }
+  const end = now + 15 * 15 / 84;
+  while (now < end) await frame();
 
   const sound = await context.startRendering();
   await fetch(`/sound?${origin}`, { method: "POST", body: sound.getChannelData(0) });
   location.reload();
 }
 
-fetch("/move").then(reply => reply.json()).then(move => move && play(move));
+fetch("/moves").then(reply => reply.json()).then(moves => moves && play(moves));

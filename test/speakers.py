@@ -3,24 +3,27 @@
 
 The page tests put a listener in place of audio.stet, so this is what tests that file.
 """
-import array, http.server, json, math, os, pathlib, queue, shutil, signal, subprocess, tempfile
-import threading
+import array, cmath, http.server, json, math, os, pathlib, queue, shutil, signal, subprocess
+import tempfile, threading
 
 SITE = pathlib.Path(os.environ["SITE"])
 SAMPLES_PER_SECOND = 22050
 SECONDS_PER_TICK = 15 / 84
 DELAY = 0.2
 
-# Each game has one key press. The first ceremony's first bridge ends at tick 64, whose sounds are
-# booked at 62.3 and leave the browser at 62.9.
-MOVES = {
-    "early": {"tick": 58, "key": " "},
-    "booked": {"tick": 62.5, "key": " "},
-    "late": {"tick": 63.7, "key": " "},
-    "paused": {"tick": 58, "key": "Escape"},
+# Each game is a list of moves, with their ticks. The first ceremony's first bridge ends at tick 64,
+# whose sounds are booked at 62.3 and leave the browser at 62.9.
+GAMES = {
+    "early": [(58, " ")],
+    "booked": [(62.5, " ")],
+    "late": [(63.7, " ")],
+    "paused": [(58, "Escape")],
+    "unmuted": [(50, "Mute"), (59, "Mute"), (61, " ")],
+    "rough": [(0, " ")],
+    "rough and unmuted": [(0, " "), (2, "Mute"), (6.5, "Mute")],
 }
 
-moves = list(MOVES.values())
+games = list(GAMES.values())
 recordings = queue.Queue()
 
 
@@ -53,8 +56,8 @@ class Handler(http.server.SimpleHTTPRequestHandler):
             self.reply("text/html", page.replace("<title>", script + "<title>"))
         elif path == "/test.js":
             self.reply("text/javascript", pathlib.Path(__file__).with_suffix(".js").read_text())
-        elif path == "/move":
-            self.reply("application/json", json.dumps(moves.pop(0) if moves else None))
+        elif path == "/moves":
+            self.reply("application/json", json.dumps(games.pop(0) if games else None))
         else:
             super().do_GET()
 
@@ -81,7 +84,7 @@ def record():
             stdout=subprocess.DEVNULL, stderr=subprocess.DEVNULL, start_new_session=True,
         )
         try:
-            return [recordings.get(timeout=120) for _ in MOVES]
+            return [recordings.get(timeout=120) for _ in GAMES]
         finally:
             os.killpg(browser.pid, signal.SIGKILL)
             browser.wait()
@@ -97,12 +100,19 @@ def difference(ours, theirs, first, last):
     return loudness([a - b for a, b in pairs]) / loudness(theirs.between(first, last))
 
 
+def strength(recording, height, first, last):
+    """Measures a pitch, given its semitones above the E flat over middle C."""
+    turn = -1j * math.tau * 440 * 2 ** ((height - 6) / 12) / SAMPLES_PER_SECOND
+    samples = recording.between(first, last)
+    return abs(sum(sample * cmath.exp(turn * i) for i, sample in enumerate(samples))) / len(samples)
+
+
 def expect(title, figure, low, high):
     print(f"{title}: {figure:.3f}")
     assert low <= figure <= high, f"that should be from {low} to {high}"
 
 
-early, booked, late, paused = record()
+early, booked, late, paused, unmuted, rough, rough_and_unmuted = record()
 
 # The count-in's second drumbeat has only the echo of the first before it.
 before, after = loudness(early.between(-12.1, -12)), loudness(early.between(-12, -11.9))
@@ -118,3 +128,15 @@ expect("a late note ends on time", difference(late, early, 68.5, 69), 0, 0.3)
 
 echo = loudness(paused.between(60, 68)) / loudness(early.between(60, 68))
 expect("a pause leaves only the echo", echo, 0, 0.15)
+
+# The cornets' B flat lasts from tick 56 to 64, and unmuting at 59 reaches the ear just after 60.
+echo = loudness(unmuted.between(55, 60)) / loudness(early.between(55, 60))
+expect("so does Mute", echo, 0, 0.15)
+
+held = strength(unmuted, 7, 60.5, 63.5) / strength(early, 7, 60.5, 63.5)
+expect("a note that's under way comes back in at its own pitch", held, 0.7, 1.4)
+expect("and it ends on time", difference(unmuted, early, 64.5, 65), 0, 0.3)
+
+# The highest trombone slides from 13 to 8.5 between ticks 4 and 11, so it passes 10 at 8.7.
+slid = strength(rough_and_unmuted, 10, 8.4, 9) / strength(rough, 10, 8.4, 9)
+expect("a trombone comes back in where its slide has got to", slid, 0.5, 2)
