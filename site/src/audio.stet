@@ -53,7 +53,7 @@ pub BrowserAudio is Audio {
   fn play(self, played: Sound, at: F64, until: F64) {
     Output { context, band } = audio.output else return
     now = context.current_time
-    control = band.play(played, max(at, now), until)
+    control = band.play(played, max(at, now), until, missed: max(now - at, 0.0))
     audio.bookings.retain(booking => booking.at > now - longest_ring)
     audio.bookings.push(Booking { played, at, control })
   }

@@ -31,15 +31,15 @@ pub fn Synthesizer.new(context: BaseAudioContext) -> Synthesizer {
 }
 
 // Books a sound, and returns its volume control, by which it can be called off. Brass stops at
-// `end`, and what's struck rings for as long as it does.
-pub fn Synthesizer.play(self, played: Sound, at: F64, end: F64) -> GainNode {
+// `end`, and what's struck rings for as long as it does. `missed` is how many seconds late it is.
+pub fn Synthesizer.play(self, played: Sound, at: F64, end: F64, missed: F64 = 0.0) -> GainNode {
   hertz = keynote_hertz * 2.0.pow(F64(played.height) / 12.0)
   voice = match played.instrument {
     :cornet => @blow(cornet, hertz, at, end)
     :euphonium => @blow(euphonium, hertz, at, end)
     :horn => @blow(horn, hertz, at, end)
     :tuba => @blow(tuba, hertz, at, end)
-    :groan => @blow(trombone, hertz, at, end, sag_cents: 450.0)
+    :groan => @blow(trombone, hertz, at, end, sag_cents: 450.0, missed: missed)
     :bell => @strike(@sine(hertz * 2.0, hertz * 2.0, at), 0.2, at, 1.0)
     :bass_drum => @strike(@sine(120.0, 48.0, at), 0.5, at, 0.35)
     :snare => @strike(@hiss(:bandpass, 2600.0, at), 0.4, at, 0.16)
@@ -60,6 +60,7 @@ fn Synthesizer.blow(
   at: F64,
   end: F64,
   sag_cents: F64 = 0.0,
+  missed: F64 = 0.0,
 ) -> GainNode {
   // A late note with no time to speak is left out, since its swell would undo its fade.
   if end - release <= at + brass.attack { return GainNode(@context) }
@@ -71,10 +72,13 @@ fn Synthesizer.blow(
     at + brass.attack * 2.0,
   )
   bore.frequency.set_target_at_time(hertz * brass.brightness, at + brass.attack * 2.0, 0.1)
+
+  // A slide that's joined late is joined where it would have got to.
+  sagged = sag_cents * missed / (missed + end - at)
   for (cents, share) in [(-2.0, 1.0), (7.0, 0.45)] {
     lips = OscillatorNode(@context, type: :sawtooth, frequency: hertz)
-    lips.detune.set_value_at_time(cents - 45.0, at)
-    lips.detune.linear_ramp_to_value_at_time(cents, at + brass.attack * 1.5)
+    lips.detune.set_value_at_time(cents - sagged - 45.0, at)
+    lips.detune.linear_ramp_to_value_at_time(cents - sagged, at + brass.attack * 1.5)
     lips.detune.linear_ramp_to_value_at_time(cents - sag_cents, end)
     lips.connect(GainNode(@context, gain: share)).connect(bore)
     lips.start(at)
