@@ -21,6 +21,8 @@ GAMES = {
     "unmuted": [(50, "Mute"), (59, "Mute"), (61, " ")],
     "rough": [(0, " ")],
     "rough and unmuted": [(0, " "), (2, "Mute"), (6.5, "Mute")],
+    "in time": [(48.5, "Ribbon of Fjordinary")],
+    "too late": [(50.7, "Ribbon of Fjordinary")],
 }
 
 games = list(GAMES.values())
@@ -112,7 +114,7 @@ def expect(title, figure, low, high):
     assert low <= figure <= high, f"that should be from {low} to {high}"
 
 
-early, booked, late, paused, unmuted, rough, rough_and_unmuted = record()
+early, booked, late, paused, unmuted, rough, rough_and_unmuted, in_time, too_late = record()
 
 # The count-in's second drumbeat has only the echo of the first before it.
 before, after = loudness(early.between(-12.1, -12)), loudness(early.between(-12, -11.9))
@@ -140,3 +142,11 @@ expect("and it ends on time", difference(unmuted, early, 64.5, 65), 0, 0.3)
 # The highest trombone slides from 13 to 8.5 between ticks 4 and 11, so it passes 10 at 8.7.
 slid = strength(rough_and_unmuted, 10, 8.4, 9) / strength(rough, 10, 8.4, 9)
 expect("a trombone comes back in where its slide has got to", slid, 0.5, 2)
+
+# Fjordinary has a B flat from tick 51 to 52, and then an A flat. A switch at 50.7 can't reach the
+# ear until 51.8. The horns have a B flat at 52 too, but a quiet one.
+stray = strength(too_late, 7, 51.8, 52.8) / strength(in_time, 7, 51, 52)
+expect("a note that's too late to speak is left out", stray, 0, 0.5)
+
+following = strength(too_late, 5, 52, 52.5) / strength(in_time, 5, 52, 52.5)
+expect("and the next is on time", following, 0.7, 1.4)
