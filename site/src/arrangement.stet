@@ -72,11 +72,25 @@ fn oom_pah(cell: Int, chord: Chord) -> List<Sound> {
 fn flourish(change: Switch) -> List<Sound> {
   claim cornet_part(result).is_empty()
 
+  // A smooth switch rings the bells and nothing else, and any other brings only trombones.
+  claim not result.is_empty()
+  claim every played in result {
+    played.instrument == if change.matched >= 3 { :bell } else { :groan }
+  }
+
   match change.reaction() {
     :unnoticed => [Sound(:bell, change.at, height: 19), Sound(:bell, change.at + 1, height: 24)]
     :eyebrow => [Sound(:groan, change.at, 2, 6)]
     :murmur => [1, 6].map(height => Sound(:groan, change.at, 4, height))
     :gasp => [-11, 1, 6, 13].map(height => Sound(:groan, change.at, 7, height))
+  }
+}
+
+pub proof fn rougher_groans_more(rougher: Switch, smoother: Switch) {
+  require rougher.matched < smoother.matched < 3
+  claim flourish(rougher).size > flourish(smoother).size
+  claim every long in flourish(rougher) {
+    every short in flourish(smoother) { long.length > short.length }
   }
 }
 

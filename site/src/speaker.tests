@@ -1,5 +1,6 @@
 import test_tabs
-import ./playing { Listener, now_playing, seconds_now, started, wait_ticks }
+import ./arrangement { Instrument }
+import ./playing { Listener, now_playing, play_through, seconds_now, started, wait_ticks }
 
 with test_tabs, Audio = Listener {}
 
@@ -69,4 +70,28 @@ test "the game goes on while the audio is asleep, and what was missed doesn't co
   // The band is back in time, too, and tick 36 began less than a tick ago.
   latest = Audio.aloud.last_where(one => one.played.start == 36) else panic("not played")
   expect 0.0 < seconds_now() - latest.at < 15.0 / 84.0
+}
+
+// Lists when each sound of this instrument starts, and for how long it lasts.
+fn entries(heard: [Sound], instrument: Instrument) -> List<(Int, Int)> {
+  heard
+    .filter(played => played.instrument == instrument)
+    .map(played => (played.start, played.length))
+}
+
+test "smooth switches ring the bells, and no trombone is heard in the whole ceremony" {
+  tab = started()
+  play_through(tab, [54, 80])
+  expect entries(Audio.earlier, :bell) == [(56, 1), (57, 1), (86, 1), (87, 1)]
+  expect entries(Audio.earlier, :groan) == []
+}
+
+test "a rougher switch brings more trombones for longer, and no bell" {
+  (tick, start, trombones, length) = each((51, 52, 1, 2), (48, 51, 2, 4), (0, 4, 4, 7))
+  tab = started()
+  wait_ticks(tick)
+  tab.press("space")
+  wait_ticks(12)
+  expect entries(Audio.heard, :groan) == List.filled(trombones, (start, length))
+  expect entries(Audio.heard, :bell) == []
 }
