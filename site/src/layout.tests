@@ -1,7 +1,9 @@
 // What's in view on small screens. These run in Chromium.
 import test_tabs { BrowserTab, css, open_blank_tab, wait }
 import ./audio { Audio }
+import ./occasion { Occasion }
 import ./playing { Listener, wait_ticks }
+import ./programme { Programme }
 
 with test_tabs, Audio = Listener {}
 
@@ -56,4 +58,52 @@ test "a summit's big button and map are in view under the briefing, and under th
   expect_in_view(tab, screen)
   play_summit(tab, 5)
   expect_in_view(tab, screen)
+}
+
+test "and under a paper with twenty switches" {
+  set_time_limit(3m)
+  tab = opened("/?occasion=summit&no=5", screens[0])
+  play_summit(tab, 20)
+  expect_all_in_view(tab)
+}
+
+fn expect_all_in_view(tab: BrowserTab) {
+  for screen in screens {
+    tab.resize(screen.0, screen.1)
+    expect_in_view(tab, screen)
+  }
+}
+
+// This is the tightest fit: a touch screen has the biggest buttons, a win adds one, and the longest
+// headline is for a faultless welcome to the country with the longest name.
+test "the big button and the whole map are in view at every stage of every occasion" {
+  set_time_limit(3m)
+  occasion = Occasion.all[each(0..6)]
+  var made = Programme(occasion, 1)
+  while made.countries.last()?.name != "Insomnia Minor" {
+    made = Programme(occasion, made.number + 1)
+  }
+
+  tab = opened("/?occasion={occasion.name}&no={made.number}", screens[0], is_touch: true)
+  expect_all_in_view(tab)
+  for label in ["Take the baton", "Pause"] {
+    tab.click(label)
+    expect_all_in_view(tab)
+  }
+
+  tab.click("Start again")
+  var now = -17
+  for crossing in made.ceremony.route {
+    wait_ticks(crossing.opens() + 1 - now, tempo: occasion.tempo)
+    tab.click("Ribbon of {made.countries[crossing.to].name}")
+    now = crossing.opens() + 1
+  }
+
+  wait_ticks(made.ceremony.length() + 2 - now, tempo: occasion.tempo)
+  expect tab.is_visible("Ambassador of Insomnia Minor weeps at faultless anthem")
+  expect_all_in_view(tab)
+  for label in ["Hear a smooth route", "Back to the paper"] {
+    tab.click(label)
+    expect_all_in_view(tab)
+  }
 }
