@@ -36,18 +36,37 @@ h1 em { color: var(--gold); font-weight: 400; }
 
 dialog { background: var(--night); color: var(--cream); }
 
-/* The music stand holds the ribbons, and any paper that's laid over them. */
-.stand { position: relative; display: grid; flex: 1 0 auto; min-height: min(16rem, 33dvh); }
+/* The music stand holds the ribbons, and any paper that's laid over them. It asks for the paper's
+   height, but gives way to the map and the controls, and the paper then scrolls. */
+.stand {
+  position: relative;
+  display: grid;
+  grid-template-rows: minmax(0, 1fr);
+  flex: 1 1 min(16rem, 33dvh);
+  min-height: 6rem;
+  overflow: clip;
+}
+
+.stand:has(.paper) { flex-basis: auto; }
 
 .paper {
   position: relative;
   display: grid;
+  grid-auto-rows: max-content;
   gap: 0.45rem 1.2rem;
   place-self: center end;
+  max-height: calc(100% - 1rem);
   margin: 0.5rem 1.5rem;
   padding: 0.8rem 1.3rem;
+  overflow-y: auto;
   rotate: -0.6deg;
-  background: #f7efdc;
+
+  /* A shadow along the foot says that there's more, until the first layer scrolls up to hide it. */
+  background:
+    linear-gradient(transparent, #f7efdc 50%) bottom / 100% 2.4rem no-repeat local,
+    linear-gradient(transparent, #5b514099) bottom / 100% 1.2rem no-repeat,
+    #f7efdc;
+  scrollbar-color: #a89c82 transparent;
   color: #241a1a;
   font: 1rem / 1.35 var(--font-heading);
   box-shadow: 0 8px 30px #000a;
@@ -57,7 +76,17 @@ dialog { background: var(--night); color: var(--cream); }
 .paper h2 { font-weight: 700; line-height: 1.2; }
 
 @media (width < 760px) {
-  .paper { place-self: center; margin: 0.6rem; padding: 0.8rem 1rem; }
+  .paper { place-self: center; margin-inline: 0.6rem; padding: 0.8rem 1rem; }
+}
+
+@media (width < 440px) {
+  main > header { gap: 0; padding-right: 0.3rem; }
+}
+
+/* Here the stand is short, so it's given what the header can spare, and the print is small. */
+@media ((width < 760px) and (height < 760px)) or (height < 520px) {
+  main > header { padding-block: 0.1rem; }
+  .paper { row-gap: 0.25rem; padding-block: 0.4rem; font-size: 0.9rem; }
 }
 
 @media (prefers-reduced-motion: reduce) {

@@ -7,6 +7,10 @@ mark { padding: 0 0.2em; background: var(--gold); color: inherit; white-space: n
 .keys { color: #5b5140; font: 0.8rem / 1.6 var(--font-sans); }
 kbd { border-color: #a89c82; background: white; color: inherit; }
 
+@media (height < 520px) {
+  h2 { font-size: 1.1rem; }
+}
+
 @media (pointer: coarse) {
   .keyboard { display: none; }
 }

@@ -16,7 +16,7 @@ pub view Briefing() {
   live wrong = game.today.countries[0]
   live guest = game.today.countries[game.goal]
 
-  <article class="paper briefing">
+  <article class="paper briefing" tabindex="0">
     <p class="dateline">"Urgent · {game.today.occasion.title} No. {game.today.number}"</p>
     <h2>
       "That’s the anthem of " <span><Flag land={@wrong}/> " {@wrong.name}."</span>

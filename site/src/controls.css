@@ -40,3 +40,9 @@
   .controls { grid-template-columns: minmax(8.5rem, 1fr) minmax(55%, auto); column-gap: 1rem; }
   #baton { grid-area: 2 / 1 / 3 / 3; }
 }
+
+/* A second row of buttons would take its room from the ribbons. */
+@media (width < 440px) or (height < 520px) {
+  .controls { column-gap: 0.5rem; }
+  .beside button:not(.icon) { padding-inline: 0.5rem; font-size: 0.8rem; }
+}

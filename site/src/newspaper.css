@@ -28,3 +28,13 @@ button:hover { background: var(--gold); }
 @media (width < 760px) {
   .newspaper { grid-template-columns: 1fr; }
 }
+
+/* On a short stand, the headline and the medals come before all that has to be scrolled to. */
+@media ((width < 760px) and (height < 760px)) or (height < 520px) {
+  .newspaper { grid-template-columns: 1fr; }
+  .masthead { font-size: 0.8rem; }
+  .report { gap: 0.2rem; }
+  h2 { font-size: 1.15rem; }
+  .story { order: 1; }
+  .score { font-size: 1.5rem; }
+}

@@ -34,7 +34,7 @@ pub view Newspaper() {
     <p class="masthead">"The Evening Protocol"</p>
     <div class="report">
       <h2 id="headline">{headline(game.verdict, @lands[game.goal], @lands[game.band.lane()])}</h2>
-      <p>{story(game.verdict)}</p>
+      <p class="story">{story(game.verdict)}</p>
       <p class="score">
         <MedalRow won={game.verdict.medals}/>
         <span class="total">"Embarrassment in all: {game.band.embarrassment()}"</span>

@@ -1,5 +1,5 @@
 /* The scene gives up its room first, so that the ribbons and the button stay on the screen. */
-.scene { position: relative; flex: 0 1 min(29dvh, 290px, 36vw); min-height: 96px; }
+.scene { position: relative; flex: 0 1000000 min(29dvh, 290px, 36vw); min-height: 96px; }
 svg { position: absolute; width: 100%; height: 100%; }
 
 @media (height < 520px) {
