@@ -4,7 +4,7 @@ import ./briefing { Briefing }
 import ./controls { Controls }
 import ./engagements { Engagements }
 import ./game
-import ./newspaper { Newspaper }
+import ./newspaper { Newspaper, PaperToggle }
 import ./ribbons { Ribbons }
 import ./route_map { RouteMap }
 import ./scene { Scene }
@@ -42,11 +42,11 @@ view Page() {
         if speaker.is_muted { <Icon name={icons.volume_x}/> } else { <Icon name={icons.volume_2}/> }
       </button>
     </header>
-    <Scene/>
+    <Scene>if game.has_paper { <PaperToggle/> }</Scene>
     <div class="stand">
       <Ribbons/>
       if game.phase == :briefing { <Briefing/> }
-      if game.phase is :finished | :replaying { <Newspaper/> }
+      if game.has_paper and not game.is_paper_aside { <Newspaper/> }
     </div>
     <RouteMap/>
     <Controls/>

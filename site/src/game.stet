@@ -28,12 +28,16 @@ var aim: Int? = none
 // After a pause the band takes a run-up, and can't be switched until it's back at this tick.
 var paused_at = count_in
 
+// The paper can be put aside, to watch the ribbons under it. Each new one is opened.
+pub var is_paper_aside = false
+
 pub live length = @today.ceremony.length()
 pub live goal = @today.ceremony.goal()
 pub live junctions = agreement.junctions(@today.ceremony.tunes)
 pub live tick = @position.floor().to_int_clamped(count_in, @length)
 pub live is_final_chord = @tick >= @today.ceremony.final_chord()
 live is_over = @phase is :replaying | :demonstrating | :finished
+pub live has_paper = @phase is :replaying | :finished
 pub live is_marked = @is_over or @today.occasion.is_marked()
 
 // The performance that's being seen and heard.
@@ -99,6 +103,7 @@ fn start_afresh() {
   @attempt = Performance(@today.ceremony.tunes)
   @aim = none
   @paused_at = count_in
+  @is_paper_aside = false
   router.replace("?occasion={@today.occasion.name}&no={@today.number}")
 }
 
@@ -116,6 +121,8 @@ pub fn stop_playback() {
   @position = F64(@length)
   speaker.hush()
 }
+
+pub fn toggle_paper() { @is_paper_aside = not @is_paper_aside }
 
 fn play_from_top(next: Phase) {
   @position = F64(count_in)

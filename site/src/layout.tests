@@ -102,8 +102,29 @@ test "the big button and the whole map are in view at every stage of every occas
   wait_ticks(made.ceremony.length() + 2 - now, tempo: occasion.tempo)
   expect tab.is_visible("Ambassador of Insomnia Minor weeps at faultless anthem")
   expect_all_in_view(tab)
-  for label in ["Hear a smooth route", "Back to the paper"] {
+  for label in [
+    "Put the paper aside",
+    "Bring the paper back",
+    "Hear a smooth route",
+    "Back to the paper",
+  ] {
     tab.click(label)
     expect_all_in_view(tab)
+  }
+}
+
+test "with the paper put aside, all six ribbons show on an upright phone" {
+  set_time_limit(3m)
+  tab = opened("/?occasion=summit&no=5", screens[0])
+  play_summit(tab, 5)
+  tab.click("Put the paper aside")
+  expect tab.count(css(".paper")) == 0
+  toggle = tab.bounding_box("Bring the paper back")
+  map = tab.bounding_box(css(".route-map"))
+  ribbons = tab.bounding_boxes(css(".ribbon"))
+  expect ribbons.size == 6
+  for ribbon in ribbons {
+    expect ribbon.height >= 30.0 and ribbon.y + ribbon.height <= map.y + 0.01
+    expect ribbon.y >= toggle.y + toggle.height - 0.01
   }
 }

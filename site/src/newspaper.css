@@ -25,8 +25,21 @@ footer { grid-column: 1 / -1; display: flex; flex-wrap: wrap; gap: 0.4rem; }
 button { border-color: #a89c82; background: #fffaf0; color: inherit; font-family: var(--font-sans); outline-color: #241a1a; }
 button:hover { background: var(--gold); }
 
+/* This is a tab on top of the stand, where it covers no ribbon and takes none of their room. */
+.toggle {
+  height: auto;
+  min-height: 0;
+  margin: 2px 1.5rem 0 0;
+  padding-block: 0;
+  border-radius: 6px 6px 0 0;
+  color: #241a1a;
+  font-size: 0.8rem;
+  outline-color: var(--gold);
+}
+
 @media (width < 760px) {
   .newspaper { grid-template-columns: 1fr; }
+  .toggle { width: 6.2rem; margin-right: 0.3rem; padding-inline: 0.3rem; font-size: 0.72rem; line-height: 1.15; white-space: normal; }
 }
 
 /* On a short stand, the headline and the medals come before all that has to be scrolled to. */
@@ -37,4 +50,5 @@ button:hover { background: var(--gold); }
   h2 { font-size: 1.15rem; }
   .story { order: 1; }
   .score { font-size: 1.5rem; }
+  ol { max-height: none; }
 }

@@ -48,6 +48,13 @@ pub view Newspaper() {
   </article>
 }
 
+pub view PaperToggle() {
+  <button class="small toggle" on.click={game.toggle_paper()}>
+    <Icon name={icons.newspaper}/>
+    if game.is_paper_aside { "Bring the paper back" } else { "Put the paper aside" }
+  </button>
+}
+
 view Entry(change: Switch, land: Country) {
   live cost = change.reaction().embarrassment
 

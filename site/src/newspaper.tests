@@ -72,3 +72,33 @@ test "after a switch straight back, the playback marks only notes that are on th
   expect text_of(tab, ".shared b") == "1|2|3|1|2|3|18|18"
   expect tab.count(css(".shared path[d='M56.4 9H63.6']")) == 2
 }
+
+test "the paper can be put aside and brought back, while the music goes on unbroken" {
+  set_time_limit(2m)
+  tab = started()
+  expect not tab.is_visible("Put the paper aside")
+  play_through(tab, [51, 80])
+  performed = Audio.earlier
+  report = text_of(tab, ".newspaper")
+  wait_ticks(50)
+  tab.click("Put the paper aside")
+  wait_ticks(55)
+  expect tab.count(css(".newspaper")) == 0 and now_playing(tab) == "Fjordinary"
+  tab.click("Bring the paper back")
+  expect text_of(tab, ".newspaper") == report
+  wait_ticks(50)
+
+  // Nothing has been hushed, left out or played again.
+  expect Audio.earlier == performed
+  expect Audio.heard.size == performed.size and performed.all(played => Audio.heard.has(played))
+}
+
+test "a new paper is open, though the last was put aside" {
+  set_time_limit(2m)
+  tab = started()
+  play_through(tab, [])
+  tab.click("Put the paper aside")
+  tab.click("Try again")
+  wait_ticks(146)
+  expect tab.is_visible("The Evening Protocol") and tab.is_visible("Put the paper aside")
+}

@@ -38,8 +38,10 @@ svg { position: absolute; width: 100%; height: 100%; }
 
 @keyframes pop { from { scale: 0.4; } }
 
+.strip { display: flex; flex: none; }
+
 .caption {
-  flex: none;
+  flex: 1;
   margin: 0;
   padding: 0.35rem 0.5rem;
   text-align: center;

@@ -25,7 +25,8 @@ fn current_mood() -> Mood {
   if game.embarrassment >= incident { :uneasy } else { :solemn }
 }
 
-pub view Scene() {
+// The children go beside the caption.
+pub view Scene(children: view()) {
   live guest = game.today.countries[game.goal]
   live mood = current_mood()
   live blush = min(F64(game.embarrassment) / F64(incident), 1.0)
@@ -45,7 +46,10 @@ pub view Scene() {
     </svg>
     if game.fresh_switch is some(change) { <p class="remark" key={change.at}>{remark(change)}</p> }
   </div>
-  <p class="caption" role="status"><Caption/></p>
+  <div class="strip">
+    <p class="caption" role="status"><Caption/></p>
+    children()
+  </div>
 }
 
 // Somebody is doing their best to fly the flag of whatever the band is playing.
