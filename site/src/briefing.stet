@@ -9,7 +9,7 @@ table advice(occasion: Occasion) -> Str {
   :state    => "The pointer offers every bridge, even the dead ends. Let those go by."
   :wedding  => "The band has been at the champagne. Some bridges last only a beat."
   :summit   => "Six nations, one quick march, and the peace depends on it."
-  :midnight => "The lamps are out, so no bridges are marked. Look for notes of the same shape."
+  :midnight => "Learn the map before the lamps go out. Then look for notes of the same shape."
 }
 
 pub view Briefing() {

@@ -25,7 +25,8 @@ claim every occasion: Occasion {
   occasion.leeway() * 15_000 / occasion.tempo >= if Int(occasion) < 2 { 1300 } else { 450 }
 }
 
-// At midnight the shared passages aren't marked, so the player has to spot them.
+// At midnight the shared passages aren't marked during play, so the player has to learn the map
+// in the briefing, and then spot them.
 pub fn Occasion.is_marked(self) -> Bool { self != :midnight }
 
 pub fn Occasion.next(self) -> Occasion? { Occasion.all.get(Int(self) + 1) }

@@ -27,7 +27,7 @@ pub view RouteMap() {
           y2={level(lane)}
         />
       }
-      if game.is_marked { <Junctions/> }
+      if game.is_marked or game.phase == :briefing { <Junctions/> }
       <Trail stretches={game.band.stretches()}/>
       <line class="finish" x1={@finish} x2={@finish} y1="0" y2="100%"/>
       <text x="100%" dx="4" y={level(game.goal) + 5}>"★"</text>
