@@ -3,7 +3,7 @@ import test_tabs { BrowserTab, TestFile, becomes_true, open_tab }
 import ./audio { Audio }
 import ./harmony { semitones }
 import ./performance { Performance }
-import ./playing { Listener, play_through, started, take_baton, wait_ticks }
+import ./playing { Listener, play_through, started, take_baton, text_of, wait_ticks }
 import ./programme { Programme }
 import ./samples { pitch_by_tick }
 
@@ -90,4 +90,32 @@ test "rough switches leave the longest medley's file in time, and no longer"
   expect wrong_ticks(samples, band, 5250)
       .filter(tick => not band.switches.any(change => change.at <= tick < change.at + 7))
     == []
+}
+
+test "pausing, muting and putting the paper aside change neither the paper nor the saved file"
+    with test_tabs, Audio = Listener {} {
+  set_time_limit(4m)
+  unbroken = started()
+  play_through(unbroken, [51, 80])
+  expected = samples_of(saved_medley(unbroken).body)
+
+  // The run-up goes back over the first switch, and the second is made in silence.
+  broken = open_tab("/", browser: "another")
+  take_baton(broken)
+  wait_ticks(51)
+  broken.press("space")
+  wait_ticks(3)
+  for label in ["Pause", "Play on"] { broken.click(label) }
+  wait_ticks(30)
+  broken.click("Mute")
+  wait_ticks(5)
+  broken.press("space")
+  wait_ticks(49)
+  for label in ["Put the paper aside", "Bring the paper back"] { broken.click(label) }
+  samples = samples_of(saved_medley(broken).body)
+  expect text_of(broken, ".newspaper") == text_of(unbroken, ".newspaper")
+
+  // Chromium adds up the instruments in no fixed order, which can change a sample's last bit.
+  expect samples.size == expected.size
+  expect every i, sample in samples { (sample - expected[i]).abs() <= 1.0 / 32768.0 }
 }
