@@ -51,16 +51,20 @@ fn play_summit(tab: BrowserTab, switches: Int) {
   expect tab.count(css(".newspaper li")) == switches + 1
 }
 
-test "a summit's big button and map are in view under the briefing, and under the paper" {
+test "a summit's big button and map are in view at every stage" {
   set_time_limit(3m)
   screen = screens[each(0..4)]
   tab = opened("/?occasion=summit&no=5", screen)
   expect_in_view(tab, screen)
   play_summit(tab, 5)
   expect_in_view(tab, screen)
+  for label in ["Hear a smooth route", "Back to the paper", "Try again", "Pause"] {
+    tab.click(label)
+    expect_in_view(tab, screen)
+  }
 }
 
-test "and under a paper with twenty switches" {
+test "they're in view under a paper with twenty switches" {
   set_time_limit(3m)
   tab = opened("/?occasion=summit&no=5", screens[0])
   play_summit(tab, 20)
