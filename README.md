@@ -19,10 +19,12 @@ are experimental, and has only been tried in Chromium.
 - The pointer swings by itself to the next bridge, even one that leads nowhere, so look at the map.
   **↑** and **↓** take it over until the next switch. Tapping a ribbon switches straight to it.
 - **Escape** pauses.
+- The tab above the evening paper puts it aside, so that you can watch the playback, and brings it
+  back.
 
 There are six occasions, with 999 ceremonies each. Once you've begun one, the page's address names
-it, so you can send it to a friend. Your best medals are kept in the browser. A medley isn't
-kept, unless it's saved as a file.
+it, so you can send it to a friend. Your best medals are kept in the browser. A medley isn't kept,
+unless it's saved as a file.
 
 ## The rules
 
@@ -52,16 +54,21 @@ Each bridge on a ceremony's smooth route stays open for a beat or more, and for 
 first two occasions. After a pause the band takes a run-up of two beats, in which it can't be
 switched. An address always means the same ceremony.
 
-Nothing is played while the game is paused or muted. When sound comes back, in a performance or a
-playback, the player hears what an unbroken performance would be playing, in time, with nothing
-doubled. Every brass note that's under way comes in at once, at its own pitch, and ends on time,
-unless too little of it is left to speak. Drums, cymbals and bells whose moment has passed aren't
-struck, and everything that starts later is played once. A note can start late by the output's delay.
+The band is silent while the game is paused or muted, and the courtyard's echo dies away. When sound
+comes back, in a performance or a playback, the player hears what an unbroken performance would be
+playing, in time, with nothing doubled. Every brass note that's under way comes in at once, at its
+own pitch, and ends on time, unless too little of it is left to speak. A trombone comes in where its
+slide has got to. Drums, cymbals and bells whose moment has passed aren't struck, and everything
+that starts later is played once. The same goes when the browser's audio wakes, or a hidden playback
+is shown again. A note can start late by the output's delay.
 
-At 360 by 640, 390 by 800, 844 by 390 and 1366 by 620, the big button and the whole map are always in
-view, without scrolling the page. The briefing and the paper scroll inside themselves if they have
-to, and the paper opens with its headline and medals showing. It can be put aside and brought back
-while the music goes on.
+A smooth switch rings the bells, and a rougher one brings more trombones for longer. The horns play
+the ceremony's chords, and the final chord is major.
+
+At 360 by 640, 390 by 800, 844 by 390 and 1366 by 620, the big button and the whole map are always
+in view, without scrolling the page. The briefing and the paper scroll inside themselves if they
+have to, and the paper opens with its headline and medals showing. It can be put aside and brought
+back while the music goes on. It stays aside until then, or until the next performance.
 
 Pausing, muting and putting the paper aside never change the medley, its embarrassment or its saved
 file.
@@ -73,7 +80,12 @@ file.
   new tune's, at their own ticks (tune.stet, performance.stet). The score gives the cornets just
   those notes (arrangement.stet). Each frame books the score from where the last one stopped to a
   little way ahead, and a switch rebooks only what differs (timetable.stet). The proofs stop at
-  ticks, so the moments at which notes sound, how high, and the rest of the band are only tested.
+  ticks, so the moments at which notes sound, how high, and the accompaniment are only tested.
+- **The first booking after a silence adds just the brass notes that are under way,** and nothing
+  that's struck, to what's still to come. A silence gives back just the ticks whose time hadn't come
+  (timetable.stet). That the page tells the timetable of every silence is only tested.
+- **A smooth switch is scored for bells alone, and any other for trombones alone,** with more of
+  them and longer notes the rougher it is (arrangement.stet). When they play is only tested.
 - **Embarrassment follows the match.** A switch records exactly the unbroken run of matching notes
   before it. The total is the sum of the table's prices for those runs, and never goes down
   (performance.stet, embarrassment.stet).
@@ -114,12 +126,21 @@ chords that last as long as the tunes. A failure would panic, and a test makes a
 - The band keeps each occasion's tempo, stays in step with the map, and plays the same in the
   playback. A switch late in a note doubles no drumbeat, and a note that starts late doesn't run
   into the next (timing.tests).
+- Through six generated games of pauses, Mute, taps and sleeping audio, half of them in wireless
+  headphones, every instrument plays what an unbroken performance would while sound is on, to
+  within a frame or two, and nothing while it's off (comeback.tests).
+- The horns have the notes of each chord, and end on a major one (arrangement.tests).
 - In Chromium's own audio, a drumbeat allows for the headphones' delay, a note that's called off
-  isn't heard, a late one ends on time, and a pause leaves only the echo (test/speakers.py).
+  isn't heard, a late one ends on time, and one that's too late is left out. A pause or Mute leaves
+  only the echo, and a cornet and a trombone come back at the right pitch (test/speakers.py).
+- The big button, the map, the headline and the medals are in view at all four sizes, at every stage
+  of one ceremony of each occasion, with a touch screen and the longest headline (layout.tests).
+  That's with the fonts of the machine that runs the tests.
 - In generated games, the bridges are just the smooth switches, and every marked note is on both of
   its ribbons (agreement.tests).
 - Two saved files are measured for length, for clipping, and for the tune's note at every tick where
-  no groan covers it. The octave is checked at seven places.
+  no groan covers it. The octave is checked at seven places. A game that's paused and muted, with
+  its paper put aside, saves the same sound as one that isn't.
 - After every event of a page test, the band has the tunes of the ceremony that's showing. In the
   final chord the page offers no switch, and the medals are in the record (game.stet).
 - Where the pointer waits between bridges, the map, the paper and the saved medals, also with two
@@ -129,7 +150,7 @@ The tests of timing listen in the browser's place, and the script gives Chromium
 its own. So no test uses real speakers, and none can say whether the band sounds good. Sound that
 has left the browser can't be called back, so if a press comes just as the tunes part, the old tune
 can go on for as long as the output's delay. That time comes off the start of the new tune. The
-first sounds after a start or a pause can be late by as much.
+first sounds after a start, a pause or Mute can be late by as much.
 
 ## The code
 
