@@ -42,7 +42,9 @@ view Page() {
         if speaker.is_muted { <Icon name={icons.volume_x}/> } else { <Icon name={icons.volume_2}/> }
       </button>
     </header>
-    <Scene>if game.has_paper { <PaperToggle/> }</Scene>
+    <Scene>
+      if game.has_paper { <PaperToggle/> }
+    </Scene>
     <div class="stand">
       <Ribbons/>
       if game.phase == :briefing { <Briefing/> }
