@@ -23,8 +23,11 @@ are experimental, and has only been tried in Chromium.
   back.
 
 There are six occasions, with 999 ceremonies each. Once you've begun one, the page's address names
-it, so you can send it to a friend. Your best medals are kept in the browser. A medley isn't kept,
-unless it's saved as a file.
+it, so you can send it to a friend. Your best medals are kept in the browser. A single ceremony's
+medley isn't kept, unless it's saved as a file.
+
+**The Grand Tour** is six ceremonies in a row, with one go at each, and the embarrassment follows
+the band around. Engagements offers today's, which is the same for everyone.
 
 ## The rules
 
@@ -54,9 +57,9 @@ Each bridge on a ceremony's smooth route stays open for a beat or more, and for 
 first two occasions. After a pause the band takes a run-up of two beats, in which it can't be
 switched. An address always means the same ceremony.
 
-The band is silent while the game is paused or muted, and the courtyard's echo dies away. When sound
-comes back, in a performance or a playback, the player hears what an unbroken performance would be
-playing, in time, with nothing doubled. Every brass note that's under way comes in at once, at its
+The band is silent while the game is paused or muted, though the echo may go on dying away. When
+sound comes back, in a performance or a playback, the player hears what an unbroken performance
+would be playing, in time, with nothing doubled. Every brass note that's under way comes in at once, at its
 own pitch, and ends on time, unless too little of it is left to speak. A trombone comes in where its
 slide has got to. Drums, cymbals and bells whose moment has passed aren't struck, and everything
 that starts later is played once. The same goes when the browser's audio wakes, or a hidden playback
@@ -72,6 +75,46 @@ back while the music goes on. It stays aside until then, or until the next perfo
 
 Pausing, muting and putting the paper aside never change the medley, its embarrassment or its saved
 file.
+
+## The rules of a tour
+
+These always hold:
+
+- Within a tour, nothing takes back a switch or gives a stop a second go. Its total is exactly the
+  price of all its switches.
+- The best tour never gets worse.
+- Every ceremony's address means what it did, even with a tour's number added to it.
+
+Tour No. 5, at `?tour=5`, stops at ceremony No. 5 of each occasion, in order. The numbers run from 1
+to 999, and any other is ignored. Today's tour is No. 1 on 1 January 2027, by UTC, and goes up by one
+each day, with 1 after 999. Engagements offers today's tour, and the kept one if that's another.
+After a win at a single Midnight Arrival, the big button offers today's tour.
+
+The gauge starts each stop at the tour's total so far. A stop is decided as its final chord begins,
+and until then the band plays on, whatever the total. It's won if the band is in the right anthem
+and the total is under 100. Otherwise the band is sent home, and the paper says why. Winning the
+sixth stop completes the tour. A stop earns its occasion's medals by its own embarrassment, even if
+the band is sent home. It has no "Try again", "Start again" or "New anthems".
+
+The browser keeps one tour, from its first "Take the baton", and single ceremonies don't affect it.
+Its address, or Engagements, brings it back where it had got to. A stop that was left in
+mid-performance comes back paused at the tick that it had reached, with all its switches. One that's
+decided comes back at its paper, until the big button has led on from there. Taking the baton in
+another tour replaces the kept one, and asks first if that's unfinished.
+
+Every tab shows the same tour. While one plays a stop, the others show it paused, and "Play on" in
+one of those takes the baton over. A tab whose tour has been replaced goes back to that tour's first
+briefing.
+
+When the tour ends, the last paper's big button opens the special edition. It gives the tour's
+number, the stops won and the total, and lists each stop that was played, whose medley can be heard
+and saved. "Tour again" replaces the kept tour at once, with the same one at its first briefing.
+
+The best tour is the one with the most stops won, and then the least embarrassment, of those that
+were completed or sent home. A tie keeps the earlier one, and a tour that's given up doesn't count.
+
+The four screen sizes apply to a tour too, and the special edition opens with its headline, stops
+won and total showing.
 
 ## What's proved
 
