@@ -24,7 +24,7 @@ pub view Engagements(on.close) {
             <strong>{occasion.title}</strong>
             <small>
               "{occasion.tunes} anthems, {occasion.tempo} beats a minute"
-              if not occasion.is_marked() { ", no markings" }
+              if not occasion.is_marked() { ", no markings in play" }
             </small>
           </span>
           <MedalRow won={career.best(occasion)}/>

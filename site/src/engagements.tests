@@ -158,3 +158,10 @@ test "at midnight the map has its bridges in the briefing, and none until the ce
   wait_ticks(2, tempo: 92)
   expect tab.name_of(css(".score .medals")) == "3 of 3 medals" and tab.count(css(".junction")) == 5
 }
+
+test "the list says that only midnight has no markings in play" {
+  tab = open_tab("/")
+  tab.click("Engagements")
+  expect tab.texts(css(".diary small", showing: "markings"))
+    == ["4 anthems, 92 beats a minute, no markings in play"]
+}
