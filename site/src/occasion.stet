@@ -1,5 +1,5 @@
 // The six kinds of ceremony, from the easiest to the hardest.
-import ./tune { ticks_per_beat }
+import ./tune { ticks_per_bar, ticks_per_beat }
 
 // `hops` is how many smooth switches it takes to reach the right anthem, and `detours` is how many
 // other shared passages the plan tries to add. `brevity` is the chance that a passage is a short
@@ -28,6 +28,8 @@ claim every occasion: Occasion {
 // At midnight the shared passages aren't marked during play, so the player has to learn the map
 // in the briefing, and then spot them.
 pub fn Occasion.is_marked(self) -> Bool { self != :midnight }
+
+pub fn Occasion.final_chord(self) -> Int { (@bars - 1) * ticks_per_bar }
 
 pub fn Occasion.next(self) -> Occasion? { Occasion.all.get(Int(self) + 1) }
 

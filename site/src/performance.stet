@@ -68,7 +68,7 @@ spec fn price(matched: Size) -> Int {
   if matched == 0 { 70 } else if matched == 1 { 40 } else if matched == 2 { 15 } else { 0 }
 }
 
-spec fn bill_for(switches: [Switch]) -> Int { switches.sum(change => price(change.matched)) }
+pub spec fn bill_for(switches: [Switch]) -> Int { switches.sum(change => price(change.matched)) }
 
 pub fn embarrassment_of(switches: [Switch]) -> Int {
   claim result == bill_for(switches)

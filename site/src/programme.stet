@@ -12,7 +12,8 @@ pub const highest_number = 999
 
 pub type Number = Int where 1 <= it <= highest_number
 
-// The bridges are as long as the occasion promises, and the accompaniment ends with the tunes.
+// The bridges and the tunes are as long as the occasion promises, and the accompaniment ends with
+// the tunes.
 pub data Programme {
   occasion: Occasion,
   number: Number,
@@ -21,6 +22,7 @@ pub data Programme {
   countries: List<Country>,
 }
   where ceremony.route.all(crossing => crossing.closes() - crossing.opens() >= occasion.leeway())
+    and ceremony.final_chord() == occasion.final_chord()
     and chords.size * ticks_per_cell == ceremony.length()
 
 pub fn Programme.new(occasion: Occasion, number: Number) -> Programme {
