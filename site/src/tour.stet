@@ -1,4 +1,5 @@
 // A Grand Tour is one ceremony of each occasion, each played once, and its embarrassment adds up.
+import json { Json }
 import ./arrangement { count_in }
 import ./embarrassment { Verdict, incident, verdict }
 import ./occasion { Occasion }
@@ -46,6 +47,8 @@ pub type Tour {
   claim (@stage is :decided | :closed) == (@reached >= @current.occasion.final_chord())
   claim @reached >= count_in
   claim if @stage == :briefing { @current.switches.is_empty() and @reached == count_in }
+
+pub Tour is Json
 
 pub fn Tour.new(number: Number) -> Tour {
   claim result.number == number and result.earlier.is_empty() and result.stage == :briefing
