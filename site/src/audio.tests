@@ -1,7 +1,8 @@
 // These use the browser's real audio. Chromium can't call a fake from a page that's unloading, so
 // a test that reloads while the band plays belongs here.
-import test_tabs
-import ./playing { started, wait_ticks }
+import test_tabs { css, open_tab, wait }
+import ./playing { embarrassment, now_playing, started, text_of, wait_ticks }
+import ./touring { buttons, play_to, position, press_at }
 
 with test_tabs
 
@@ -17,4 +18,28 @@ test "the page can be reloaded while the band plays" {
 test "nothing that a player does makes the page panic" {
   set_time_limit(3m)
   started().run_random_steps(120)
+}
+
+test "on a tour a reload is a pause, until the stop is decided" {
+  set_time_limit(2m)
+  tab = open_tab("/?tour=1")
+  tab.click("Take the baton")
+  press_at(tab, :courtesy, [("Turnipstan", 2)])
+  play_to(tab, :courtesy, 40)
+  tab.reload()
+  wait(5s)
+  expect position(tab, :courtesy) == 40.0 and now_playing(tab) == "Turnipstan"
+  expect embarrassment(tab) == "70" and buttons(tab) == "Play on"
+  tab.click("Play on")
+  press_at(tab, :courtesy, [("Fjordinary", 80)])
+  play_to(tab, :courtesy, 115)
+  tab.reload()
+  expect tab.name_of(css(".score .medals")) == "1 of 3 medals" and embarrassment(tab) == "70"
+  expect buttons(tab) == "Next: Trade Mission"
+  tab.click("Next: Trade Mission")
+  for _ in 0..2 {
+    expect text_of(tab, ".dateline").ends_with("Trade Mission No. 1")
+    expect embarrassment(tab) == "70" and buttons(tab) == "Take the baton"
+    tab.reload()
+  }
 }

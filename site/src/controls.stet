@@ -2,11 +2,15 @@
 import icons { Icon }
 import ./embarrassment { incident, reaction_to, smooth_run }
 import ./game
+import ./tour { Tour }
 
 pub view Controls() {
   <div class="controls">
     <Embarrassment/>
     match game.phase {
+      :briefing if game.tour is not none => <button id="baton" autofocus on.click={game.begin_stop(none)}>
+        "Take the baton"
+      </button>
       :briefing => {
         <button id="baton" autofocus on.click={game.begin()}>"Take the baton"</button>
         <div class="beside"><NewAnthems/></div>
@@ -22,9 +26,11 @@ pub view Controls() {
       }
       :paused => {
         <button id="baton" autofocus on.click={game.resume()}>"Play on"</button>
-        <div class="beside"><button on.click={game.begin()}>"Start again"</button></div>
+        if game.tour is none {
+          <div class="beside"><button on.click={game.begin()}>"Start again"</button></div>
+        }
       }
-      :finished | :replaying => <Afterward/>
+      :finished | :replaying => if game.tour is some(shown) { <Onward shown={shown}/> } else { <Afterward/> }
       :demonstrating => <button id="baton" autofocus on.click={game.stop_playback()}>
         "Back to the paper"
       </button>
@@ -44,6 +50,12 @@ view Afterward() {
     if @promotion is not none { <button on.click={game.begin()}>"Try again"</button> }
     <NewAnthems/>
   </div>
+}
+
+view Onward(shown: Tour) {
+  if shown.next_occasion() is some(next) {
+    <button id="baton" on.click={game.go_on()}>"Next: {next.title}"</button>
+  }
 }
 
 view NewAnthems() {

@@ -3,10 +3,12 @@ import router
 import ./agreement { suggested_lane }
 import ./arrangement { arrange, count_in }
 import ./career
+import ./logbook
 import ./occasion { Occasion }
 import ./performance { Performance, Switch, embarrassment_of }
 import ./programme { Number, Programme, highest_number }
 import ./speaker
+import ./tour { Step, Stop, Tour }
 import ./tune { ticks_per_beat }
 
 // After a performance, the player's medley is replayed, and a smooth route can be demonstrated.
@@ -18,6 +20,9 @@ const run_up = 2 * ticks_per_beat
 pub var today = linked_programme() else suggested_programme()
 pub var phase = Phase.briefing
 var attempt = Performance(@today.ceremony.tunes)
+
+// The tour that's showing, if this ceremony is one of its stops.
+pub var tour: Tour? = none
 
 // How far the music has got, in ticks.
 pub var position = 0.0
@@ -49,7 +54,8 @@ pub live passages = if @is_over { agreement.taken(@band) } else { agreement.chan
 // A switch shows as soon as it's ordered, but in a playback it waits for its turn.
 live switches_so_far = @band.switches.filter(change => not @is_over or change.at <= @tick)
 pub live lane = @switches_so_far.last()?.to else 0
-pub live embarrassment = embarrassment_of(@switches_so_far)
+live carried_over = @tour?.total_before(@today.occasion) else 0
+pub live embarrassment = @carried_over + embarrassment_of(@switches_so_far)
 
 // The latest switch, for as long as the delegation is reacting to it.
 pub live fresh_switch: Switch? =
@@ -64,6 +70,13 @@ tested claim not (@can_switch and @is_final_chord)
 
 // Once the result can't change, the player has its medals, whatever they do next.
 tested claim if @is_final_chord { career.best(@today.occasion) >= @attempt.verdict().medals }
+
+// What the band has played at a stop is what the tour has kept, and only an open stop can change.
+tested claim if @tour is some(shown) {
+  @today.number == shown.number
+    and @attempt.switches == shown.stops()[Int(@today.occasion)].switches
+    and (not @can_switch or (shown.stage == :under_way and @tick == shown.reached))
+}
 
 fn pointed_lane() -> Int? {
   if @is_over { return none }
@@ -100,6 +113,7 @@ pub fn open_new(occasion: Occasion) {
 
 // The ceremony goes in the address, so that it can be sent to a friend.
 fn start_afresh() {
+  @tour = none
   @attempt = Performance(@today.ceremony.tunes)
   @aim = none
   @paused_at = count_in
@@ -110,6 +124,72 @@ fn start_afresh() {
 pub fn begin() {
   start_afresh()
   play_from_top(:performing)
+}
+
+// An address that names a ceremony means that, whatever else is in it.
+task open_linked_tour {
+  number = Number.of(router.query("tour")?.to_int() else return) else return
+  if linked_programme() is none { open_tour(number) }
+}
+
+pub fn open_tour(number: Number) {
+  show_tour(logbook.find(number))
+  router.replace("?tour={number}")
+}
+
+// Shows a tour where it has got to, with the band silent.
+fn show_tour(shown: Tour) {
+  @tour = shown
+  show_stop(shown.number, shown.current)
+  (@phase, @position) = match shown.stage {
+    :briefing => (Phase.briefing, 0.0)
+    :under_way => (Phase.paused, F64(shown.reached))
+    :decided | :closed => (Phase.finished, F64(@length))
+  }
+
+  @aim = none
+  @paused_at = shown.reached
+  @is_paper_aside = false
+  speaker.hush()
+  honor(shown)
+}
+
+fn show_stop(number: Number, stop: Stop) {
+  if (@today.occasion, @today.number) != (stop.occasion, number) {
+    @today = Programme(stop.occasion, number)
+  }
+
+  @attempt = stop.performed(@today.ceremony.tunes)
+}
+
+// This can be done any number of times. It's done again whenever a paper is shown, in case the
+// browser kept the tour and lost what it had earned.
+fn honor(shown: Tour) {
+  if not shown.is_decided() { return }
+  for stop in shown.stops() { career.award(stop.occasion, stop.verdict().medals) }
+}
+
+// On a tour, a step only counts once it's in the logbook. If that refuses it, another tab has got
+// there first, so this shows the tour as it now is, and returns false.
+fn log(step: Step, given_up: Number? = none) -> Bool {
+  seen = @tour else return true
+  next = logbook.apply(seen, step, given_up) else {
+    show_tour(logbook.find(seen.number))
+    return false
+  }
+
+  @tour = next
+  honor(next)
+  true
+}
+
+pub fn begin_stop(given_up: Number?) {
+  if @phase == :briefing and log(:take_baton, given_up) { play_from_top(:performing) }
+}
+
+// Leads on from a stop's paper.
+pub fn go_on() {
+  if log(:go_on) and @tour is some(next) { show_tour(next) }
 }
 
 pub fn replay() { play_from_top(:replaying) }
@@ -143,6 +223,7 @@ pub fn pause() {
 
 pub fn resume() {
   if @phase != :paused { return }
+  if @tour?.stage == :under_way and not log(:take_baton) { return }
   @position = F64(max(@paused_at - run_up, count_in))
   play(:performing)
 }
@@ -163,7 +244,9 @@ pub fn switch_to(target: Int) {
   before = @sounds
   @attempt.switch_to(target, @tick)
   @aim = none
-  if @attempt.switches.last() is some(made) { speaker.revise(before, @sounds, made.at) }
+  if @attempt.switches.last() is some(made) and log(:switch(made)) {
+    speaker.revise(before, @sounds, made.at)
+  }
 }
 
 task keep_time {
@@ -183,6 +266,10 @@ task keep_time {
 fn advance(seconds: F64) {
   was_undecided = @phase == :performing and not @is_final_chord
   @position = min(@position + seconds / @today.occasion.seconds_per_tick(), F64(@length))
+  if @tour is some(shown) and shown.stage == :under_way and @tick > shown.reached {
+    if not log(:reach(@tick)) { return }
+  }
+
   if was_undecided and @is_final_chord { career.award(@today.occasion, @verdict.medals) }
   speaker.follow(@sounds, @position)
   if @tick == @length { reach_end() }

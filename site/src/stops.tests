@@ -1,0 +1,101 @@
+// Playing a tour's stops on the page, and coming back to them.
+import test_tabs { css, open_tab, wait }
+import ./audio { Audio }
+import ./itinerary { scraping_through, smooth, too_rough }
+import ./playing { Listener, embarrassment, now_playing, text_of }
+import ./touring {
+  best_medals, buttons, play_stop, play_stops, play_to, play_to_paper, press_at, reload_in_play,
+}
+
+with test_tabs, Audio = Listener {}
+
+test "a tour's address opens at its first briefing, with no other anthems on offer" {
+  tab = open_tab("/?tour=8")
+  expect text_of(tab, ".dateline").ends_with("Courtesy Call No. 8")
+  expect text_of(tab, ".briefing h2").ends_with("Our guests are from Blancmange!")
+  expect buttons(tab) == "Take the baton" and tab.is_focused("Take the baton")
+  expect tab.stored(:unsent, "tour") is none
+}
+
+test "any other number opens what the plain address does" {
+  plain = open_tab("/").screen()
+  address = each("/?tour=0", "/?tour=1000", "/?tour=five", "/?tour=-1", "/?tour=")
+  expect open_tab(address).screen().lines()[1..] == plain.lines()[1..]
+}
+
+test "a ceremony's address means that ceremony, even with a tour's number in it" {
+  tab = open_tab("/?occasion=state&no=7&tour=8")
+  expect text_of(tab, ".dateline").ends_with("State Visit No. 7") and tab.is_visible("New anthems")
+}
+
+// The first bridge ends at tick 64.
+test "reloading again and again brings no missed bridge back" {
+  tab = open_tab("/?tour=1")
+  tab.click("Take the baton")
+  play_to(tab, :courtesy, 64)
+  for _ in 0..3 {
+    reload_in_play(tab)
+    tab.click("Play on")
+    wait(1s)
+    tab.click("Ribbon of Turnipstan")
+    expect now_playing(tab) == "Flamingola"
+  }
+
+  press_at(tab, :courtesy, [("Turnipstan", 64)])
+  expect embarrassment(tab) == "70"
+}
+
+test "closing the page keeps a switch that was only just ordered" {
+  tab = open_tab("/?tour=1")
+  tab.click("Take the baton")
+  press_at(tab, :courtesy, [("Fjordinary", 111)])
+  tab.hide()
+  tab.close()
+  again = open_tab("/?tour=1")
+  expect now_playing(again) == "Fjordinary" and embarrassment(again) == "70"
+  expect best_medals(again) == "0 0 0 0 0 0"
+  again.click("Play on")
+  play_to(again, :courtesy, 112)
+  expect best_medals(again) == "1 0 0 0 0 0"
+
+  // That paused the band in its final chord, and the run-up goes back to before it.
+  expect buttons(again) == "Play on"
+  again.click("Play on")
+  again.click("Ribbon of Turnipstan")
+  play_to_paper(again, :courtesy)
+  again.click("Stop the medley")
+  expect embarrassment(again) == "70" and buttons(again) == "Next: Trade Mission"
+}
+
+test "the playback and a smooth route don't change the tour" {
+  tab = open_tab("/?tour=1")
+  play_stop(tab, :courtesy, too_rough[0])
+  kept = tab.stored(:unsent, "tour")
+  expect kept is not none
+  for label in ["Mute", "Stop the medley", "Hear the medley", "Hear a smooth route"] {
+    tab.click(label)
+  }
+
+  tab.set_frame_rate(4)
+  wait(30s)
+  expect tab.stored(:unsent, "tour") == kept
+  expect embarrassment(tab) == "30" and best_medals(tab) == "2 0 0 0 0 0"
+}
+
+test "if the tour can't be saved, the player is told, and can still play it" {
+  tab = open_tab("/?tour=1")
+  tab.set_storage_full(true)
+  play_stop(tab, :courtesy, scraping_through[0])
+  expect tab.has_text(css("body"), "couldn't be saved")
+  tab.click("Next: Trade Mission")
+  expect embarrassment(tab) == "15"
+}
+
+test "a damaged tour is passed over, and the medals are kept" {
+  tab = open_tab("/?tour=1")
+  tab.store(:local, "career", `{"medals":{"courtesy":3,"summit":1}}`)
+  tab.store(:unsent, "tour", `{"kept":{"number":1,"stage":"clo`)
+  tab.reload()
+  play_stop(tab, :courtesy, scraping_through[0])
+  expect best_medals(tab) == "3 0 0 0 1 0"
+}
