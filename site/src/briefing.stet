@@ -1,4 +1,5 @@
 // The note that's passed to the conductor before a ceremony.
+import ./embarrassment { incident }
 import ./flag { Flag }
 import ./game
 import ./occasion { Occasion }
@@ -18,6 +19,12 @@ pub view Briefing() {
 
   <article class="paper briefing" tabindex="0">
     <p class="dateline">"Urgent · {game.today.occasion.title} No. {game.today.number}"</p>
+    if game.tour is some(shown) {
+      <p class="progress">
+        "Tour No. {shown.number}, stop {shown.stops().size} of {Occasion.all.size}. "
+        "Total so far: {shown.total()}"
+      </p>
+    }
     <h2>
       "That’s the anthem of " <span><Flag land={@wrong}/> " {@wrong.name}."</span>
       " Our guests are from " <span><Flag land={@guest}/> " {@guest.name}!"</span>
@@ -31,6 +38,9 @@ pub view Briefing() {
       "."
     </p>
     <p class="advice">{advice(game.today.occasion)}</p>
+    if game.tour is not none {
+      <p>"There’s one go at each stop. A wrong anthem, or a total of {incident}, sends the band home."</p>
+    }
     <p class="keys">
       <span class="keyboard">
         <kbd>"Space"</kbd> " switches to the pointer’s tune. "

@@ -13,7 +13,7 @@
 .report { display: grid; gap: 0.4rem; align-content: start; font-size: 0.92rem; }
 h2 { font-size: 1.4rem; }
 .score { display: flex; gap: 0.7rem; align-items: center; font-size: 1.9rem; }
-.total { font: 600 0.8rem var(--font-sans); }
+.total { display: grid; font: 600 0.8rem var(--font-sans); }
 
 ol { max-height: 9.6rem; margin: 0; padding: 0; overflow-y: auto; font-size: 0.9rem; }
 li { display: flex; gap: 0.4rem; align-items: center; margin: 0; padding: 2px 0; border-bottom: 1px solid #0002; }

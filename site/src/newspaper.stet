@@ -1,12 +1,13 @@
 // The evening paper's report of a ceremony, which shows while the medley is played back.
 import icons { Icon }
 import ./country { Country }
-import ./embarrassment { Verdict }
+import ./embarrassment { Verdict, incident }
 import ./flag { Flag }
 import ./game
 import ./medals { MedalRow }
 import ./performance { Switch }
 import ./recording
+import ./tour { Tour }
 import ./tune { ticks_per_bar }
 
 fn headline(verdict: Verdict, guest: Country, last: Country) -> Text {
@@ -17,6 +18,19 @@ fn headline(verdict: Verdict, guest: Country, last: Country) -> Text {
     :scandal => "{guest.name} recalls its ambassador"
     :wrong_anthem => "{guest.name} welcomed with anthem of {last.name}"
   }
+}
+
+fn dismissal(ended: Tour, guest: Country, last: Country) -> Text {
+  if ended.current.has_arrived() {
+    "Band sent home as embarrassment reaches {ended.total()}"
+  } else {
+    "Band sent home for welcoming {guest.name} with the anthem of {last.name}"
+  }
+}
+
+fn dismissal_story(ended: Tour) -> Text {
+  if ended.total() < incident { return story(:wrong_anthem) }
+  "A total of {incident} is a diplomatic incident, and the tour’s has reached {ended.total()}."
 }
 
 table story(verdict: Verdict) -> Str {
@@ -33,11 +47,25 @@ pub view Newspaper() {
   <article class="paper newspaper" aria-labelledby="headline" tabindex="-1" autofocus>
     <p class="masthead">"The Evening Protocol"</p>
     <div class="report">
-      <h2 id="headline">{headline(game.verdict, @lands[game.goal], @lands[game.band.lane()])}</h2>
-      <p class="story">{story(game.verdict)}</p>
+      (guest, last) = (@lands[game.goal], @lands[game.band.lane()])
+      if game.tour is some(ended) and ended.is_sent_home() {
+        <h2 id="headline">{dismissal(ended, guest, last)}</h2>
+        <p class="story">{dismissal_story(ended)}</p>
+      } else {
+        <h2 id="headline">{headline(game.verdict, guest, last)}</h2>
+        <p class="story">{story(game.verdict)}</p>
+      }
       <p class="score">
         <MedalRow won={game.verdict.medals}/>
-        <span class="total">"Embarrassment in all: {game.band.embarrassment()}"</span>
+        if game.tour is some(shown) {
+          <span class="total">
+            <span>"Embarrassment here: {shown.current.embarrassment()}"</span>
+            " "
+            <span>"Tour total: {shown.total()}"</span>
+          </span>
+        } else {
+          <span class="total">"Embarrassment in all: {game.band.embarrassment()}"</span>
+        }
       </p>
     </div>
     <ol aria-label="The medley" tabindex="0">

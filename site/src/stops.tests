@@ -1,7 +1,7 @@
 // Playing a tour's stops on the page, and coming back to them.
 import test_tabs { css, open_tab, wait }
 import ./audio { Audio }
-import ./itinerary { scraping_through, smooth, too_rough }
+import ./itinerary { scraping_through, too_rough, wrong_anthem }
 import ./playing { Listener, embarrassment, now_playing, text_of }
 import ./touring {
   best_medals, buttons, play_stop, play_stops, play_to, play_to_paper, press_at, reload_in_play,
@@ -98,4 +98,56 @@ test "a damaged tour is passed over, and the medals are kept" {
   tab.reload()
   play_stop(tab, :courtesy, scraping_through[0])
   expect best_medals(tab) == "3 0 0 0 1 0"
+}
+
+test "the gauge, the briefing and the paper carry the total from stop to stop" {
+  tab = open_tab("/?tour=1")
+  expect text_of(tab, ".progress") == "Tour No. 1, stop 1 of 6. Total so far: 0"
+  play_stop(tab, :courtesy, scraping_through[0])
+  expect text_of(tab, ".total") == "Embarrassment here: 15 Tour total: 15"
+  tab.click("Next: Trade Mission")
+  expect text_of(tab, ".progress") == "Tour No. 1, stop 2 of 6. Total so far: 15"
+  tab.click("Take the baton")
+  expect embarrassment(tab) == "15"
+  press_at(tab, :trade, scraping_through[1])
+  expect embarrassment(tab) == "55"
+  play_to_paper(tab, :trade)
+  expect text_of(tab, "#headline") == "Band finds anthem of Borschtia, eventually"
+  expect text_of(tab, ".total") == "Embarrassment here: 40 Tour total: 55"
+  expect tab.name_of(css(".score .medals")) == "1 of 3 medals"
+    and buttons(tab) == "Next: State Visit"
+}
+
+test "at a total of 100 the band plays to the end, and is sent home with its medals" {
+  tab = open_tab("/?tour=1")
+  play_stop(tab, :courtesy, too_rough[0])
+  tab.click("Next: Trade Mission")
+  tab.click("Take the baton")
+  press_at(tab, :trade, too_rough[1])
+  play_to(tab, :trade, 170)
+  expect embarrassment(tab) == "100" and tab.is_visible("Pause")
+  play_to(tab, :trade, 180)
+  expect tab.name_of(css(".scene svg")).ends_with("looks aghast")
+  play_to_paper(tab, :trade)
+  expect text_of(tab, "#headline") == "Band sent home as embarrassment reaches 100"
+  expect text_of(tab, ".total") == "Embarrassment here: 70 Tour total: 100"
+  expect tab.name_of(css(".score .medals")) == "1 of 3 medals"
+  expect best_medals(tab) == "2 1 0 0 0 0"
+}
+
+test "the wrong anthem sends the band home, with no embarrassment at all" {
+  tab = open_tab("/?tour=1")
+  play_stops(tab, wrong_anthem)
+  expect text_of(tab, "#headline")
+    == "Band sent home for welcoming Borschtia with the anthem of Vaguaria"
+  expect text_of(tab, ".total") == "Embarrassment here: 0 Tour total: 0"
+  expect best_medals(tab) == "3 0 0 0 0 0"
+}
+
+test "a band that's sent home for both reasons is told of both" {
+  tab = open_tab("/?tour=1")
+  play_stop(tab, :courtesy, [("Turnipstan", 2), ("Flamingola", 20)])
+  expect text_of(tab, "#headline, .story")
+    == "Band sent home for welcoming Fjordinary with the anthem of Flamingola|"
+      + "A total of 100 is a diplomatic incident, and the tour’s has reached 140."
 }
