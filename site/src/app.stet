@@ -1,4 +1,5 @@
 import icons { Icon }
+import widgets/dialog
 import ./audio { Audio, BrowserAudio }
 import ./briefing { Briefing }
 import ./controls { Controls }
@@ -53,11 +54,15 @@ view Page() {
     <RouteMap/>
     <Controls/>
     if @is_choosing { <Engagements on.close={close_list()}/> }
+    <dialog.ConfirmDialog/>
   </main>
 }
 
 // While the band plays, Space switches wherever the focus is.
 fn handle_key(event: KeyEvent) {
+  // A tour's steps can't be undone, so a key that's held takes only one of them.
+  if game.tour is not none and event.key == "Enter" and event.repeat { event.prevent_default() }
+
   if game.phase != :performing or event.ctrl or event.alt or event.meta { return }
   match event.key {
     " " => if not event.repeat { game.press() }

@@ -1,14 +1,16 @@
 // The bar under the ribbons, with the gauges and the one big button.
 import icons { Icon }
+import widgets/dialog
 import ./embarrassment { incident, reaction_to, smooth_run }
 import ./game
+import ./logbook
 import ./tour { Tour }
 
 pub view Controls() {
   <div class="controls">
     <Embarrassment/>
     match game.phase {
-      :briefing if game.tour is not none => <button id="baton" autofocus on.click={game.begin_stop(none)}>
+      :briefing if game.tour is not none => <button id="baton" autofocus on.click={ask_to_begin()}>
         "Take the baton"
       </button>
       :briefing => {
@@ -50,6 +52,25 @@ view Afterward() {
     if @promotion is not none { <button on.click={game.begin()}>"Try again"</button> }
     <NewAnthems/>
   </div>
+}
+
+action ask_to_begin() {
+  skip if running
+
+  seen = game.tour else return
+  at_stake = logbook.at_stake(seen.number)
+  if at_stake is some(number) {
+    is_given_up = await dialog.confirm(
+      "Give up Tour No. {number}?",
+      detail: "It’s unfinished, and taking the baton in Tour No. {seen.number} replaces it.",
+      accept: "Yes, give it up",
+      decline: "No, keep it",
+      is_destructive: true,
+    )
+    if not is_given_up or game.tour != seen { return }
+  }
+
+  game.begin_stop(at_stake)
 }
 
 view Onward(shown: Tour) {

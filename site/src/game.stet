@@ -137,6 +137,14 @@ pub fn open_tour(number: Number) {
   router.replace("?tour={number}")
 }
 
+task follow_other_tabs {
+  restart on logbook.kept
+
+  seen = @tour else return
+  latest = logbook.find(seen.number)
+  if latest != seen { show_tour(latest) }
+}
+
 // Shows a tour where it has got to, with the band silent.
 fn show_tour(shown: Tour) {
   @tour = shown

@@ -55,7 +55,11 @@ pub live kept = @saved.value.kept
 
 pub fn find(number: Number) -> Tour { @saved.value.find(number) }
 
-pub fn at_stake(number: Number) -> Number? { @saved.value.at_stake(number) }
+// A tab that was frozen may not have heard of the latest save.
+pub fn at_stake(number: Number) -> Number? {
+  @saved.read_again()
+  @saved.value.at_stake(number)
+}
 
 pub fn apply(seen: Tour, step: Step, given_up: Number?) -> Tour? {
   @saved.change(it => it.apply(seen, step, given_up))
