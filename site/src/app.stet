@@ -5,7 +5,7 @@ import ./briefing { Briefing }
 import ./controls { Controls }
 import ./engagements { Engagements }
 import ./game
-import ./newspaper { Newspaper, PaperToggle }
+import ./newspaper { Newspaper, PaperToggle, SpecialEdition }
 import ./ribbons { Ribbons }
 import ./route_map { RouteMap }
 import ./scene { Scene }
@@ -49,7 +49,13 @@ view Page() {
     <div class="stand">
       <Ribbons/>
       if game.phase == :briefing { <Briefing/> }
-      if game.has_paper and not game.is_paper_aside { <Newspaper/> }
+      if game.has_paper and not game.is_paper_aside {
+        if game.tour is some(ended) and ended.stage == :closed {
+          <SpecialEdition ended={ended}/>
+        } else {
+          <Newspaper/>
+        }
+      }
     </div>
     <RouteMap/>
     <Controls/>

@@ -76,6 +76,10 @@ action ask_to_begin() {
 view Onward(shown: Tour) {
   if shown.next_occasion() is some(next) {
     <button id="baton" on.click={game.go_on()}>"Next: {next.title}"</button>
+  } else if shown.stage == :decided {
+    <button id="baton" on.click={game.go_on()}>"Special edition"</button>
+  } else {
+    <button id="baton" on.click={game.tour_again()}>"Tour again"</button>
   }
 }
 

@@ -200,14 +200,32 @@ pub fn go_on() {
   if log(:go_on) and @tour is some(next) { show_tour(next) }
 }
 
+pub fn tour_again() {
+  ended = @tour else return
+  logbook.restart(ended.number)
+  open_tour(ended.number)
+}
+
+// Plays a medley from the special edition, on its own ribbons.
+pub fn replay_stop(stop: Stop) {
+  show_stop(@today.number, stop)
+  replay()
+}
+
 pub fn replay() { play_from_top(:replaying) }
 
 pub fn demonstrate() { play_from_top(:demonstrating) }
 
 pub fn stop_playback() {
+  finish_playback()
+  speaker.hush()
+}
+
+// After an earlier stop's medley, the gauge and the map go back to where the tour ended.
+fn finish_playback() {
+  if @tour is some(shown) { show_stop(shown.number, shown.current) }
   @phase = :finished
   @position = F64(@length)
-  speaker.hush()
 }
 
 pub fn toggle_paper() { @is_paper_aside = not @is_paper_aside }
@@ -284,7 +302,7 @@ fn advance(seconds: F64) {
 }
 
 fn reach_end() {
-  if @phase == :performing { replay() } else { @phase = :finished }
+  if @phase == :performing { replay() } else { finish_playback() }
 }
 
 task pause_when_hidden {

@@ -25,6 +25,14 @@ footer { grid-column: 1 / -1; display: flex; flex-wrap: wrap; gap: 0.4rem; }
 button { border-color: #a89c82; background: #fffaf0; color: inherit; font-family: var(--font-sans); outline-color: #241a1a; }
 button:hover { background: var(--gold); }
 
+.edition { grid-template-columns: minmax(0, 1fr); width: min(34rem, 100% - 1.2rem); }
+.edition h2 { text-align: center; }
+.figures { display: flex; flex-wrap: wrap; gap: 0 1rem; justify-content: center; font: 600 0.8rem var(--font-sans); }
+.edition ol { max-height: none; overflow: visible; }
+.visit { display: flex; flex: 1; flex-wrap: wrap; gap: 0 0.5rem; align-items: baseline; line-height: 1.15; }
+.visit small { margin-left: 0; }
+.won { display: flex; font-size: 1.2rem; }
+
 /* This is a tab on top of the stand, where it covers no ribbon and takes none of their room. */
 .toggle {
   height: auto;

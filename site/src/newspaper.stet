@@ -1,13 +1,17 @@
-// The evening paper's report of a ceremony, which shows while the medley is played back.
+// The evening paper's report of a ceremony, which shows while the medley is played back, and its
+// special edition about a tour.
 import icons { Icon }
+import ./arrangement { arrange }
 import ./country { Country }
 import ./embarrassment { Verdict, incident }
 import ./flag { Flag }
 import ./game
 import ./medals { MedalRow }
-import ./performance { Switch }
+import ./occasion { Occasion }
+import ./performance { Performance, Switch }
+import ./programme { Number, Programme }
 import ./recording
-import ./tour { Tour }
+import ./tour { Stop, Tour }
 import ./tune { ticks_per_bar }
 
 fn headline(verdict: Verdict, guest: Country, last: Country) -> Text {
@@ -98,9 +102,9 @@ view Entry(change: Switch, land: Country) {
   </li>
 }
 
-fn save_medley() {
-  name = "Nearly the anthem of {game.today.countries[game.goal].name}"
-  recording.download(game.sounds, game.today.occasion.seconds_per_tick(), name)
+fn save_medley(made: Programme, band: Performance) {
+  name = "Nearly the anthem of {made.countries[made.ceremony.goal()].name}"
+  recording.download(arrange(band, made.chords), made.occasion.seconds_per_tick(), name)
 }
 
 view Playback() {
@@ -114,7 +118,7 @@ view Playback() {
         <Icon name={icons.play}/> "Hear the medley"
       }
     </button>
-    <button class="small" on.click={save_medley()}>
+    <button class="small" on.click={save_medley(game.today, game.band)}>
       <Icon name={icons.download}/> if recording.download.running {
         "Recording…"
       } else {
@@ -125,4 +129,74 @@ view Playback() {
       <Icon name={icons.route}/>"Hear a smooth route"
     </button>
   </footer>
+}
+
+fn tour_headline(ended: Tour) -> Str {
+  if not ended.current.has_arrived() { return "Wrong anthem sends the band home" }
+  if ended.is_sent_home() { return "Band sent home, too embarrassed to go on" }
+  if ended.total() > 0 { return "Band completes Grand Tour, a little pink" }
+  "Grand Tour completed, and nobody noticed a thing"
+}
+
+pub view SpecialEdition(ended: Tour) {
+  <article class="paper newspaper edition" aria-labelledby="headline" tabindex="-1" autofocus>
+    <p class="masthead">"The Evening Protocol · Special edition"</p>
+    <h2 id="headline">{tour_headline(ended)}</h2>
+    <p class="figures">
+      <span>"Tour No. {ended.number}"</span>
+      " "
+      <span>"Stops won: {ended.stops_won()} of {Occasion.all.size}"</span>
+      " "
+      <span>"Total: {ended.total()}"</span>
+    </p>
+    <ol aria-label="The stops">
+      for stop in ended.stops() { <StopEntry number={ended.number} stop={stop}/> }
+    </ol>
+  </article>
+}
+
+view StopEntry(number: Number, stop: Stop) {
+  live made = Programme(stop.occasion, number)
+  live guest = @made.countries[@made.ceremony.goal()]
+  live is_playing = game.phase == :replaying and game.today.occasion == stop.occasion
+
+  // Only one medley can be recorded at a time, and this says whether the latest was this one.
+  var is_saving = false
+
+  task forget_saving {
+    restart on recording.download.running
+
+    if not recording.download.running { @is_saving = false }
+  }
+
+  fn save() {
+    @is_saving = true
+    save_medley(@made, stop.performed(@made.ceremony.tunes))
+  }
+
+  <li>
+    <Flag land={@guest}/>
+    <span class="visit"><b>{@guest.name}</b>" "<small>{stop.occasion.title}</small></span>
+    <span class="won"><MedalRow won={stop.verdict().medals}/></span>
+    " "
+    <em class.rough={stop.embarrassment() > 0}>
+      <span class="sr-only">"Embarrassment "</span>"{stop.embarrassment()}"
+    </em>
+    <button
+      class="small icon"
+      aria-label="{if @is_playing { "Stop" } else { "Hear" }} the {stop.occasion.title} medley"
+      on.click={if @is_playing { game.stop_playback() } else { game.replay_stop(stop) }}
+    >
+      if @is_playing { <Icon name={icons.square}/> } else { <Icon name={icons.play}/> }
+    </button>
+    <button
+      class="small icon"
+      aria-label="Save the {stop.occasion.title} medley"
+      aria-busy={@is_saving}
+      disabled={recording.download.running and not @is_saving}
+      on.click={save()}
+    >
+      <Icon name={icons.download}/>
+    </button>
+  </li>
 }

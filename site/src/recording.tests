@@ -2,10 +2,12 @@ import math { tau }
 import test_tabs { BrowserTab, TestFile, becomes_true, open_tab }
 import ./audio { Audio }
 import ./harmony { semitones }
+import ./itinerary { scraping_through }
 import ./performance { Performance }
 import ./playing { Listener, play_through, started, take_baton, text_of, wait_ticks }
 import ./programme { Programme }
 import ./samples { pitch_by_tick }
+import ./touring { keep, play_stop }
 
 // Measures how strong a pitch is, given its semitones above the E flat over middle C. This is
 // Goertzel's algorithm.
@@ -117,5 +119,25 @@ test "pausing, muting and putting the paper aside change neither the paper nor t
 
   // Chromium adds up the instruments in no fixed order, which can change a sample's last bit.
   expect samples.size == expected.size
+  expect every i, sample in samples { (sample - expected[i]).abs() <= 1.0 / 32768.0 }
+}
+
+test "a medley that's saved from the special edition sounds like the one from its stop's paper"
+    with test_tabs, Audio = Listener {} {
+  set_time_limit(4m)
+  tab = open_tab("/?tour=1")
+  keep(tab, scraping_through[..1])
+  tab.click("Next: Trade Mission")
+  play_stop(tab, :trade, scraping_through[1])
+  expected = samples_of(saved_medley(tab).body)
+  keep(tab, scraping_through)
+  tab.click("Special edition")
+  tab.reload()
+  tab.click("Save the Trade Mission medley")
+  expect becomes_true(2m, () => tab.downloads().size == 2)
+  expect tab.is_enabled("Save the State Visit medley")
+  file = tab.downloads()[1]
+  samples = samples_of(file.body)
+  expect file.name == "Nearly the anthem of Borschtia.wav" and samples.size == expected.size
   expect every i, sample in samples { (sample - expected[i]).abs() <= 1.0 / 32768.0 }
 }

@@ -1,6 +1,7 @@
 // Steps for page tests of a tour.
+import json
 import test_tabs { BrowserTab, css, wait }
-import ./itinerary { Presses }
+import ./itinerary { Presses, toured }
 import ./occasion { Occasion }
 import ./playing { text_of }
 
@@ -49,6 +50,11 @@ pub fn play_stops(tab: BrowserTab, stops: [Presses]) {
     if i > 0 { tab.click("Next: {Occasion.all[i].title}") }
     play_stop(tab, Occasion.all[i], presses)
   }
+}
+
+// Puts Tour No. 1 in the browser at the last of these stops' papers, as another tab would have.
+pub fn keep(tab: BrowserTab, stops: [Presses]) {
+  tab.store(:unsent, "tour", "\{\"kept\":{json.encode(toured(stops))}\}")
 }
 
 // A page that's unloading can't call a fake, so this has the band fall silent first. audio.tests
