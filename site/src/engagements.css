@@ -15,3 +15,4 @@ h2 { font: 700 1.4rem var(--font-heading); }
 span { display: grid; flex: 1; }
 strong { font: 600 1.1rem / 1.4 var(--font-heading); }
 small { color: #aab2d5; font-size: 0.8rem; }
+.best { margin: 0; padding: 0 0.8rem; color: var(--gold); font-size: 0.85rem; }

@@ -1,5 +1,6 @@
 // The dialog in which the player picks an occasion.
 import widgets/dialog
+import ./best_tour
 import ./career
 import ./game
 import ./medals { MedalRow }
@@ -13,6 +14,9 @@ pub view Engagements(on.close) {
 
   <dialog.Dialog aria-label="The band’s engagements" on.close={on.close()}>
     <h2>"The band’s engagements"</h2>
+    if best_tour.best is some(best) {
+      <p class="best">"Best tour: No. {best.number}, with {best.stops_won.with_noun("stop", "stops")} won and a total of {best.total}"</p>
+    }
     <div class="diary">
       for occasion in Occasion.all {
         <button

@@ -1,0 +1,58 @@
+import test_tabs { BrowserTab, open_tab }
+import ./audio { Audio }
+import ./itinerary { scraping_through, too_rough, toured, wrong_anthem }
+import ./playing { Listener, text_of }
+import ./touring { keep, play_stops, play_to }
+
+test "more stops won is better, then less embarrassment, and a tie keeps the earlier tour" {
+  (stops_won, total, is_displaced) =
+    each((0, 0, true), (1, 101, true), (1, 100, false), (1, 99, false), (2, 500, false))
+  held = Standing { number: 7, stops_won, total }
+  var record = Record { best: held }
+  record.consider(toured(too_rough))
+  expect record.best
+    == if is_displaced { Standing { number: 1, stops_won: 1, total: 100 } } else { held }
+}
+
+fn listed(tab: BrowserTab) -> Text {
+  tab.click("Engagements")
+  shown = text_of(tab, ".best")
+  tab.click("Close")
+  shown
+}
+
+fn tour_again(tab: BrowserTab) {
+  for label in ["Special edition", "Tour again"] { tab.click(label) }
+}
+
+test "Engagements shows the best tour that has ended" with test_tabs, Audio = Listener {} {
+  set_time_limit(5m)
+  tab = open_tab("/?tour=1")
+  expect listed(tab) == ""
+  for (stops, best) in [
+    (too_rough, "1 stop won and a total of 100"),
+    (wrong_anthem, "1 stop won and a total of 0"),
+    (too_rough, "1 stop won and a total of 0"),
+    (scraping_through, "6 stops won and a total of 95"),
+  ] {
+    play_stops(tab, stops)
+    expect listed(tab) == "Best tour: No. 1, with {best}"
+    tour_again(tab)
+  }
+
+  tab.store(:unsent, "tour", "damaged")
+  tab.visit("/")
+  expect listed(tab) == "Best tour: No. 1, with 6 stops won and a total of 95"
+}
+
+test "a tour counts as its last final chord begins, and not before"
+    with test_tabs, Audio = Listener {} {
+  tab = open_tab("/?tour=1")
+  keep(tab, scraping_through[..1])
+  for label in ["Next: Trade Mission", "Take the baton"] { tab.click(label) }
+  play_to(tab, :trade, 175)
+  expect listed(tab) == ""
+  tab.click("Play on")
+  play_to(tab, :trade, 176)
+  expect listed(tab) == "Best tour: No. 1, with 1 stop won and a total of 15"
+}
