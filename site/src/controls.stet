@@ -1,6 +1,7 @@
 // The bar under the ribbons, with the gauges and the one big button.
 import icons { Icon }
 import widgets/dialog
+import ./calendar
 import ./embarrassment { incident, reaction_to, smooth_run }
 import ./game
 import ./logbook
@@ -41,17 +42,27 @@ pub view Controls() {
 }
 
 view Afterward() {
-  live promotion = if game.verdict.medals > 0 { game.today.occasion.next() } else { none }
+  live has_won = game.verdict.medals > 0
 
-  if @promotion is some(next) {
+  if not @has_won {
+    <button id="baton" on.click={game.begin()}>"Try again"</button>
+  } else if game.today.occasion.next() is some(next) {
     <button id="baton" on.click={game.open_new(next)}>"Next: {next.title}"</button>
   } else {
-    <button id="baton" on.click={game.begin()}>"Try again"</button>
+    <TodaysTour/>
   }
   <div class="beside">
-    if @promotion is not none { <button on.click={game.begin()}>"Try again"</button> }
+    if @has_won { <button on.click={game.begin()}>"Try again"</button> }
     <NewAnthems/>
   </div>
+}
+
+view TodaysTour() {
+  live today = calendar.todays_tour()
+
+  <button id="baton" on.click={game.open_tour(@today.number)}>
+    "Today’s tour: No. {@today.number}"
+  </button>
 }
 
 action ask_to_begin() {

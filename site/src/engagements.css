@@ -1,7 +1,7 @@
 h2 { font: 700 1.4rem var(--font-heading); }
-.diary { display: grid; gap: 2px; }
+.diary, .tours { display: grid; gap: 2px; }
 
-.diary button {
+.diary button, .tours button {
   display: flex;
   gap: 1rem;
   align-items: center;
@@ -11,8 +11,10 @@ h2 { font: 700 1.4rem var(--font-heading); }
   text-align: start;
 }
 
-.diary button:hover, [aria-current] { background: #ffffff14; }
+.diary button:hover, .tours button:hover, [aria-current] { background: #ffffff14; }
 span { display: grid; flex: 1; }
 strong { font: 600 1.1rem / 1.4 var(--font-heading); }
 small { color: #aab2d5; font-size: 0.8rem; }
 .best { margin: 0; padding: 0 0.8rem; color: var(--gold); font-size: 0.85rem; }
+.tours strong { color: var(--gold); }
+.diary { padding-top: 0.5rem; border-top: 1px solid #ffffff1c; }

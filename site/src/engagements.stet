@@ -1,12 +1,17 @@
-// The dialog in which the player picks an occasion.
+// The dialog in which the player picks a tour or an occasion.
 import widgets/dialog
 import ./best_tour
+import ./calendar
 import ./career
 import ./game
+import ./logbook
 import ./medals { MedalRow }
 import ./occasion { Occasion }
+import ./programme { Number }
 
 pub view Engagements(on.close) {
+  live today = calendar.todays_tour()
+
   fn accept(occasion: Occasion) {
     game.open_new(occasion)
     on.close()
@@ -14,14 +19,20 @@ pub view Engagements(on.close) {
 
   <dialog.Dialog aria-label="The band’s engagements" on.close={on.close()}>
     <h2>"The band’s engagements"</h2>
+    <div class="tours">
+      <TourOffer title="Today’s tour" number={@today.number} on.accept={on.close()}/>
+      if logbook.kept is some(kept) and kept.number != @today.number {
+        <TourOffer title="Your tour" number={kept.number} on.accept={on.close()}/>
+      }
+    </div>
     if best_tour.best is some(best) {
-      <p class="best">"Best tour: No. {best.number}, with {best.stops_won.with_noun("stop", "stops")} won and a total of {best.total}"</p>
+      <p class="best">"Best tour: No. {best.number}, with {outcome(best.stops_won, best.total)}"</p>
     }
     <div class="diary">
       for occasion in Occasion.all {
         <button
           class="plain"
-          aria-current={if occasion == game.today.occasion { "true" }}
+          aria-current={if game.tour is none and occasion == game.today.occasion { "true" }}
           on.click={accept(occasion)}
         >
           <span>
@@ -37,4 +48,37 @@ pub view Engagements(on.close) {
     </div>
     <footer><button on.click={on.close()}>"Close"</button></footer>
   </dialog.Dialog>
+}
+
+view TourOffer(title: Str, number: Number, on.accept) {
+  fn accept() {
+    game.open_tour(number)
+    on.accept()
+  }
+
+  <button
+    class="plain"
+    aria-current={if game.tour?.number == number { "true" }}
+    on.click={accept()}
+  >
+    <span><strong>"{title}: Tour No. {number}"</strong><small>{progress(number)}</small></span>
+  </button>
+}
+
+fn progress(number: Number) -> Text {
+  kept = logbook.kept else return invitation
+  if kept.number != number { return invitation }
+  if kept.next_occasion() is some(next) {
+    state = if kept.stage == :under_way { "paused" } else { "unplayed" }
+    return "At stop {Int(next) + 1} of {Occasion.all.size}, {state}, with a total of {kept.total()}"
+  }
+
+  ending = if kept.is_sent_home() { "Sent home" } else { "Complete" }
+  "{ending}, with {outcome(kept.stops_won(), kept.total())}"
+}
+
+const invitation = "Six stops, one go at each, and embarrassment carries over"
+
+fn outcome(stops_won: Int, total: Int) -> Text {
+  "{stops_won.with_noun("stop", "stops")} won and a total of {total}"
 }

@@ -73,6 +73,7 @@ test "a tab that never heard of the other's play catches up at its next step" {
 }
 
 test "a single ceremony leaves the tour alone, and so does saying no to another tour" {
+  set_time_limit(2m)
   tab = open_tab("/?tour=1")
   play_stop(tab, :courtesy, scraping_through[0])
   kept = tab.stored(:unsent, "tour")
@@ -85,7 +86,11 @@ test "a single ceremony leaves the tour alone, and so does saying no to another 
   expect text_of(tab, "dialog h2") == "Give up Tour No. 1?"
   if each(true, false) { tab.click("No, keep it") } else { tab.press("escape") }
   expect buttons(tab) == "Take the baton" and tab.stored(:unsent, "tour") == kept
-  tab.visit("/?tour=1")
+  tab.click("Engagements")
+  expect text_of(tab, ".tours button:last-child strong, .tours button:last-child small")
+    == "Your tour: Tour No. 1|At stop 2 of 6, unplayed, with a total of 15"
+  tab.click(css(".tours button:last-child"))
+  expect tab.address() == "/?tour=1"
   tab.click("Next: Trade Mission")
   expect text_of(tab, ".progress") == "Tour No. 1, stop 2 of 6. Total so far: 15"
 }
@@ -121,7 +126,9 @@ test "choosing another engagement in mid-performance is a pause" {
   tab.click(css(".diary button:first-child"))
   expect embarrassment(tab) == "0" and tab.is_visible("New anthems")
   play_stop(tab, :courtesy, [])
-  tab.visit("/?tour=1")
+  tab.click("Engagements")
+  tab.click(css(".tours button", showing: "At stop 1 of 6, paused, with a total of 70"))
+  expect tab.is_focused("Play on")
   expect position(tab, :courtesy).round() == 20.0 and embarrassment(tab) == "70"
 }
 
