@@ -15,6 +15,6 @@ h2 { font: 700 1.4rem var(--font-heading); }
 span { display: grid; flex: 1; }
 strong { font: 600 1.1rem / 1.4 var(--font-heading); }
 small { color: #aab2d5; font-size: 0.8rem; }
-.best { margin: 0; padding: 0 0.8rem; color: var(--gold); font-size: 0.85rem; }
+.best { margin: 0 0 0.6rem; padding: 0 0.8rem; color: var(--gold); font-size: 0.85rem; }
 .tours strong { color: var(--gold); }
 .diary { padding-top: 0.5rem; border-top: 1px solid #ffffff1c; }

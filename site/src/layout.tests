@@ -1,9 +1,11 @@
 // What's in view on small screens. These run in Chromium.
 import test_tabs { BrowserTab, css, open_blank_tab, wait }
 import ./audio { Audio }
+import ./itinerary { scraping_through }
 import ./occasion { Occasion }
 import ./playing { Listener, wait_ticks }
 import ./programme { Programme }
+import ./touring { keep, press_at }
 
 with test_tabs, Audio = Listener {}
 
@@ -32,7 +34,7 @@ fn expect_in_view(tab: BrowserTab, screen: (Int, Int)) {
   if tab.count(css(".paper")) == 0 { return }
   paper = tab.bounding_box(css(".paper"))
   expect not paper.overlaps(tab.bounding_box(css(".route-map")))
-  for box in tab.bounding_boxes(css(".paper h2, .score .medals")) {
+  for box in tab.bounding_boxes(css(".paper h2, .score .medals, .progress, .figures")) {
     expect paper.y <= box.y and box.y + box.height <= paper.y + paper.height
   }
 }
@@ -130,5 +132,42 @@ test "with the paper put aside, all six ribbons show on an upright phone" {
   for ribbon in ribbons {
     expect ribbon.height >= 30.0 and ribbon.y + ribbon.height <= map.y + 0.01
     expect ribbon.y >= toggle.y + toggle.height - 0.01
+  }
+}
+
+// To save time, each stop is played to its first switch, and another tab supplies the rest.
+test "they're in view at every stage of a tour" {
+  set_time_limit(3m)
+  i = each(0..6)
+  tab = opened("/?tour=1", screens[0], is_touch: true)
+  if i > 0 {
+    keep(tab, scraping_through[..i])
+    tab.click(css("#baton"))
+  }
+
+  expect_all_in_view(tab)
+  tab.click("Take the baton")
+  press_at(tab, Occasion.all[i], scraping_through[i][..1])
+  expect_all_in_view(tab)
+  tab.click("Pause")
+  expect_all_in_view(tab)
+  keep(tab, scraping_through[..i + 1])
+  for label in ["Hear a smooth route", "Back to the paper"] {
+    tab.click(label)
+    expect_all_in_view(tab)
+  }
+}
+
+// The summit leaves the least room for a paper, and being sent home has the longest headline.
+test "the last paper and the special edition open with their headlines and figures showing" {
+  set_time_limit(3m)
+  tab = opened("/?tour=1", screens[0], is_touch: true)
+  keep(tab, each(scraping_through, scraping_through[..4] + [[("Insomnia Minor", 2)]]))
+  expect_all_in_view(tab)
+  for label in ["Special edition", "Hear the Peace Summit medley", "Put the paper aside"] {
+    tab.click(label)
+    if label.starts_with("Hear") { tab.scroll_by(css(".paper"), 0.0, -1000.0) }
+    expect_all_in_view(tab)
+    expect label.starts_with("Put") or not tab.overflows_horizontally(css(".paper"))
   }
 }
