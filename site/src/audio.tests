@@ -1,8 +1,9 @@
 // These use the browser's real audio. Chromium can't call a fake from a page that's unloading, so
 // a test that reloads while the band plays belongs here.
 import test_tabs { css, open_tab, wait }
+import ./itinerary { too_rough }
 import ./playing { embarrassment, now_playing, started, text_of, wait_ticks }
-import ./touring { buttons, play_to, position, press_at }
+import ./touring { buttons, keep, play_to, position, press_at }
 
 with test_tabs
 
@@ -42,4 +43,17 @@ test "on a tour a reload is a pause, until the stop is decided" {
     expect embarrassment(tab) == "70" and buttons(tab) == "Take the baton"
     tab.reload()
   }
+}
+
+test "nothing that a player does on a tour makes the page panic" {
+  set_time_limit(3m)
+  tab = open_tab("/?tour=1")
+  if each(true, false) {
+    tab.click("Take the baton")
+  } else {
+    keep(tab, too_rough)
+    tab.click("Special edition")
+  }
+
+  tab.run_random_steps(80)
 }

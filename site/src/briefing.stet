@@ -39,7 +39,9 @@ pub view Briefing() {
     </p>
     <p class="advice">{advice(game.today.occasion)}</p>
     if game.tour is not none {
-      <p>"There’s one go at each stop. A wrong anthem, or a total of {incident}, sends the band home."</p>
+      <p>
+        "There’s one go at each stop. A wrong anthem, or a total of {incident}, sends the band home."
+      </p>
     }
     <p class="keys">
       <span class="keyboard">

@@ -33,7 +33,11 @@ pub view Controls() {
           <div class="beside"><button on.click={game.begin()}>"Start again"</button></div>
         }
       }
-      :finished | :replaying => if game.tour is some(shown) { <Onward shown={shown}/> } else { <Afterward/> }
+      :finished | :replaying => if game.tour is some(shown) {
+        <Onward shown={shown}/>
+      } else {
+        <Afterward/>
+      }
       :demonstrating => <button id="baton" autofocus on.click={game.stop_playback()}>
         "Back to the paper"
       </button>

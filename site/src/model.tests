@@ -3,8 +3,10 @@
 import random
 import test_tabs { css, open_tab, wait }
 import ./audio { Audio }
+import ./occasion { Occasion }
 import ./playing { Listener, embarrassment, now_playing, seconds_now, text_of }
 import ./programme { Number, Programme }
+import ./touring { buttons, play_to, play_to_paper, reload_in_play }
 import ./tune { Note }
 
 with test_tabs, Audio = Listener {}
@@ -17,9 +19,9 @@ type Model {
   ready_at: Int = 0,
 }
 
-// A Courtesy Call lasts for 128 ticks, and its final chord begins at 112.
+// The final chord is the last 16 ticks.
 fn Model.tap(edit self, lane: Int, tick: Int) {
-  if lane == @lane or tick < @ready_at or tick >= 112 { return }
+  if lane == @lane or tick < @ready_at or tick >= @medley[@medley.size - 1].end - 16 { return }
   begun = @medley.filter(note => note.start <= tick)
   matched = begun.reversed().find_where(note => not @tunes[lane].has(note)) else begun.size
   seam = begun[begun.size - 1].end
@@ -31,7 +33,7 @@ fn Model.tap(edit self, lane: Int, tick: Int) {
 }
 
 fn Model.medals(self) -> Int {
-  if @lane == 2 {
+  if @lane == @tunes.size - 1 {
     [@cost == 0, @cost < 40, @cost < 100].count(is_won => is_won)
   } else {
     0
@@ -150,4 +152,64 @@ test "the page follows the rules through a smooth route, with a pause on each br
 test "the page follows the rules for a player who taps at every tick" {
   set_time_limit(2m)
   play_beside_model(2, List.filled_by(142, i => (1, :tap(i % 3))))
+}
+
+// The player aims at each bridge of the route, and is sometimes early. After any tap they may
+// reload, move to the other tab, or visit a single ceremony, and none of that is in the model.
+test "a tour follows the rules, however it's interrupted" {
+  set_time_limit(4m)
+  var rng = random.new(each(1..=4))
+  number = rng.between(1, 999)
+  tabs = [open_tab("/?tour={number}"), open_tab("/?tour={number}")]
+  var tab = tabs[0], total = 0, stops_won = 0
+  for occasion in Occasion.all {
+    made = Programme(occasion, number)
+    tunes = made.ceremony.tunes.map(anthem => anthem.notes)
+    var model = Model { tunes, medley: tunes[0] }
+    tab.click("Take the baton")
+    for crossing in made.ceremony.route {
+      tick = crossing.opens() - if rng.chance(0.2) { rng.between(1, 8) } else { 0 }
+      play_to(tab, occasion, tick)
+      tab.click("Ribbon of {made.countries[crossing.to].name}")
+      model.tap(crossing.to, tick)
+      match rng.below(6) {
+        0 => reload_in_play(tab)
+        1 => tab = tabs[if tab == tabs[0] { 1 } else { 0 }]
+        2 => for part in [
+          "header button:not(.icon)",
+          ".diary button:first-child",
+          "header button:not(.icon)",
+          ".tours button:last-child",
+        ] {
+          tab.click(css(part))
+        }
+        else => tab.click("Pause")
+      }
+
+      for one in tabs {
+        expect now_playing(one) == made.countries[model.lane].name
+        expect embarrassment(one) == "{total + model.cost}"
+      }
+
+      expect buttons(tab) == "Play on"
+      tab.click("Play on")
+      expect tabs.count(one => buttons(one) == "Play on") == 1
+    }
+
+    play_to_paper(tab, occasion)
+    total += model.cost
+    for one in tabs {
+      expect text_of(one, ".total") == "Embarrassment here: {model.cost} Tour total: {total}"
+      expect one.name_of(css(".score .medals")) == "{model.medals()} of 3 medals"
+    }
+
+    tab.click(css("#baton"))
+    if model.lane != tunes.size - 1 or total >= 100 { break }
+    stops_won += 1
+  }
+
+  for one in tabs {
+    expect text_of(one, ".figures")
+      == "Tour No. {number} Stops won: {stops_won} of 6 Total: {total}"
+  }
 }

@@ -19,7 +19,11 @@ table mood_after(reaction: Reaction) -> Mood {
 fn current_mood() -> Mood {
   if game.fresh_switch is some(change) { return mood_after(change.reaction()) }
   if game.is_final_chord {
-    return if game.verdict.medals > 0 and game.embarrassment < incident { :pleased } else { :aghast }
+    return if game.verdict.medals > 0 and game.embarrassment < incident {
+      :pleased
+    } else {
+      :aghast
+    }
   }
 
   if game.embarrassment >= incident { :uneasy } else { :solemn }
