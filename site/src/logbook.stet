@@ -24,6 +24,15 @@ fn Logbook.apply(edit self, seen: Tour, step: Step, given_up: Number?) -> Tour? 
   claim if result is none { identical(self, old self) } else { @kept == result }
   claim if result is some(now) { seen == (old self).find(seen.number) and follows(now, seen) }
 
+  // A tab that's up to date can always take the baton for an open stop, unless that needs asking.
+  spec needs_asking = old @kept is some(other)
+    and other.number != seen.number
+    and not other.has_ended()
+    and given_up != other.number
+  claim if step == :take_baton and seen == (old self).find(seen.number) {
+    (result is none) == (seen.is_decided() or needs_asking)
+  }
+
   // A tour is only replaced by taking the baton in another, once it has ended or been given up.
   claim if result is some(now) and old @kept is some(was) {
     if now.number == was.number {

@@ -14,7 +14,13 @@ pub fn Stop.has_arrived(self) -> Bool { (@switches.last()?.to else 0) == @occasi
 
 pub fn Stop.embarrassment(self) -> Int { embarrassment_of(@switches) }
 
-pub fn Stop.verdict(self) -> Verdict { verdict(@has_arrived(), @embarrassment()) }
+// A stop's medals go by its own switches alone.
+pub fn Stop.verdict(self) -> Verdict {
+  spec is_right_anthem = (@switches.last()?.to else 0) == @occasion.tunes - 1
+  claim result == verdict(is_right_anthem, bill_for(@switches))
+
+  verdict(@has_arrived(), @embarrassment())
+}
 
 // Plays the stop again. A press anywhere in a note makes the same switch, so the last tick will do.
 pub fn Stop.performed(self, tunes: List<Tune>) -> Performance {
@@ -47,6 +53,7 @@ pub type Tour {
   claim (@stage is :decided | :closed) == (@reached >= @current.occasion.final_chord())
   claim @reached >= count_in
   claim if @stage == :briefing { @current.switches.is_empty() and @reached == count_in }
+  claim every method { follows(self, old self) }
 
 pub Tour is Json
 
@@ -82,13 +89,16 @@ pub fn Tour.is_sent_home(self) -> Bool {
 }
 
 pub fn Tour.stops_won(self) -> Int {
-  claim 0 <= result <= 6
+  claim result == Int(@current.occasion) + if @is_decided() and not @is_sent_home() { 1 } else { 0 }
   claim (result == 6) == (@has_ended() and not @is_sent_home())
 
   @earlier.size + if @is_decided() and not @is_sent_home() { 1 } else { 0 }
 }
 
 pub fn Tour.has_ended(self) -> Bool {
+  claim result
+    == (@reached >= @current.occasion.final_chord() and (@is_sent_home() or @earlier.size == 5))
+
   @is_sent_home() or (@is_decided() and @current.occasion.next() is none)
 }
 
