@@ -87,8 +87,8 @@ test "if the tour can't be saved, the player is told, and can still play it" {
   tab.set_storage_full(true)
   play_stop(tab, :courtesy, scraping_through[0])
   expect tab.has_text(css("body"), "couldn't be saved")
-  tab.click("Next: Trade Mission")
-  expect embarrassment(tab) == "15"
+  for label in ["Next: Trade Mission", "Take the baton"] { tab.click(label) }
+  expect embarrassment(tab) == "15" and tab.is_visible("Pause")
 }
 
 test "a damaged tour is passed over, and the medals are kept" {
