@@ -176,7 +176,7 @@ fn show_stop(number: Number, stop: Stop) {
 fn honor(shown: Tour) {
   if not shown.is_decided() { return }
   for stop in shown.stops() { career.award(stop.occasion, stop.verdict().medals) }
-  best_tour.consider(shown)
+  if shown.has_ended() { best_tour.consider(shown) }
 }
 
 // On a tour, a step only counts once it's in the logbook. If that refuses it, another tab has got
