@@ -147,14 +147,31 @@ won and total showing.
 - **While any bridge is on the line, the pointer is on one that is,** in a performance, unless the
   player has moved it or the band is in the right anthem (agreement.stet). Finding the bridges is
   only tested.
+- **No step of a tour takes back a switch or plays any part of a stop again.** The stops come in
+  order, each is decided just at its final chord, and the band goes on only from one that it won.
+  The total is the sum of the table's prices for the recorded switches, and a stop's medals go by
+  its own (tour.stet). That the page records every switch and tick, and rebuilds the same medley
+  from them, is only tested.
+- **A step from a tab that's behind changes nothing.** The kept tour is only replaced by taking the
+  baton in another, once it has ended or been given up, or started afresh once it has ended
+  (logbook.stet). That the player is asked, and the browser's keeping of it, are only tested.
+- **The best tour never gets worse** as tours are offered to it. A tie keeps the earlier one, no
+  ended tour that was offered is better, and no unfinished one counts (best_tour.stet). That each
+  tour is offered as it ends is only tested.
+- **Today's tour** is No. 1 throughout 1 January 2027, by UTC, and one more 24 hours after any
+  moment, with 1 after 999 (calendar.stet).
 
 The proofs say nothing about a call that panics, or about what the page draws.
 
 ## What's checked at run time
 
 That the composer always supplies a sound ceremony isn't proved. Each time that one is made, it's
-checked for a smooth route, bridges as long as the occasion promises, a final chord of one bar, and
-chords that last as long as the tunes. A failure would panic, and a test makes all 5,994.
+checked for a smooth route, bridges as long as the occasion promises, a final chord that's the
+occasion's last bar, and chords that last as long as the tunes. A failure would panic, and a test
+makes all 5,994.
+
+A kept tour is checked as it's read, for the order of its stops and that the earlier ones were won.
+One that's damaged is passed over, and the medals and the best tour are kept apart from it.
 
 ## What's only tested
 
@@ -186,6 +203,12 @@ chords that last as long as the tunes. A failure would panic, and a test makes a
   its paper put aside, saves the same sound as one that isn't.
 - After every event of a page test, the band has the tunes of the ceremony that's showing. In the
   final chord the page offers no switch, and the medals are in the record (game.stet).
+- Tour No. 1 is played on the page to each kind of ending, with reloads, a second tab, a tab that
+  missed the other's saves, and storage that's full (stops, tabs, edition and best_tour.tests). Four
+  generated tours agree with the model through reloads, changes of tab and visits to Engagements.
+  After every event, the band has just the switches that the tour has kept (game.stet).
+- A medley that's saved from the special edition has the same sound as one from its stop's paper.
+  Each stage of a tour, and its special edition, is measured at all four sizes.
 - Where the pointer waits between bridges, the map, the paper and the saved medals, also with two
   tabs at once.
 
@@ -195,18 +218,23 @@ has left the browser can't be called back, so if a press comes just as the tunes
 can go on for as long as the output's delay. That time comes off the start of the new tune. The
 first sounds after a start, a pause or Mute can be late by as much.
 
+A tour is saved at every tick. That it outlasts a killed browser was only tried by hand. A browser
+has no lock on its storage, so if two tabs save within a few milliseconds, one's step can be lost,
+and both then show the other's. If the browser can't save at all, the page says so, and the tour
+lasts until a reload.
+
 ## The code
 
 It's all in site/src.
 
 | Part | Files |
 |-|-|
-| The rules | tune, performance, embarrassment, ceremony, agreement |
+| The rules | tune, performance, embarrassment, ceremony, agreement, tour |
 | Making a ceremony | programme, which uses occasion, plan, harmony, composer and country |
 | Sound | arrangement, timetable, speaker, audio, synthesizer, recording, wav |
-| State | game, career |
+| State | game, career, logbook, best_tour, calendar |
 | Views | app, ribbons, route_map, controls, briefing, newspaper, engagements, and scene with its drawings |
 
-The page uses Stet's look, icons and dialog. It leaves out widgets/shortcuts, since its four keys
-are game controls and not commands for a palette, and extra/data_table, since the paper's list of
-switches is a short sequence with nothing to sort or filter.
+The page uses Stet's look, icons and dialogs. It leaves out widgets/shortcuts, since its four keys
+are game controls and not commands for a palette, and extra/data_table, since the paper's lists of
+switches and of stops are short sequences with nothing to sort or filter.
