@@ -12,6 +12,12 @@ are experimental, and has only been tried in Chromium.
     stet prove
     stet release         # writes the site to site/dist
 
+## An open question
+
+Should the band be able to go back on a Grand Tour? "Go back two bars" doesn't mention tours, and
+within one, nothing may take back a switch or give a stop a second go. That rule is kept, so only a
+single ceremony can go back.
+
 ## How to play
 
 - **Space**, or the big button, switches to the ribbon that the pointer is on. Press while a gold
@@ -19,6 +25,7 @@ are experimental, and has only been tried in Chromium.
 - The pointer swings by itself to the next bridge, even one that leads nowhere, so look at the map.
   **↑** and **↓** take it over until the next switch. Tapping a ribbon switches straight to it.
 - **Escape** pauses.
+- **Backspace**, or "Back two bars" in a pause, takes the band back two bars, except on a tour.
 - The tab above the evening paper puts it aside, so that you can watch the playback, and brings it
   back.
 
@@ -76,6 +83,28 @@ back while the music goes on. It stays aside until then, or until the next perfo
 Pausing, muting and putting the paper aside never change the medley, its embarrassment or its saved
 file.
 
+## The rules of going back
+
+These always hold:
+
+- However often the band goes back, its medley, its embarrassment and its saved file are those of an
+  unbroken performance with the switches that stand.
+- Going back never changes a result once the final chord has begun.
+
+The band goes back 32 ticks from where it had got to, but no further than the start of the count-in.
+During a run-up, or a pause in one, that's counted from the tick that the run-up leads to. The game
+is left paused there, another press goes back two more bars, and "Play on" gives the usual run-up. A
+key that's held counts once, whether it's Backspace, or Enter on the button.
+
+A switch stands if the band had changed tune by that tick, or did so just then. Any later one is
+taken back, with its embarrassment, its bells and its trombones. The ribbons, the map and the gauge
+show this at once, and the pointer goes back to swinging by itself. Going back costs nothing, so the
+medals and the paper go by the switches that stand.
+
+Once the final chord has begun, there's no button and Backspace does nothing, even in a run-up that
+starts before the chord. Nor does it in a briefing or a playback, or while a dialog is open. The
+button is in view at all four screen sizes.
+
 ## The rules of a tour
 
 These always hold:
@@ -94,7 +123,8 @@ The gauge starts each stop at the tour's total so far. A stop is decided as its 
 and until then the band plays on, whatever the total. It's won if the band is in the right anthem
 and the total is under 100. Otherwise the band is sent home, and the paper says why. Winning the
 sixth stop completes the tour. A stop earns its occasion's medals by its own embarrassment, even if
-the band is sent home. It has no "Try again", "Start again" or "New anthems".
+the band is sent home. It has no "Try again", "Start again", "New anthems" or "Back two bars".
+Backspace does nothing there, and the briefing doesn't list it.
 
 The browser keeps one tour, from its first "Take the baton", and single ceremonies don't affect it.
 Its address, or Engagements, brings it back where it had got to. A stop that was left in
