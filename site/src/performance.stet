@@ -1,6 +1,7 @@
 // What the band plays as it's switched from tune to tune.
+import ./arrangement { count_in }
 import ./embarrassment { Reaction, Verdict, reaction_to, verdict }
-import ./tune { Note, Tune, ticks_per_beat }
+import ./tune { Note, Tune, ticks_per_bar, ticks_per_beat }
 
 // The band needs this long after one switch before it can take another. That also keeps a button
 // that's pressed twice from switching twice.
@@ -120,6 +121,23 @@ pub fn Performance.switch_to(edit self, lane: Int, tick: Int) {
   matched = @medley.matched(last, @tunes[lane])
   @switches.push(Switch { at: @medley.notes[last].end, to: lane, matched })
   @medley = @medley.spliced(last, @tunes[lane])
+}
+
+// Makes these switches again. A press anywhere in a note makes the same switch, so the last tick
+// will do.
+pub fn performed(tunes: List<Tune>, switches: [Switch]) -> Performance {
+  var band = Performance(tunes)
+  for change in switches { band.switch_to(change.to, change.at - 1) }
+  band
+}
+
+// Goes back two bars from the tick `reached`, and returns the tick that the band is then at. Once
+// the final chord has begun, it returns none.
+pub fn Performance.go_back(edit self, reached: Int) -> Int? {
+  if reached >= @medley.final_chord() { return none }
+  tick = max(reached - 2 * ticks_per_bar, count_in)
+  self = performed(@tunes, @switches.filter(change => change.at <= tick))
+  tick
 }
 
 // A part of the medley that comes from one tune.

@@ -1,4 +1,4 @@
-import ./samples { Sketch, beats, fitted, pitch_by_tick }
+import ./samples { Sketch, beats, fitted, pitch_by_tick, tune_of }
 
 fn three_tunes() -> Performance {
   Performance([
@@ -47,6 +47,7 @@ test "a second order is ignored until the page has been turned" {
 }
 
 type SampleLane = Int where 0 <= it <= 2
+type SampleTick = Int where 0 <= it < 24
 
 test "at every tick, the medley has the pitch of the tune that the band is in" (
   a: Sketch,
@@ -62,6 +63,55 @@ test "at every tick, the medley has the pitch of the tune that the band is in" (
   })
 
   expect pitch_by_tick(band.medley) == expected
+}
+
+test "going back keeps a switch just if the tune had changed by then" {
+  start = Performance([beats(List.filled(20, 0)), beats(List.filled(20, 1))])
+  var switched = copy start
+  switched.switch_to(1, 9)
+  (reached, tick, expected) = each(
+    (45, 13, switched),
+    (44, 12, switched),
+    (43, 11, start),
+    (17, -15, start),
+    (15, -16, start),
+  )
+  var band = switched
+  expect band.go_back(reached) == tick and band == expected
+}
+
+test "there's no going back once the final chord has begun" {
+  var band = three_tunes()
+  band.switch_to(2, 27)
+  ended = copy band
+  expect band.go_back(each(28, 32)) is none and band == ended
+  expect band.go_back(27) == -5 and band == three_tunes()
+}
+
+// The plain way is to remember the band as it was before each switch.
+test "however often it goes back, the band is as it was before the switches that were taken back" (
+  a: Sketch,
+  b: Sketch,
+  c: Sketch,
+  rounds: List<(List<SampleLane>, SampleTick)>,
+) {
+  var band = Performance([a, b, c].map(sketch => {
+    tune_of(fitted(sketch).notes.map(note => (note.pitch, note.length())) + [(0, 32), (0, 16)])
+  }))
+
+  var history: List<Performance> = [band]
+  var now = 0
+  for (orders, target) in rounds {
+    for i, lane in orders {
+      band.switch_to(lane, now + i)
+      if history.last() != band { history.push(band) }
+    }
+
+    now = target
+    expect band.go_back(now + 32) == now
+    history.retain(earlier => (earlier.switches.last()?.at else 0) <= now)
+    expect history.last() == band
+  }
 }
 
 test "the stretches run from switch to switch" {

@@ -22,11 +22,8 @@ pub fn Stop.verdict(self) -> Verdict {
   verdict(@has_arrived(), @embarrassment())
 }
 
-// Plays the stop again. A press anywhere in a note makes the same switch, so the last tick will do.
 pub fn Stop.performed(self, tunes: List<Tune>) -> Performance {
-  var band = Performance(tunes)
-  for change in @switches { band.switch_to(change.to, change.at - 1) }
-  band
+  performance.performed(tunes, @switches)
 }
 
 // How far the current stop has got. A tour is closed by opening its special edition.
