@@ -69,8 +69,10 @@ fn handle_key(event: KeyEvent) {
   // A tour's steps can't be undone, so a key that's held takes only one of them.
   if game.tour is not none and event.key == "Enter" and event.repeat { event.prevent_default() }
 
-  if game.phase != :performing or event.ctrl or event.alt or event.meta { return }
+  if event.ctrl or event.alt or event.meta { return }
   match event.key {
+    "Backspace" if game.can_go_back => if not event.repeat { game.go_back() }
+    _ if game.phase != :performing => return
     " " => if not event.repeat { game.press() }
     "Enter" if event.repeat => {}  // Otherwise it would click the button again and again.
     "ArrowUp" => game.move_pointer(-1)

@@ -47,6 +47,7 @@ pub view Briefing() {
       <span class="keyboard">
         <kbd>"Space"</kbd> " switches to the pointer’s tune. "
         <kbd>"↑"</kbd> " " <kbd>"↓"</kbd> " move the pointer. "
+        if game.tour is none { <kbd>"Backspace"</kbd> " goes back two bars. " }
       </span>
       "Tapping a ribbon switches to it."
     </p>

@@ -30,7 +30,10 @@ pub view Controls() {
       :paused => {
         <button id="baton" autofocus on.click={game.resume()}>"Play on"</button>
         if game.tour is none {
-          <div class="beside"><button on.click={game.begin()}>"Start again"</button></div>
+          <div class="beside">
+            if game.can_go_back { <BackButton/> }
+            <button on.click={game.begin()}>"Start again"</button>
+          </div>
         }
       }
       :finished | :replaying => if game.tour is some(shown) {
@@ -43,6 +46,16 @@ pub view Controls() {
       </button>
     }
   </div>
+}
+
+// Holding Enter would otherwise click the button again and again.
+view BackButton() {
+  <button
+    on.click={game.go_back()}
+    on.keydown={if event.key == "Enter" and event.repeat { event.prevent_default() }}
+  >
+    "Back two bars"
+  </button>
 }
 
 view Afterward() {

@@ -65,6 +65,13 @@ pub live fresh_switch: Switch? =
 pub live can_switch = @phase == :performing and @tick >= @paused_at and @attempt.can_switch(@tick)
 pub live pointer = pointed_lane()
 
+// How far the band has got. During a run-up, that's the tick that it leads to.
+live reached = max(@paused_at, @tick)
+
+// A tour has one go at each stop, and never takes back a switch.
+pub live can_go_back =
+  @phase is :performing | :paused and @tour is none and @reached < @today.ceremony.final_chord()
+
 // What's proved of a ceremony holds on the page only while the band has that ceremony's tunes.
 tested claim @attempt.tunes == @today.ceremony.tunes
 tested claim not (@can_switch and @is_final_chord)
@@ -245,7 +252,7 @@ fn play(next: Phase) {
 pub fn pause() {
   if @phase != :performing { return }
   @phase = :paused
-  @paused_at = max(@paused_at, @tick)
+  @paused_at = @reached
   speaker.hush()
 }
 
@@ -254,6 +261,14 @@ pub fn resume() {
   if @tour?.stage == :under_way and not log(:take_baton) { return }
   @position = F64(max(@paused_at - run_up, count_in))
   play(:performing)
+}
+
+pub fn go_back() {
+  if not @can_go_back { return }
+  pause()
+  @paused_at = @attempt.go_back(@reached) else panic("the final chord hasn't begun")
+  @position = F64(@paused_at)
+  @aim = none
 }
 
 // Moves the pointer up or down by one ribbon, passing over the one that's being played.
