@@ -1,11 +1,11 @@
 // What's in view on small screens. These run in Chromium.
 import test_tabs { BrowserTab, css, open_blank_tab, wait }
 import ./audio { Audio }
-import ./itinerary { scraping_through }
+import ./itinerary { scraping_through, smooth }
 import ./occasion { Occasion }
 import ./playing { Listener, wait_ticks }
 import ./programme { Programme }
-import ./touring { keep, press_at }
+import ./touring { keep, play_to, play_to_paper, position, press_at }
 
 with test_tabs, Audio = Listener {}
 
@@ -117,6 +117,37 @@ test "the big button and the whole map are in view at every stage of every occas
     tab.click(label)
     expect_all_in_view(tab)
   }
+}
+
+test "a paused summit has its three buttons in view, and going back saves the last bridge" {
+  set_time_limit(3m)
+  tab = opened("/?occasion=summit&no=1", screens[0], is_touch: each(false, true))
+  tab.click("Take the baton")
+  press_at(tab, :summit, smooth[4][..4])
+  play_to(tab, :summit, 290)
+  tab.click("Pause")
+  for screen in screens {
+    tab.resize(screen.0, screen.1)
+    expect_in_view(tab, screen)
+    boxes = ["Play on", "Back two bars", "Start again", css(".gauge"), css(".route-map")].map(
+      part => tab.bounding_box(part)
+    )
+    for box in boxes {
+      expect box.y >= 0.0 and box.y + box.height <= F64(screen.1)
+      expect box.x >= 0.0 and box.x + box.width <= F64(screen.0)
+      expect boxes.count(other => other.overlaps(box)) == 1
+    }
+
+    // A second row of buttons would make the ribbons jump at each pause.
+    expect boxes[1].y == boxes[2].y
+  }
+
+  tab.click("Back two bars")
+  expect (position(tab, :summit) - 258.0).abs() < 0.02
+  tab.click("Play on")
+  press_at(tab, :summit, [("West Dawdle", 273)])
+  play_to_paper(tab, :summit)
+  expect tab.name_of(css(".score .medals")) == "3 of 3 medals"
 }
 
 test "with the paper put aside, all six ribbons show on an upright phone" {

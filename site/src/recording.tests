@@ -7,7 +7,7 @@ import ./performance { Performance }
 import ./playing { Listener, play_through, started, take_baton, text_of, wait_ticks }
 import ./programme { Programme }
 import ./samples { pitch_by_tick }
-import ./touring { keep, play_stop }
+import ./touring { keep, play_stop, play_to, play_to_paper, press_at }
 
 // Measures how strong a pitch is, given its semitones above the E flat over middle C. This is
 // Goertzel's algorithm.
@@ -118,6 +118,26 @@ test "pausing, muting and putting the paper aside change neither the paper nor t
   expect text_of(broken, ".newspaper") == text_of(unbroken, ".newspaper")
 
   // Chromium adds up the instruments in no fixed order, which can change a sample's last bit.
+  expect samples.size == expected.size
+  expect every i, sample in samples { (sample - expected[i]).abs() <= 1.0 / 32768.0 }
+}
+
+test "a switch that was taken back leaves nothing in the paper or the saved file"
+    with test_tabs, Audio = Listener {} {
+  set_time_limit(4m)
+  unbroken = started()
+  play_through(unbroken, [54, 80])
+  expected = samples_of(saved_medley(unbroken).body)
+
+  broken = open_tab("/?occasion=courtesy&no=1", browser: "another")
+  broken.click("Take the baton")
+  press_at(broken, :courtesy, [("Turnipstan", 48)])
+  play_to(broken, :courtesy, 60)
+  for label in ["Pause", "Back two bars", "Play on"] { broken.click(label) }
+  press_at(broken, :courtesy, [("Turnipstan", 54), ("Fjordinary", 80)])
+  play_to_paper(broken, :courtesy)
+  samples = samples_of(saved_medley(broken).body)
+  expect text_of(broken, ".newspaper") == text_of(unbroken, ".newspaper")
   expect samples.size == expected.size
   expect every i, sample in samples { (sample - expected[i]).abs() <= 1.0 / 32768.0 }
 }
