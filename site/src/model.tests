@@ -76,13 +76,16 @@ fn Spell.expect_heard(self, medley: [Note], last: Int) {
   expect lags.all(lag => -0.001 < lag < frame_time + 0.001 and (lag - lags[0]).abs() < 0.001)
 }
 
-type Move = tap(lane: Int) | rest
+type Move = tap(lane: Int) | rest | back
 
 // Each move comes with the number of ticks to wait before it.
 fn play_beside_model(number: Number, moves: [(Int, Move)]) {
   made = Programme(:courtesy, number)
   tunes = made.ceremony.tunes.map(anthem => anthem.notes)
   var model = Model { tunes, medley: tunes[0] }
+
+  // This has the model as it was before each switch, with the tick at which the tune then changed.
+  var history = List<(Int, Model)>()
   tab = open_tab("/?occasion=courtesy&no={number}")
   tab.set_frame_rate(20)
   var spell = Spell { first: -16, began: seconds_now() }
@@ -95,7 +98,23 @@ fn play_beside_model(number: Number, moves: [(Int, Move)]) {
     match move {
       :tap(lane) => {
         tab.click("Ribbon of {made.countries[lane].name}")
+        before = copy model
         model.tap(lane, tick)
+        if model.lane != before.lane { history.push((model.ready_at - 4, before)) }
+      }
+      :back if furthest >= 112 => tab.press("backspace")
+      :back => {
+        spell.expect_heard(model.medley, tick)
+        tab.press("backspace")
+        wait(1s)
+        expect Audio.aloud.all(one => one.until <= seconds_now() - 0.999)
+        furthest = max(furthest - 32, -16)
+        if history.first_where(past => past.0 > furthest) is some(past) { model = copy past.1 }
+        history.retain(past => past.0 <= furthest)
+        model.ready_at = max(furthest, if history.last() is some((seam, _)) { seam + 4 } else { 0 })
+        tick = max(furthest - 8, -16)
+        spell = Spell { first: tick, began: seconds_now() }
+        tab.click("Play on")
       }
       :rest => {
         spell.expect_heard(model.medley, tick)
@@ -129,6 +148,22 @@ test "the page follows the rules, whenever the player taps or pauses" {
   count = rng.between(2, 16)
   moves = List.filled_by(count, _ => {
     (rng.below(300 / count), if rng.chance(0.3) { Move.rest } else { Move.tap(rng.below(3)) })
+  })
+
+  play_beside_model(rng.between(1, 999), moves)
+}
+
+test "the page follows the rules, however often the player goes back" {
+  set_time_limit(2m)
+  var rng = random.new(each(1..=8))
+  moves = List.filled_by(30, _ => {
+    move = match rng.below(10) {
+      0..=1 => Move.back
+      2 => Move.rest
+      else => Move.tap(rng.below(3))
+    }
+
+    (rng.below(24), move)
   })
 
   play_beside_model(rng.between(1, 999), moves)
