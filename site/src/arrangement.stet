@@ -44,6 +44,14 @@ pub fn arrange(band: Performance, chords: [Chord]) -> List<Sound> {
   sounds + final_chord(band.medley.final_chord(), band.has_arrived())
 }
 
+// The score is what's heard and saved. It shows nothing of a switch that was taken back.
+pub proof fn only_standing_switches_count(band: Performance, other: Performance, chords: [Chord]) {
+  require band.tunes == other.tunes and band.switches == other.switches
+  claim band.medley == other.medley and band.verdict() == other.verdict()
+  claim band.embarrassment() == other.embarrassment()
+  claim arrange(band, chords) == arrange(other, chords)
+}
+
 spec fn cornet_part(sounds: [Sound]) -> [Sound] {
   sounds.filter(played => played.instrument == :cornet)
 }

@@ -75,6 +75,7 @@ pub live can_go_back =
 // What's proved of a ceremony holds on the page only while the band has that ceremony's tunes.
 tested claim @attempt.tunes == @today.ceremony.tunes
 tested claim not (@can_switch and @is_final_chord)
+tested claim not (@can_go_back and (@is_final_chord or @tour is not none))
 
 // Once the result can't change, the player has its medals, whatever they do next.
 tested claim if @is_final_chord { career.best(@today.occasion) >= @attempt.verdict().medals }

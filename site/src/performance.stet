@@ -31,6 +31,23 @@ pub type Performance {
   claim every later in 0..@switches.size {
     every earlier in 0..later { @switches[earlier].at + page_turn < @switches[later].at }
   }
+  // However the band came by its switches, it's as if it had made just those, without a break.
+  claim unbroken(@tunes, @switches) == @medley
+
+// Returns the medley that these switches give, or none if the band couldn't have made them so.
+spec fn unbroken(tunes: [Tune], switches: [Switch]) -> Tune? {
+  change = switches.last() else return tunes.first()
+  earlier = switches[..switches.size - 1]
+  medley = try unbroken(tunes, earlier)
+  last = try medley.index_at(change.at - 1)
+  other = try tunes.get(change.to)
+  is_possible = change.at == medley.notes[last].end
+    and change.at < medley.length() == other.length()
+    and change.to != (earlier.last()?.to else 0)
+    and every previous in earlier { previous.at + page_turn < change.at }
+    and change.matched == medley.matched(last, other)
+  if is_possible { medley.spliced(last, other) } else { none }
+}
 
 spec fn end_together(tunes: [Tune]) -> Bool {
   every anthem in tunes { anthem.final_chord() == tunes[0].final_chord() }
@@ -126,18 +143,56 @@ pub fn Performance.switch_to(edit self, lane: Int, tick: Int) {
 // Makes these switches again. A press anywhere in a note makes the same switch, so the last tick
 // will do.
 pub fn performed(tunes: List<Tune>, switches: [Switch]) -> Performance {
+  claim result.tunes == tunes
+  claim if unbroken(tunes, switches) is not none { result.switches == switches }
+
   var band = Performance(tunes)
-  for change in switches { band.switch_to(change.to, change.at - 1) }
+  for done, change in switches {
+    invariant band.tunes == tunes
+    invariant if unbroken(tunes, switches[..done]) is not none { band.switches == switches[..done] }
+
+    band.switch_to(change.to, change.at - 1)
+  }
+
   band
 }
 
 // Goes back two bars from the tick `reached`, and returns the tick that the band is then at. Once
 // the final chord has begun, it returns none.
 pub fn Performance.go_back(edit self, reached: Int) -> Int? {
+  spec before = old self
+  claim result
+    == if reached < before.medley.final_chord() { some(max(reached - 32, -16)) } else { none }
+  claim @tunes == before.tunes
+  claim if result is some(now) {
+    @switches == before.switches.filter(change => change.at <= now)
+  }
+
+  // A result is never changed in the final chord, and going back never adds to the embarrassment.
+  claim if reached >= before.medley.final_chord() { identical(self, before) }
+  claim @embarrassment() <= before.embarrassment()
+
   if reached >= @medley.final_chord() { return none }
   tick = max(reached - 2 * ticks_per_bar, count_in)
+  proof can_stop_at(@tunes, @switches, tick)
   self = performed(@tunes, @switches.filter(change => change.at <= tick))
   tick
+}
+
+// The switches up to any tick could have been made without the later ones.
+proof fn can_stop_at(tunes: [Tune], switches: [Switch], tick: Int) {
+  require unbroken(tunes, switches) is not none
+  claim unbroken(tunes, switches.filter(change => change.at <= tick)) is not none
+
+  latest = switches.last() else return
+  earlier = switches[..switches.size - 1]
+  if latest.at <= tick {
+    prove switches.filter(change => change.at <= tick) == switches
+  } else {
+    can_stop_at(tunes, earlier, tick)
+    prove switches.filter(change => change.at <= tick)
+      == earlier.filter(change => change.at <= tick)
+  }
 }
 
 // A part of the medley that comes from one tune.
