@@ -63,6 +63,11 @@ pub fn Ceremony.played_at(self, presses: [Int]) -> Performance {
       note.start < tick_before(@route, step) or band.medley.notes.has(note)
     }
 
+    // The band has been in this lane since before the crossing's first note.
+    prove every note in crossing.notes {
+      @tunes[band.lane()].notes.has(note) and note.start >= tick_before(@route, step)
+    }
+
     cross(edit band, crossing, presses[step])
   }
 
@@ -91,6 +96,9 @@ fn cross(edit band: Performance, crossing: Crossing, tick: Int) {
   prove last >= 1 and band.medley.notes[last - 1] == crossing.notes[shared - 1]
   prove last >= 2 and band.medley.notes[last - 2] == crossing.notes[shared - 2]
   prove band.can_switch(tick)
+
+  // The tune changes as this note ends.
+  prove band.medley.notes[last].end <= crossing.closes()
   band.switch_to(crossing.to, tick)
 }
 

@@ -148,7 +148,6 @@ pub fn performed(tunes: List<Tune>, switches: [Switch]) -> Performance {
 
   var band = Performance(tunes)
   for done, change in switches {
-    invariant band.tunes == tunes
     invariant if unbroken(tunes, switches[..done]) is not none { band.switches == switches[..done] }
 
     band.switch_to(change.to, change.at - 1)
@@ -185,14 +184,7 @@ proof fn can_stop_at(tunes: [Tune], switches: [Switch], tick: Int) {
   claim unbroken(tunes, switches.filter(change => change.at <= tick)) is not none
 
   latest = switches.last() else return
-  earlier = switches[..switches.size - 1]
-  if latest.at <= tick {
-    prove switches.filter(change => change.at <= tick) == switches
-  } else {
-    can_stop_at(tunes, earlier, tick)
-    prove switches.filter(change => change.at <= tick)
-      == earlier.filter(change => change.at <= tick)
-  }
+  if latest.at > tick { can_stop_at(tunes, switches[..switches.size - 1], tick) }
 }
 
 // A part of the medley that comes from one tune.
