@@ -182,6 +182,29 @@ test "Midnight Arrival stays unmarked, even back at the count-in" {
   expect tick_of(tab, :midnight) == 0 and tab.count(marks) == 0
 }
 
+test "the longest ceremony, with a switch whenever it can take one, unwinds to the start" {
+  set_time_limit(4m)
+  tab = open_tab("/?occasion=summit&no=1")
+  tab.click("Take the baton")
+  for tick in 0..304 {
+    play_to(tab, :summit, tick)
+    tab.click(
+      if now_playing(tab) == "Umbrage" { "Ribbon of Turnipstan" } else { "Ribbon of Umbrage" }
+    )
+  }
+
+  var switches = tab.count(css(".leap"))
+  expect switches > 30
+  for presses in 1..=10 {
+    tab.press("backspace")
+    expect tick_of(tab, :summit) == max(303 - 32 * presses, 0)
+      and tab.count(css(".leap")) < switches
+    switches = tab.count(css(".leap"))
+  }
+
+  expect switches == 0 and now_playing(tab) == "Blancmange" and embarrassment(tab) == "0"
+}
+
 test "the pointer goes back to swinging by itself" {
   tab = begun()
   play_to(tab, :courtesy, 40)
