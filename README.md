@@ -160,8 +160,14 @@ won and total showing.
 - **A smooth switch is scored for bells alone, and any other for trombones alone,** with more of
   them and longer notes the rougher it is (arrangement.stet). When they play is only tested.
 - **Embarrassment follows the match.** A switch records exactly the unbroken run of matching notes
-  before it. The total is the sum of the table's prices for those runs, and never goes down
+  before it. The total is the sum of the table's prices for those runs, and no switch lowers it
   (performance.stet, embarrassment.stet).
+- **Going back leaves an unbroken performance.** It goes back just 32 ticks, or to the start of the
+  count-in, and keeps just the switches that had changed the tune by then. However often that's
+  done, the medley, the embarrassment, the verdict and the score are those of a band that made only
+  those switches. From a tick in the final chord, it changes nothing (performance.stet,
+  arrangement.stet). That the page counts from the right tick, never goes back on a tour, and turns
+  the score into the same saved file, is only tested.
 - **Medals follow the total,** with the lines just where the rules put them, and less embarrassment
   never wins fewer. Adding a result to the record of best medals lowers none, and raises no other
   occasion's (career.stet). Keeping that record in the browser is only tested.
@@ -210,9 +216,12 @@ One that's damaged is passed over, and the medals and the best tour are kept apa
   switch.
 - Every address still gives the notes, chords, tempo and countries that it did at first
   (addresses.tests). Twelve are also read back from the page.
-- The page agrees with a separate model of the rules through fifteen games of taps and pauses, on
-  the lane, the embarrassment, the medals, and each cornet note's pitch, start and length
-  (model.tests).
+- The page agrees with a separate model of the rules through fifteen games of taps and pauses, and
+  eight that also go back, on the lane, the embarrassment, the medals, and each cornet note's pitch,
+  start and length (model.tests).
+- The page goes back from play, a pause and a run-up, and a held key counts once. It doesn't from
+  the final chord or its run-up, a briefing, a playback, a dialog or a tour (going_back.tests). A
+  paused summit's three buttons are in view at all four sizes (layout.tests).
 - The band keeps each occasion's tempo, stays in step with the map, and plays the same in the
   playback. A switch late in a note doubles no drumbeat, and a note that starts late doesn't run
   into the next (timing.tests).
@@ -230,9 +239,11 @@ One that's damaged is passed over, and the medals and the best tour are kept apa
   its ribbons (agreement.tests).
 - Two saved files are measured for length, for clipping, and for the tune's note at every tick where
   no groan covers it. The octave is checked at seven places. A game that's paused and muted, with
-  its paper put aside, saves the same sound as one that isn't.
+  its paper put aside, saves the same sound as one that isn't. A game that takes back a switch saves
+  the same sound as one that never made it.
 - After every event of a page test, the band has the tunes of the ceremony that's showing. In the
-  final chord the page offers no switch, and the medals are in the record (game.stet).
+  final chord the page offers no switch and no going back, and the medals are in the record
+  (game.stet).
 - Tour No. 1 is played on the page to each kind of ending, with reloads, a second tab, a tab that
   missed the other's saves, and storage that's full (stops, tabs, edition and best_tour.tests). Four
   generated tours agree with the model through reloads, changes of tab and visits to Engagements.
@@ -265,6 +276,6 @@ It's all in site/src.
 | State | game, career, logbook, best_tour, calendar |
 | Views | app, ribbons, route_map, controls, briefing, newspaper, engagements, and scene with its drawings |
 
-The page uses Stet's look, icons and dialogs. It leaves out widgets/shortcuts, since its four keys
+The page uses Stet's look, icons and dialogs. It leaves out widgets/shortcuts, since its five keys
 are game controls and not commands for a palette, and extra/data_table, since the paper's lists of
 switches and of stops are short sequences with nothing to sort or filter.
