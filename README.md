@@ -148,56 +148,60 @@ won and total showing.
 
 ## What's proved
 
+The proofs are about the rules, which count time in ticks, or sixteenth notes. It's only tested that
+the page gives the rules the right press at the right tick, and that it draws, plays and keeps what
+they answer. The proofs say nothing about a call that panics.
+
 - **Switching never adds or drops a beat.** After any switches, the medley is exactly as long as
   each tune, with no gap or overlap. Notes that have begun stay as they were, and the rest are the
-  new tune's, at their own ticks (tune.stet, performance.stet). The score gives the cornets just
-  those notes (arrangement.stet). Each frame books the score from where the last one stopped to a
-  little way ahead, and a switch rebooks only what differs (timetable.stet). The proofs stop at
-  ticks, so the moments at which notes sound, how high, and the accompaniment are only tested.
-- **The first booking after a silence adds just the brass notes that are under way,** and nothing
-  that's struck, to what's still to come. A silence gives back just the ticks whose time hadn't come
-  (timetable.stet). That the page tells the timetable of every silence is only tested.
-- **A smooth switch is scored for bells alone, and any other for trombones alone,** with more of
-  them and longer notes the rougher it is (arrangement.stet). When they play is only tested.
-- **Embarrassment follows the match.** A switch records exactly the unbroken run of matching notes
-  before it. The total is the sum of the table's prices for those runs, and no switch lowers it
-  (performance.stet, embarrassment.stet).
-- **Going back leaves an unbroken performance.** It goes back just 32 ticks, or to the start of the
-  count-in, and keeps just the switches that had changed the tune by then. However often that's
-  done, the medley, the embarrassment, the verdict and the score are those of a band that made only
-  those switches. From a tick in the final chord, it changes nothing (performance.stet,
-  arrangement.stet). That the page counts from the right tick, never goes back on a tour, and turns
-  the score into the same saved file, is only tested.
-- **Medals follow the total,** with the lines just where the rules put them, and less embarrassment
-  never wins fewer. Adding a result to the record of best medals lowers none, and raises no other
-  occasion's (career.stet). Keeping that record in the browser is only tested.
+  new tune's, at their own ticks (tune.stet, performance.stet). The cornets' part has just those
+  notes (arrangement.stet). How high and when they really sound, and the accompaniment, are only
+  tested.
+- **Sounds are lined up for the speakers in turn, with none skipped or doubled.** A switch replaces
+  only the ones that it changes. After a silence, the brass notes that are under way come back in,
+  and drums, cymbals and bells whose moment has passed don't (timetable.stet). Noticing each silence
+  is only tested.
+- **A smooth switch calls for bells alone, and any other for trombones alone,** with more of them
+  and longer notes the rougher it is (arrangement.stet). That they're then played, and when, is only
+  tested.
+- **Embarrassment follows the match.** A switch is judged by exactly the unbroken run of matching
+  notes before it. The total is the sum of the table's prices for those runs, and no switch lowers
+  it (performance.stet, embarrassment.stet).
+- **Going back leaves an unbroken performance.** The band goes back just 32 ticks, or to the start of
+  the count-in, and keeps just the switches that had changed the tune by then. However often that's
+  done, the medley, the embarrassment, the medals and every instrument's part are those of a band
+  that made only those switches. In the final chord, going back changes nothing (performance.stet,
+  arrangement.stet). Counting from the end of a run-up, refusing on a tour, and the saved file's
+  sound are only tested.
+- **Medals follow the embarrassment,** with the lines just where the rules put them, and less of it
+  never wins fewer (embarrassment.stet). A new result lowers none of your best medals, and raises no
+  other occasion's (career.stet).
 - **The band refuses a switch only when the rules say so:** before the first note, until a beat
-  after the last switch, in the final chord, or to the tune that it's in. It takes any other, and a
-  refusal changes nothing. Whatever has been played, the final chord is exactly the last bar
-  (performance.stet, ceremony.stet). The page also refuses during a pause and its run-up, which is
-  only tested.
-- **Every ceremony has a smooth route.** A ceremony can't be made without a route whose bridges each
-  last a beat or more. Pressing at any tick of each bridge, by the player's own rules, ends in the
-  right anthem with no embarrassment (ceremony.stet). At each occasion's tempo, the time that it
-  promises for a bridge is at least 0.45 seconds, and 1.3 in the first two (occasion.stet).
+  after the tune last changed, in the final chord, or to the tune that it's in. It takes any other,
+  and a refusal changes nothing. Whatever has been played, the final chord is exactly the last bar
+  (performance.stet, ceremony.stet). Refusing during a pause and its run-up is only tested.
+- **A ceremony's smooth route works.** Each of its bridges lasts a beat or more, and pressing at any
+  tick of each ends in the right anthem with no embarrassment (ceremony.stet). That every ceremony
+  has such a route isn't proved, but is checked each time that one is made, as below. So is the
+  length of its bridges, which at the occasion's tempo comes to at least 0.45 seconds, and 1.3 in the
+  first two occasions (occasion.stet).
 - **While any bridge is on the line, the pointer is on one that is,** in a performance, unless the
-  player has moved it or the band is in the right anthem (agreement.stet). Finding the bridges is
-  only tested.
-- **No step of a tour takes back a switch or plays any part of a stop again.** The stops come in
-  order, each is decided just at its final chord, and the band goes on only from one that it won.
-  The total is the sum of the table's prices for the recorded switches, and a stop's medals go by
-  its own (tour.stet). That the page records every switch and tick, and rebuilds the same medley
-  from them, is only tested.
-- **A step from a tab that's behind changes nothing.** The kept tour is only replaced by taking the
-  baton in another, once it has ended or been given up, or started afresh once it has ended
-  (logbook.stet). That the player is asked, and the browser's keeping of it, are only tested.
-- **The best tour never gets worse** as tours are offered to it. A tie keeps the earlier one, no
-  ended tour that was offered is better, and no unfinished one counts (best_tour.stet). That each
-  tour is offered as it ends is only tested.
-- **Today's tour** is No. 1 throughout 1 January 2027, by UTC, and one more 24 hours after any
-  moment, with 1 after 999 (calendar.stet).
-
-The proofs say nothing about a call that panics, or about what the page draws.
+  player has moved it or the band is in the right anthem (agreement.stet). Finding the bridges, and
+  when each is on the line, is only tested.
+- **A tour never takes back a switch that it has recorded, or gives a stop a second go.** The stops
+  come in order, each is decided just at its final chord, and the band goes on only from one that it
+  won. The total is the sum of the table's prices for the recorded switches, and a stop's medals go
+  by its own (tour.stet). That every switch and tick is recorded as it was played, and gives the
+  same medley again, is only tested.
+- **A tab that has fallen behind the kept tour can't play on from its old copy.** The kept tour is
+  replaced only if it has ended, or the player has given it up (logbook.stet). Asking the player is
+  only tested. This doesn't cover two tabs that save within a few milliseconds, when a switch can be
+  lost.
+- **The best tour never gets worse.** It's as good as every ended tour that it has been compared
+  with, a tie keeps the earlier one, and an unfinished one never counts (best_tour.stet). That each
+  tour is compared as it ends is only tested.
+- **Today's tour** is No. 1 throughout 1 January 2027, by UTC, and goes up by one each day, with 1
+  after 999 (calendar.stet). The date comes from the device's clock.
 
 ## What's checked at run time
 
