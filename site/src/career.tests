@@ -1,0 +1,72 @@
+// What the player has won, through crashes.
+import random
+import test_tabs { BrowserTab, css, open_blank_tab }
+import ./audio { Audio }
+import ./itinerary { Presses, scraping_through, smooth, too_rough }
+import ./playing { Listener, text_of }
+import ./touring { best_medals, keep, play_stop }
+
+with test_tabs, Audio = Listener {}
+
+// A killed browser is only sure to keep the area :unsent. test/crashes.py kills a real one.
+fn crash(tab: BrowserTab) {
+  for area in [test_tabs.TabStorageArea.local, :session, :device, :tab] {
+    for key in tab.stored_keys(area) { tab.store(area, key, none, is_heard: false) }
+  }
+
+  tab.reload()
+}
+
+fn tours_listed(tab: BrowserTab) -> Text {
+  tab.click("Engagements")
+  shown = text_of(tab, ".tours button, .best")
+  tab.click("Close")
+  shown
+}
+
+// These games of Courtesy Call No. 1 win from no medals to three.
+const games: List<Presses> = [[], [("Fjordinary", 111)], scraping_through[0], smooth[0]]
+
+// Each of these tours comes with the medals of its stops.
+const tours: List<(List<Presses>, List<Int>)> = [
+  (scraping_through[..1], [2]),
+  (too_rough, [2, 1]),
+  (scraping_through[..4], [2, 1, 1, 3]),
+  (smooth[..2], [3, 3]),
+]
+
+test "best medals never go down, and a crash takes nothing, however they were won" {
+  set_time_limit(2m)
+  var rng = random.new(each(1..=6))
+  tab = open_blank_tab()
+
+  // The player starts with medals from a version of the page that kept them in :local.
+  var best = [rng.below(3), 0, 0, 0, rng.below(4), 0]
+  tab.store(:local, "career", "\{\"medals\":\{\"courtesy\":{best[0]},\"summit\":{best[4]}\}\}")
+  tab.visit("/")
+  for _ in 0..5 {
+    match rng.below(4) {
+      0 => {
+        won = rng.below(games.size)
+        tab.visit("/?occasion=courtesy&no=1")
+        play_stop(tab, :courtesy, games[won])
+        tab.click("Stop the medley")
+        best[0] = max(best[0], won)
+      }
+      1 => {
+        (stops, medals) = tours[rng.below(tours.size)]
+        tab.visit("/?tour=1")
+        keep(tab, stops)
+        tab.click(css("#baton"))
+        for i, won in medals { best[i] = max(best[i], won) }
+      }
+      else => {
+        before = tours_listed(tab)
+        crash(tab)
+        expect tours_listed(tab) == before
+      }
+    }
+
+    expect best_medals(tab) == best.map(won => "{won}").join(" ")
+  }
+}
