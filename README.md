@@ -30,8 +30,9 @@ single ceremony can go back.
   back.
 
 There are six occasions, with 999 ceremonies each. Once you've begun one, the page's address names
-it, so you can send it to a friend. Your best medals are kept in the browser. A single ceremony's
-medley isn't kept, unless it's saved as a file.
+it, so you can send it to a friend. Your best medals are kept in the browser. While it can save,
+they never go down, and they outlast a crash as a tour does. Those from earlier versions of the page
+carry over. A single ceremony's medley isn't kept, unless it's saved as a file.
 
 **The Grand Tour** is six ceremonies in a row, with one go at each, and the embarrassment follows
 the band around. Engagements offers today's, which is the same for everyone.

@@ -66,6 +66,31 @@ def a_single_ceremonys_medals_outlast_a_crash(profile):
         expect_medals(browser, 3)
 
 
+def win_more_and_crash(profile, earlier):
+    with Browser(profile) as browser:
+        earlier(browser)
+        browser.close()
+    with killed(profile, 3) as browser:
+        win(browser, "?occasion=courtesy&no=1")
+    for _ in range(2):
+        with killed(profile, 3) as browser:
+            browser.visit(SITE + "?tour=1")
+            expect_medals(browser, 3)
+
+
+# In these two, the page saves two medals as it opens, before the three have come back.
+def a_kept_stop_does_not_lower_medals_after_a_crash(profile):
+    win_more_and_crash(profile, lambda browser: win(browser, "?tour=1", first_switch=51))
+
+
+def an_old_record_does_not_lower_medals_after_a_crash(profile):
+    def keep_old_record(browser):
+        browser.call("Page.navigate", url=SITE + "icon.svg")
+        browser.run("""localStorage.setItem("career", '{"medals":{"courtesy":2}}')""")
+
+    win_more_and_crash(profile, keep_old_record)
+
+
 def check(case):
     with tempfile.TemporaryDirectory(ignore_cleanup_errors=True) as profile:
         case(pathlib.Path(profile))
@@ -75,6 +100,8 @@ def check(case):
 CASES = [
     a_stops_medals_outlast_a_crash_and_giving_the_tour_up,
     a_single_ceremonys_medals_outlast_a_crash,
+    a_kept_stop_does_not_lower_medals_after_a_crash,
+    an_old_record_does_not_lower_medals_after_a_crash,
 ]
 
 with concurrent.futures.ThreadPoolExecutor() as pool:

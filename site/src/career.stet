@@ -18,9 +18,24 @@ fn Career.award(edit self, name: Str, won: Medals) {
   @medals[name] = max(won, @best(name))
 }
 
-live saved = storage.slot("career", Career {})
+// This area outlasts a browser that's killed.
+live saved = storage.slot("medals", Career {}, area: :unsent)
 
-pub fn best(occasion: Occasion) -> Medals { @saved.value.best(occasion.name) }
+// Earlier versions of the page kept the medals here, and one may still be open in another tab.
+live inherited = storage.slot("career", Career {})
+
+task carry_over {
+  restart on @inherited.value, @saved.value
+
+  for occasion in Occasion.all {
+    if best(occasion) > @saved.value.best(occasion.name) { award(occasion, best(occasion)) }
+  }
+}
+
+// The first ceremony is chosen before anything has been carried over.
+pub fn best(occasion: Occasion) -> Medals {
+  max(@saved.value.best(occasion.name), @inherited.value.best(occasion.name))
+}
 
 pub fn award(occasion: Occasion, won: Medals) { @saved.change(it => it.award(occasion.name, won)) }
 

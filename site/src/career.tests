@@ -1,6 +1,6 @@
 // What the player has won, through crashes.
 import random
-import test_tabs { BrowserTab, css, open_blank_tab }
+import test_tabs { BrowserTab, css, open_blank_tab, open_tab }
 import ./audio { Audio }
 import ./itinerary { Presses, scraping_through, smooth, too_rough }
 import ./playing { Listener, text_of }
@@ -69,4 +69,25 @@ test "best medals never go down, and a crash takes nothing, however they were wo
 
     expect best_medals(tab) == best.map(won => "{won}").join(" ")
   }
+}
+
+test "medals from an earlier version of the page carry over, and a worse game leaves them" {
+  tab = open_blank_tab()
+  tab.store(:local, "career", `{"medals":{"courtesy":2}}`)
+  tab.visit("/")
+  expect text_of(tab, ".dateline").contains("Trade Mission") and best_medals(tab) == "2 0 0 0 0 0"
+  tab.visit("/?occasion=courtesy&no=1")
+  play_stop(tab, :courtesy, [("Fjordinary", 111)])
+  tab.click("Stop the medley")
+  expect tab.name_of(css(".score .medals")) == "1 of 3 medals" and best_medals(tab) == "2 0 0 0 0 0"
+  tab.reload()
+  expect best_medals(tab) == "2 0 0 0 0 0"
+}
+
+test "medals that are won in a tab with the earlier version are added to the rest" {
+  tab = open_tab("/")
+  tab.store(:unsent, "medals", `{"medals":{"courtesy":3,"trade":1}}`)
+  tab.store(:local, "career", `{"medals":{"courtesy":1,"trade":2}}`)
+  crash(tab)
+  expect best_medals(tab) == "3 2 0 0 0 0"
 }

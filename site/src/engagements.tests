@@ -68,7 +68,12 @@ test "medals that were saved by an earlier visit are read, and a damaged record 
     (`{"medals":{"cour`, "0 of 3 medals, 0 of 3 medals"),
   )
   tab = open_tab("/")
-  tab.store(:local, "career", record)
+  if each(true, false) {
+    tab.store(:unsent, "medals", record)
+  } else {
+    tab.store(:local, "career", record)
+  }
+
   tab.reload()
   expect medals_listed(tab) == listed
 }
