@@ -3,7 +3,7 @@ import test_tabs { BrowserTab, css, open_blank_tab, wait }
 import ./audio { Audio }
 import ./itinerary { scraping_through, smooth }
 import ./occasion { Occasion }
-import ./playing { Listener, wait_ticks }
+import ./playing { Listener, now_playing, text_of, wait_ticks }
 import ./programme { Programme }
 import ./touring { keep, play_to, play_to_paper, position, press_at }
 
@@ -201,4 +201,28 @@ test "the last paper and the special edition open with their headlines and figur
     expect_all_in_view(tab)
     expect label.starts_with("Put") or not tab.overflows_horizontally(css(".paper"))
   }
+}
+
+const unsaved = "Your changes couldn't be saved on this device."
+
+test "with saving blocked, the player is told, and the big button still takes a tap" {
+  set_time_limit(3m)
+  screen = screens[each(0..4)]
+  tab = opened(each("/?tour=1", "/?occasion=courtesy&no=1"), screen, is_touch: true)
+  tab.set_storage_full(true)
+  tab.tap("Take the baton")
+  play_to(tab, :courtesy, 55)
+  expect tab.has_text(css("body"), unsaved) == (tab.address() == "/?tour=1")
+  expect tab.is_focused(css("#baton"))
+  tab.tap(css("#baton"))
+  expect_in_view(tab, screen)
+  expect now_playing(tab) == "Turnipstan"
+  play_to(tab, :courtesy, 80)
+  tab.press("space")
+  play_to_paper(tab, :courtesy)
+  expect tab.name_of(css(".score .medals")) == "3 of 3 medals"
+  expect tab.has_text(css("body"), unsaved)
+  expect_in_view(tab, screen)
+  tab.tap("Next: Trade Mission")
+  expect text_of(tab, ".dateline").contains("Trade Mission")
 }
