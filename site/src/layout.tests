@@ -1,5 +1,5 @@
 // What's in view on small screens. These run in Chromium.
-import test_tabs { BrowserTab, css, open_blank_tab, wait }
+import test_tabs { BrowserTab, css, open_blank_tab, role, wait }
 import ./audio { Audio }
 import ./itinerary { scraping_through, smooth }
 import ./occasion { Occasion }
@@ -31,12 +31,33 @@ fn expect_in_view(tab: BrowserTab, screen: (Int, Int)) {
   }
 
   expect not tab.overflows_horizontally(css("html"))
+  expect_uncovered(tab, screen)
   if tab.count(css(".paper")) == 0 { return }
   paper = tab.bounding_box(css(".paper"))
   expect not paper.overlaps(tab.bounding_box(css(".route-map")))
   for box in tab.bounding_boxes(css(".paper h2, .score .medals, .progress, .figures")) {
     expect paper.y <= box.y and box.y + box.height <= paper.y + paper.height
   }
+}
+
+fn expect_uncovered(tab: BrowserTab, screen: (Int, Int)) {
+  expect tab.bounding_box(css("html")).height <= F64(screen.1) + 0.01
+
+  // Pointing fails if anything else is in the way.
+  button = tab.bounding_box(css("#baton"))
+  for share in [0.1, 0.5, 0.9] {
+    tab.point_at(css("#baton"), share * button.width, share * button.height)
+  }
+
+  if tab.count(role(:alert)) == 0 { return }
+  parts = tab.bounding_boxes(css("header > button, .strip, .stand, .route-map, .controls"))
+  for notice in tab.bounding_boxes(css("[role=alert], [role=alert] *")) {
+    expect notice.y >= 0.0 and notice.y + notice.height <= F64(screen.1)
+    expect notice.x >= 0.0 and notice.x + notice.width <= F64(screen.0)
+    expect not parts.any(part => part.overlaps(notice))
+  }
+
+  expect not tab.overflows_horizontally(role(:alert))
 }
 
 // Plays Peace Summit No. 5 to its end, with this many switches, of which the last is to the right
@@ -225,4 +246,41 @@ test "with saving blocked, the player is told, and the big button still takes a 
   expect_in_view(tab, screen)
   tab.tap("Next: Trade Mission")
   expect text_of(tab, ".dateline").contains("Trade Mission")
+}
+
+// The summit leaves the least room, and the band is sent home from it here.
+test "a notice covers nothing at any stage, and the ribbons don't jump as it comes" {
+  set_time_limit(3m)
+  tab = opened("/?tour=1", screens[0], is_touch: each(true, false))
+  keep(tab, scraping_through[..4])
+  for label in ["Next: Peace Summit", "Take the baton"] { tab.click(label) }
+  before = stands(tab)
+  tab.set_storage_full(true)
+  play_to(tab, :summit, 2)
+  expect tab.has_text(role(:alert), unsaved) and tab.is_focused(css("#baton"))
+  expect_all_in_view(tab)
+  expect stands(tab) == before
+  tab.click("Pause")
+  expect_all_in_view(tab)
+  tab.click("Play on")
+  play_to_paper(tab, :summit)
+  expect_all_in_view(tab)
+  for label in ["Special edition", "Put the paper aside"] {
+    tab.click(label)
+    expect_all_in_view(tab)
+  }
+
+  tab.click("Engagements")
+  tab.click(css(".diary button:nth-child(5)"))
+  expect tab.has_text(role(:alert), unsaved)
+  expect_all_in_view(tab)
+  tab.click("Dismiss")
+  expect tab.count(role(:alert)) == 0
+}
+
+fn stands(tab: BrowserTab) -> List<test_tabs.BoundingBox> {
+  screens.map(screen => {
+    tab.resize(screen.0, screen.1)
+    tab.bounding_box(css(".stand"))
+  })
 }
