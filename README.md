@@ -81,6 +81,10 @@ in view, without scrolling the page. The briefing and the paper scroll inside th
 have to, and the paper opens with its headline and medals showing. It can be put aside and brought
 back while the music goes on. It stays aside until then, or until the next performance.
 
+At those sizes, nothing but a dialog covers the big button. A notice, such as that the browser
+couldn't save, shows in the header until it's dismissed, and on a phone it takes the title's place.
+It covers no button, ribbon or map, takes no focus, and doesn't make the page scroll.
+
 Pausing, muting and putting the paper aside never change the medley, its embarrassment or its saved
 file.
 

@@ -34,6 +34,11 @@ main > header { display: flex; gap: 0.4rem; align-items: center; padding: 0.4rem
 h1 { margin: 0 auto 0 0; font-size: clamp(1rem, 4vw, 1.5rem); white-space: nowrap; }
 h1 em { color: var(--gold); font-weight: 400; }
 
+/* A notice fits in the header as it is, so that nothing moves. On a phone it takes the title's room. */
+.notices { min-width: 0; color: #ffb4ad; font-size: 0.85rem; line-height: 1.1; }
+.notices > * { display: flex; align-items: center; justify-content: space-between; }
+.notices button { flex: none; padding-inline: 0.4rem; }
+
 dialog { background: var(--night); color: var(--cream); }
 
 /* The music stand holds the ribbons, and any paper that's laid over them. It asks for the paper's
@@ -76,6 +81,8 @@ dialog { background: var(--night); color: var(--cream); }
 .paper h2 { font-weight: 700; line-height: 1.2; }
 
 @media (width < 760px) {
+  .notices { flex: 1; font-size: 0.75rem; line-height: 1; }
+  header:has(.notices) h1 { position: absolute; clip-path: inset(50%); }
   .paper { place-self: center; margin-inline: 0.6rem; padding: 0.8rem 1rem; }
 }
 

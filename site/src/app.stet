@@ -1,4 +1,5 @@
 import icons { Icon }
+import notices { Notice, Notices }
 import widgets/dialog
 import ./audio { Audio, BrowserAudio }
 import ./briefing { Briefing }
@@ -33,6 +34,8 @@ view Page() {
   <main class="dark" on.keydown={handle_key(event)}>
     <header>
       <h1><em>"Sorry,"</em>" Wrong Anthem"</h1>
+      <Notices class="notices" show={Message}/>
+      <Notices class="notices" show={Message} status/>
       <button class="ghost" on.click={choose()}><Icon name={icons.medal}/>"Engagements"</button>
       <button
         class="ghost icon"
@@ -62,6 +65,16 @@ view Page() {
     if @is_choosing { <Engagements on.close={close_list()}/> }
     <dialog.ConfirmDialog/>
   </main>
+}
+
+// Stet would otherwise put its notices, such as that a save has failed, over the big button.
+view Message(notice: Notice) {
+  <span>{notice.text}</span>
+  for offered in notice.choices key offered.choice {
+    <notices.Button class="ghost" notice={notice} choice={offered.choice} aria-label={offered.label}>
+      if offered.choice == :dismiss { <Icon name={icons.x}/> } else { {offered.label} }
+    </notices.Button>
+  }
 }
 
 // While the band plays, Space switches wherever the focus is.
