@@ -109,3 +109,29 @@ test "a double click on Special edition doesn't start the tour again" {
   tab.double_click("Special edition")
   expect buttons(tab) == "Tour again"
 }
+
+fn expect_first_stop_lost(tab: BrowserTab) {
+  expect text_of(tab, ".figures") == "Tour No. 1 Stops won: 0 of 6 Total: 0"
+}
+
+test "a second tap, or Space or Enter after Engagements, doesn't erase the special edition" {
+  tab = open_tab("/?tour=1")
+  play_stop(tab, :courtesy, [])
+  tab.tap("Special edition")
+  wait(600ms)
+  slip = each("tap", "space", "enter")
+  if slip == "tap" {
+    tab.tap(css("#baton"))
+  } else {
+    for label in ["Engagements", "Close"] { tab.click(label) }
+    for _ in 0..5 {
+      tab.press(slip)
+      wait(600ms)
+    }
+  }
+
+  tab.press("escape")
+  expect_first_stop_lost(tab)
+  tab.reload()
+  expect_first_stop_lost(tab)
+}
