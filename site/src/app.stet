@@ -6,6 +6,7 @@ import ./briefing { Briefing }
 import ./controls { Controls }
 import ./engagements { Engagements }
 import ./game
+import ./logbook
 import ./newspaper { Newspaper, PaperToggle, SpecialEdition }
 import ./ribbons { Ribbons }
 import ./route_map { RouteMap }
@@ -13,6 +14,9 @@ import ./scene { Scene }
 import ./speaker
 
 with Audio = BrowserAudio {}
+
+// Nothing on the page starts a tour afresh, which erases its special edition, without a yes.
+claim before logbook.restart(_) { dialog.confirm returned true }
 
 view Page() {
   var is_choosing = false
@@ -71,7 +75,12 @@ view Page() {
 view Message(notice: Notice) {
   <span>{notice.text}</span>
   for offered in notice.choices key offered.choice {
-    <notices.Button class="ghost" notice={notice} choice={offered.choice} aria-label={offered.label}>
+    <notices.Button
+      class="ghost"
+      notice={notice}
+      choice={offered.choice}
+      aria-label={offered.label}
+    >
       if offered.choice == :dismiss { <Icon name={icons.x}/> } else { {offered.label} }
     </notices.Button>
   }

@@ -284,3 +284,40 @@ fn stands(tab: BrowserTab) -> List<test_tabs.BoundingBox> {
     tab.bounding_box(css(".stand"))
   })
 }
+
+// A run of presses starts on the big button, so it's enough that the yes is nowhere over that. The
+// last two screens are a tall one, where the button is halfway down, and one that has to scroll.
+test "no run of taps on one spot agrees to Tour again" {
+  set_time_limit(3m)
+  tab = opened("/?tour=1", screens[0], is_touch: each(true, false))
+  keep(tab, [[]])
+  tab.click("Special edition")
+  wait(600ms)
+  tab.click("Tour again")
+  for screen in screens + [(1080, 1920), (568, 320)] {
+    tab.resize(screen.0, screen.1)
+    yes = tab.bounding_box(css("dialog .danger"))
+    expect yes.y >= 0.0 and yes.y + yes.height < tab.bounding_box(css("#baton")).y
+  }
+}
+
+test "five taps on Special edition leave it there, at every size" {
+  set_time_limit(3m)
+  screen = screens[each(0..4)]
+  tab = opened("/?tour=1", screen, is_touch: true)
+  keep(tab, [[]])
+  button = tab.bounding_box("Special edition")
+  for _ in 0..5 {
+    tab.finger_down(css("html"), button.x + button.width / 2.0, button.y + button.height / 2.0)
+    tab.finger_up()
+    wait(600ms)
+  }
+
+  expect tab.count(role(:dialog)) == 1
+  tab.press("escape")
+  for _ in 0..2 {
+    expect text_of(tab, ".figures") == "Tour No. 1 Stops won: 0 of 6 Total: 0"
+    expect_in_view(tab, screen)
+    tab.reload()
+  }
+}
