@@ -117,6 +117,7 @@ These always hold:
 - Within a tour, nothing takes back a switch or gives a stop a second go. Its total is exactly the
   price of all its switches.
 - The best tour never gets worse.
+- "Tour again" never erases a special edition unless the player has agreed to it.
 - Every ceremony's address means what it did, even with a tour's number added to it.
 
 Tour No. 5, at `?tour=5`, stops at ceremony No. 5 of each occasion, in order. The numbers run from 1
@@ -143,7 +144,12 @@ briefing.
 
 When the tour ends, the last paper's big button opens the special edition. It gives the tour's
 number, the stops won and the total, and lists each stop that was played, whose medley can be heard
-and saved. "Tour again" replaces the kept tour at once, with the same one at its first briefing.
+and saved.
+
+"Tour again" asks first, and says that the edition and its medleys will be lost. Declining or Escape
+changes nothing, and no run of presses on one spot, or of Space or Enter, agrees. A yes replaces the
+kept tour with the same one at its first briefing. If another tab changes the kept tour meanwhile,
+the question goes, and in a tab that hasn't heard, a yes erases nothing.
 
 The best tour is the one with the most stops won, and then the least embarrassment, of those that
 were completed or sent home. A tie keeps the earlier one, and a tour that's given up doesn't count.

@@ -41,6 +41,9 @@ h1 em { color: var(--gold); font-weight: 400; }
 
 dialog { background: var(--night); color: var(--cream); }
 
+/* The question about touring again keeps its yes away from the big button, however tall the window. */
+main:has(#baton.again) .confirm { margin-top: min(15dvh, 20rem); }
+
 /* The music stand holds the ribbons, and any paper that's laid over them. It asks for the paper's
    height, but gives way to the map and the controls, and the paper then scrolls. */
 .stand {

@@ -22,7 +22,7 @@ fn listed(tab: BrowserTab) -> Text {
 }
 
 fn tour_again(tab: BrowserTab) {
-  for label in ["Special edition", "Tour again"] { tab.click(label) }
+  for label in ["Special edition", "Tour again", "Yes, start again"] { tab.click(label) }
 }
 
 test "Engagements shows the best tour that has ended" with test_tabs, Audio = Listener {} {

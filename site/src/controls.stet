@@ -107,8 +107,28 @@ view Onward(shown: Tour) {
   } else if shown.stage == :decided {
     <button id="baton" on.click={game.go_on()}>"Special edition"</button>
   } else {
-    <button id="baton" on.click={game.tour_again()}>"Tour again"</button>
+    <button id="baton" class="again" on.click={ask_to_tour_again(shown)}>"Tour again"</button>
   }
+}
+
+action ask_to_tour_again(ended: Tour) {
+  skip if running
+
+  is_agreed = await dialog.confirm(
+    "Start Tour No. {ended.number} again?",
+    detail: "This special edition and its medleys will be lost. Your medals and best tour are kept.",
+    accept: "Yes, start again",
+    decline: "No, keep it",
+    is_destructive: true,
+  )
+  if is_agreed { game.tour_again(ended) }
+}
+
+// Once another tab has changed the kept tour, the question is about an edition that has gone.
+task withdraw_question {
+  restart on logbook.kept
+
+  ask_to_tour_again.stop()
 }
 
 view NewAnthems() {

@@ -210,9 +210,8 @@ pub fn go_on() {
   if log(:go_on) and @tour is some(next) { show_tour(next) }
 }
 
-pub fn tour_again() {
-  ended = @tour else return
-  logbook.restart(ended.number)
+pub fn tour_again(ended: Tour) {
+  logbook.restart(ended)
   open_tour(ended.number)
 }
 

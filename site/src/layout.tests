@@ -308,7 +308,11 @@ test "five taps on Special edition leave it there, at every size" {
   keep(tab, [[]])
   button = tab.bounding_box("Special edition")
   for _ in 0..5 {
-    tab.finger_down(css("html"), button.x + button.width / 2.0, button.y + button.height / 2.0)
+    // A dialog's backdrop counts as part of it.
+    front = if tab.count(role(:dialog)) > 0 { role(:dialog) } else { css("html") }
+    box = tab.bounding_box(front)
+    (x, y) = (button.x + button.width / 2.0, button.y + button.height / 2.0)
+    tab.finger_down(front, x - box.x, y - box.y)
     tab.finger_up()
     wait(600ms)
   }

@@ -50,12 +50,12 @@ fn Logbook.apply(edit self, seen: Tour, step: Step, given_up: Number?) -> Tour? 
   next
 }
 
-// Only a tour that has ended can be started afresh.
-fn Logbook.restart(edit self, number: Number) {
-  spec may = old @kept is some(was) and was.number == number and was.has_ended()
-  claim if may { @kept == Tour(number) } else { identical(self, old self) }
+// Only a tour that has ended can be started afresh, and only if it's the one that the player saw.
+fn Logbook.restart(edit self, seen: Tour) {
+  spec may = old @kept is some(was) and was == seen and was.has_ended()
+  claim if may { @kept == Tour(seen.number) } else { identical(self, old self) }
 
-  if @find(number).has_ended() { @kept = Tour(number) }
+  if @kept == seen and seen.has_ended() { @kept = Tour(seen.number) }
 }
 
 // This area outlasts a browser that's killed, which would otherwise take back a minute of play.
@@ -74,4 +74,4 @@ pub fn apply(seen: Tour, step: Step, given_up: Number?) -> Tour? {
   @saved.change(it => it.apply(seen, step, given_up))
 }
 
-pub fn restart(number: Number) { @saved.change(it => it.restart(number)) }
+pub fn restart(seen: Tour) { @saved.change(it => it.restart(seen)) }

@@ -1,4 +1,4 @@
-import ./itinerary { scraping_through, too_rough, toured }
+import ./itinerary { scraping_through, too_rough, toured, wrong_anthem }
 
 test "a tour is kept from its first baton, and a tab that's behind is refused" {
   var book = Logbook {}
@@ -17,7 +17,7 @@ test "an unfinished tour is only replaced if it's the one that was given up" {
   expect book.at_stake(8) == 1 and book.at_stake(1) is none
   expect book.apply(Tour(8), :take_baton, none) is none
   expect book.apply(Tour(8), :take_baton, 2) is none
-  book.restart(1)
+  book.restart(book.find(1))
   expect book.kept?.total() == 15
   expect book.apply(Tour(8), :take_baton, 1) is not none and book.kept?.number == 8
 }
@@ -25,9 +25,9 @@ test "an unfinished tour is only replaced if it's the one that was given up" {
 test "a tour that has ended can be replaced, or started afresh" {
   var book = Logbook { kept: toured(too_rough) }
   expect book.at_stake(8) is none
-  book.restart(8)
+  for other in [Tour(8), Tour(1), toured(wrong_anthem)] { book.restart(other) }
   expect book.kept?.total() == 100
-  book.restart(1)
+  book.restart(toured(too_rough))
   expect book.kept == Tour(1)
 }
 
