@@ -93,7 +93,7 @@ class Browser:
         """Returns what an expression comes to in the page. It can use `await`."""
         call = f"(async () => {script})()"
         reply = self.call("Runtime.evaluate", expression=call, awaitPromise=True, returnByValue=True)
-        assert "exceptionDetails" not in reply, (script, reply["exceptionDetails"])
+        assert "exceptionDetails" not in reply, (script, reply["result"]["description"])
         return reply["result"].get("value")
 
     def visit(self, address):
