@@ -110,6 +110,54 @@ def midnight_has_no_bridges(page):
     assert page.run("document.querySelectorAll('.bridge, .shared, .junction').length") == 0
 
 
+# This numbers the first of each kind of innermost element that's on the screen, and describes them.
+# What has passed the line, the ribbons' silk and the shading of the map's bridges are meant to be
+# faint. Shared notes lie over the same notes of a ribbon. Flags and medals keep their own colors.
+PARTS = """scope => {
+  const faint = ".silk, .junction rect, .shared path, .flag *, g[transform] *, .medals *";
+  const line = document.querySelector(".past").getBoundingClientRect().right;
+  const kinds = new Set();
+  for (const part of document.querySelectorAll("[data-part]")) delete part.dataset.part;
+  for (const part of document.querySelectorAll(`:is(${scope}) :not(:has(*), ${faint})`)) {
+    const box = part.getBoundingClientRect();
+    const is_across = box.right > (part.closest(".roll") ? line + 8 : 0) && box.left < innerWidth - 8;
+    const is_down = box.top >= 0 && box.bottom <= innerHeight;
+    if (!is_across || !is_down || box.width + box.height < 8 || !part.checkVisibility()) continue;
+    const path = [];
+    for (let at = part; !at.matches(scope); at = at.parentElement) {
+      path.unshift([at.tagName, ...at.classList, at.ariaCurrent].filter(Boolean).join("."));
+    }
+    const kind = path.join(" ").replace(/\\.tint-\\w+/g, "");
+    if (!kinds.has(kind)) part.dataset.part = kinds.add(kind).size;
+  }
+  return [...kinds];
+}"""
+
+
+def expect_all_plain(page, scope):
+    """Each part has at least a line of pixels, half as long as itself, with plain contrast."""
+    kinds = page.run(f"({PARTS})({scope!r})")
+    assert kinds
+    faint = []
+    for number, kind in enumerate(kinds, 1):
+        part = f'[data-part="{number}"]'
+        box = page.box(part, margin=3)
+        plain = share(page.effect(part, box)) * box["width"] * box["height"]
+        if plain < (max(box["width"], box["height"]) - 6) / 2:
+            faint.append(kind)
+    assert not faint, f"these can't be seen: {faint}"
+
+
+def every_part_of_the_game_is_plain(page):
+    page.begin("trade")
+    page.switch("Drizzlemark", 2, length=192)
+    page.switch("Turnipstan", 20, length=192)
+    page.play_to(106, length=192)
+    expect_all_plain(page, ".ribbons, .route-map, .controls")
+    page.click("header > button")
+    expect_all_plain(page, "dialog")
+
+
 def look(scheme):
     media = {"forced-colors": "active", "prefers-color-scheme": scheme}
     with tempfile.TemporaryDirectory(ignore_cleanup_errors=True) as profile, Page(profile) as page:
@@ -123,7 +171,12 @@ def look(scheme):
                 case(page)
 
 
-CASES = [the_player_can_see_when_to_press, the_gauge_fills, midnight_has_no_bridges]
+CASES = [
+    every_part_of_the_game_is_plain,
+    the_player_can_see_when_to_press,
+    the_gauge_fills,
+    midnight_has_no_bridges,
+]
 
 with concurrent.futures.ThreadPoolExecutor() as pool:
     list(pool.map(look, ["light", "dark"]))
