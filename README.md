@@ -85,6 +85,10 @@ At those sizes, nothing but a dialog covers the big button. A notice, such as th
 couldn't save, shows in the header until it's dismissed, and on a phone it takes the title's place.
 It covers no button, ribbon or map, takes no focus, and doesn't make the page scroll.
 
+With light or dark colors forced, as by a high contrast theme, the ribbons, the map and the gauges
+take the theme's colors. The pointer, each bridge's start and end, the names, the lamps, the gauge's
+bar and the band's place on the map are all plain to see.
+
 Pausing, muting and putting the paper aside never change the medley, its embarrassment or its saved
 file.
 

@@ -99,6 +99,10 @@ main:has(#baton.again) .confirm { margin-top: min(15dvh, 20rem); }
   .paper { row-gap: 0.25rem; padding-block: 0.4rem; font-size: 0.9rem; }
 }
 
+@media (forced-colors: active) {
+  .paper { border: 1px solid; }
+}
+
 @media (prefers-reduced-motion: reduce) {
   * { animation: none !important; }
 }

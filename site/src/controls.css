@@ -46,3 +46,17 @@
   .controls { column-gap: 0.5rem; }
   .beside button:not(.icon) { padding-inline: 0.5rem; font-size: 0.8rem; }
 }
+
+@media (forced-colors: active) {
+  .tube, .lamps div { box-sizing: border-box; border: 1px solid CanvasText; }
+  .tube div, .lamps .lit { background: Highlight; box-shadow: none; forced-color-adjust: none; }
+
+  #baton.smooth {
+    border-color: Highlight;
+    outline-color: Highlight;
+    background: Highlight;
+    color: HighlightText;
+    box-shadow: none;
+    forced-color-adjust: none;
+  }
+}

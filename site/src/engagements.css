@@ -18,3 +18,7 @@ small { color: #aab2d5; font-size: 0.8rem; }
 .best { margin: 0 0 0.6rem; padding: 0 0.8rem; color: var(--gold); font-size: 0.85rem; }
 .tours strong { color: var(--gold); }
 .diary { padding-top: 0.5rem; border-top: 1px solid #ffffff1c; }
+
+@media (forced-colors: active) {
+  [aria-current] { border: 3px solid Highlight; color: ButtonText; forced-color-adjust: auto; }
+}

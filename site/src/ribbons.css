@@ -151,3 +151,28 @@ path {
   .name strong { font-size: 0.75rem; }
   .pointer { width: 30px; height: 22px; margin-top: 7px; }
 }
+
+/* A browser that forces its colors would drop every fill, so these parts take its colors by name. */
+@media (forced-colors: active) {
+  .ribbons {
+    --night: Canvas;
+    --cream: CanvasText;
+    --gold: Highlight;
+    color: CanvasText;
+    forced-color-adjust: none;
+    isolation: isolate;
+  }
+
+  .ribbon, .shared, .lane { --bright: CanvasText; }
+  .shared.smooth, .bridge.open { box-shadow: none; }
+  .bridge { border: 3px solid Highlight; border-radius: 0; }
+  .past { background: linear-gradient(to left, transparent 3.6rem, Canvas 5.4rem); }
+  .lane { border: 0; border-top: 1px solid CanvasText; outline-color: Highlight; }
+  .name { z-index: 1; background: Canvas; }
+  .name small, .shared b { color: CanvasText; }
+  .bead { background: CanvasText; box-shadow: 0 0 0 3px Canvas; }
+
+  /* It has a margin of its own shape, to set it off from the notes. */
+  .pointer { z-index: 1; scale: 1.25; transform-origin: right; background: Canvas; }
+  .pointer::before { content: ""; position: absolute; inset: 2px; background: CanvasText; clip-path: inherit; }
+}

@@ -23,3 +23,11 @@ text { fill: var(--gold); font-size: 15px; }
   .route-map { grid-template-columns: 1fr; padding-inline: 2rem 1.5rem; }
   span { display: none; }
 }
+
+@media (forced-colors: active) {
+  svg { --gold: Highlight; --cream: CanvasText; }
+  .track, .trail, .leap { stroke: CanvasText; }
+  .track, .gone { opacity: 0.7; }
+  .finish { stroke-width: 2; }
+  .now { stroke-width: 3; filter: drop-shadow(2px 0 Canvas) drop-shadow(-2px 0 Canvas); }
+}
