@@ -5,7 +5,7 @@ import ./itinerary { scraping_through, smooth }
 import ./occasion { Occasion }
 import ./playing { Listener, now_playing, text_of, wait_ticks }
 import ./programme { Programme }
-import ./touring { keep, play_to, play_to_paper, position, press_at }
+import ./touring { keep, play_stop, play_to, play_to_paper, position, press_at }
 
 with test_tabs, Audio = Listener {}
 
@@ -324,4 +324,35 @@ test "five taps on Special edition leave it there, at every size" {
     expect_in_view(tab, screen)
     tab.reload()
   }
+}
+
+fn scroll_to_foot(tab: BrowserTab) {
+  tab.scroll_by(css(".paper"), 0.0, 2000.0)
+  expect hidden_above(tab) > 0.0
+}
+
+// Returns how many whole pixels the paper's first line has been scrolled out of sight, or 0.
+fn hidden_above(tab: BrowserTab) -> F64 {
+  (paper, first) = (tab.bounding_box(css(".paper")), tab.bounding_box(css(".paper > :first-child")))
+  max((paper.y - first.y).round(), 0.0)
+}
+
+test "a tour's paper opens at its top, after another that was scrolled" {
+  set_time_limit(3m)
+  tab = opened("/?tour=1", screens[2])
+  for address in ["/?tour=1", "/?occasion=courtesy&no=1"] {
+    tab.visit(address)
+    play_stop(tab, :courtesy, smooth[0])
+    if address == "/?tour=1" { tab.click("Stop the medley") }
+  }
+
+  scroll_to_foot(tab)
+  place = hidden_above(tab)
+  tab.tap("Stop the medley")
+  expect hidden_above(tab) == place
+  tab.click("Engagements")
+  tab.click(css(".tours button", showing: "Your tour"))
+  expect text_of(tab, "#headline") == "Ambassador of Fjordinary weeps at faultless anthem"
+  expect tab.name_of(css(".score .medals")) == "3 of 3 medals" and hidden_above(tab) == 0.0
+  expect_in_view(tab, screens[2])
 }
