@@ -1,7 +1,8 @@
 // What's in view on small screens. These run in Chromium.
+import random
 import test_tabs { BrowserTab, css, open_blank_tab, role, wait }
 import ./audio { Audio }
-import ./itinerary { scraping_through, smooth }
+import ./itinerary { scraping_through, smooth, too_rough, wrong_anthem }
 import ./occasion { Occasion }
 import ./playing { Listener, now_playing, text_of, wait_ticks }
 import ./programme { Programme }
@@ -355,4 +356,52 @@ test "a tour's paper opens at its top, after another that was scrolled" {
   expect text_of(tab, "#headline") == "Ambassador of Fjordinary weeps at faultless anthem"
   expect tab.name_of(css(".score .medals")) == "3 of 3 medals" and hidden_above(tab) == 0.0
   expect_in_view(tab, screens[2])
+}
+
+// The screen is so short that everything has to be scrolled. Another tab supplies the tours.
+test "whatever is opened starts at its top, and whatever is being read keeps its place" {
+  set_time_limit(3m)
+  var rng = random.new(each(1..=4))
+  tab = opened("/?tour=1", (844, 340))
+  keep(tab, too_rough)
+  for _ in 0..14 {
+    scroll_to_foot(tab)
+    (place, words) = (hidden_above(tab), text_of(tab, ".paper"))
+    var is_opened = true
+    match rng.below(8) {
+      0 => choose(tab, css(".diary button:nth-child({rng.between(1, 6)})"))
+      1 => choose(tab, css(".tours button", showing: "Today"))
+      2 | 3 => choose(tab, css(".tours button", showing: "Your tour"))
+      4 => {
+        keep(tab, [too_rough, wrong_anthem, smooth[..1], scraping_through][rng.below(4)])
+        is_opened = text_of(tab, ".paper") != words
+      }
+      5 if tab.is_visible("New anthems") => tab.click("New anthems")
+      5 | 6 if tab.count(css(".report")) > 0 => tab.click(css("#baton"))
+      else => {
+        choose(tab, "Close")
+        tab.click("Mute")
+        is_opened = false
+      }
+    }
+
+    expect hidden_above(tab) == if is_opened { 0.0 } else { place }
+  }
+}
+
+fn choose(tab: BrowserTab, target: Str) {
+  tab.click("Engagements")
+  tab.click(target)
+}
+
+test "the special edition keeps its place through a medley, and through a no to Tour again" {
+  set_time_limit(3m)
+  tab = opened("/?tour=1", screens[2])
+  keep(tab, scraping_through)
+  tab.click("Special edition")
+  scroll_to_foot(tab)
+  place = hidden_above(tab)
+  for label in ["Hear the Peace Summit medley", "Tour again", "No, keep it"] { tab.click(label) }
+  wait(45s)
+  expect tab.is_visible("Hear the Peace Summit medley") and hidden_above(tab) == place
 }
