@@ -79,7 +79,8 @@ the ceremony's chords, and the final chord is major.
 At 360 by 640, 390 by 800, 844 by 390 and 1366 by 620, the big button and the whole map are always
 in view, without scrolling the page. The briefing and the paper scroll inside themselves if they
 have to, and the paper opens with its headline and medals showing. It can be put aside and brought
-back while the music goes on. It stays aside until then, or until the next performance.
+back while the music goes on. It stays aside until then, or until the next performance. Every paper,
+briefing and special edition opens at its top, and one that's being read keeps its place.
 
 At those sizes, nothing but a dialog covers the big button. A notice, such as that the browser
 couldn't save, shows in the header until it's dismissed, and on a phone it takes the title's place.

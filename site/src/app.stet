@@ -55,12 +55,12 @@ view Page() {
     </Scene>
     <div class="stand">
       <Ribbons/>
-      if game.phase == :briefing { <Briefing/> }
+      if game.phase == :briefing { <Briefing key={game.sheet}/> }
       if game.has_paper and not game.is_paper_aside {
         if game.tour is some(ended) and ended.stage == :closed {
-          <SpecialEdition ended={ended}/>
+          <SpecialEdition key={game.sheet} ended={ended}/>
         } else {
-          <Newspaper/>
+          <Newspaper key={game.sheet}/>
         }
       }
     </div>

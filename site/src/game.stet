@@ -37,6 +37,10 @@ var paused_at = count_in
 // The paper can be put aside, to watch the ribbons under it. Each new one is opened.
 pub var is_paper_aside = false
 
+// This counts the times that a ceremony or a tour has been opened, so that each gets a fresh sheet
+// of paper, and not one that's scrolled to where the last was left.
+pub var sheet = 0
+
 pub live length = @today.ceremony.length()
 pub live goal = @today.ceremony.goal()
 pub live junctions = agreement.junctions(@today.ceremony.tunes)
@@ -126,7 +130,7 @@ fn start_afresh() {
   @attempt = Performance(@today.ceremony.tunes)
   @aim = none
   @paused_at = count_in
-  @is_paper_aside = false
+  turn_to_new_sheet()
   router.replace("?occasion={@today.occasion.name}&no={@today.number}")
 }
 
@@ -166,7 +170,7 @@ fn show_tour(shown: Tour) {
 
   @aim = none
   @paused_at = shown.reached
-  @is_paper_aside = false
+  turn_to_new_sheet()
   speaker.hush()
   honor(shown)
 }
@@ -235,6 +239,11 @@ fn finish_playback() {
   if @tour is some(shown) { show_stop(shown.number, shown.current) }
   @phase = :finished
   @position = F64(@length)
+}
+
+fn turn_to_new_sheet() {
+  @sheet += 1
+  @is_paper_aside = false
 }
 
 pub fn toggle_paper() { @is_paper_aside = not @is_paper_aside }

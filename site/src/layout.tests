@@ -355,6 +355,7 @@ test "a tour's paper opens at its top, after another that was scrolled" {
   tab.click(css(".tours button", showing: "Your tour"))
   expect text_of(tab, "#headline") == "Ambassador of Fjordinary weeps at faultless anthem"
   expect tab.name_of(css(".score .medals")) == "3 of 3 medals" and hidden_above(tab) == 0.0
+  expect tab.is_focused("Next: Trade Mission")
   expect_in_view(tab, screens[2])
 }
 
