@@ -8,15 +8,9 @@ The page composes its own anthems and synthesizes its own sound. It's written in
 are experimental, and has only been tried in Chromium.
 
     stet run --watch     # serves the page, and prints its address
-    stet test --scripts  # some of the tests need Chromium, and the script needs Python too
+    stet test --scripts  # some of the tests need Chromium, and the scripts need Python too
     stet prove
     stet release         # writes the site to site/dist
-
-## An open question
-
-Should the band be able to go back on a Grand Tour? "Go back two bars" doesn't mention tours, and
-within one, nothing may take back a switch or give a stop a second go. That rule is kept, so only a
-single ceremony can go back.
 
 ## How to play
 
@@ -90,6 +84,8 @@ With light or dark colors forced, as by a high contrast theme, the ribbons, the 
 take the theme's colors. The pointer, each bridge's start and end, the names, the lamps, the gauge's
 bar and the band's place on the map are all plain to see.
 
+A tap that comes late, as a ceremony ends, does what the new button says.
+
 Pausing, muting and putting the paper aside never change the medley, its embarrassment or its saved
 file.
 
@@ -134,14 +130,14 @@ The gauge starts each stop at the tour's total so far. A stop is decided as its 
 and until then the band plays on, whatever the total. It's won if the band is in the right anthem
 and the total is under 100. Otherwise the band is sent home, and the paper says why. Winning the
 sixth stop completes the tour. A stop earns its occasion's medals by its own embarrassment, even if
-the band is sent home. It has no "Try again", "Start again", "New anthems" or "Back two bars".
-Backspace does nothing there, and the briefing doesn't list it.
+the band is sent home. It has no "Try again", "Start again" or "New anthems". A tour never goes back,
+so there's no "Back two bars" either, Backspace does nothing, and the briefing doesn't list it.
 
 The browser keeps one tour, from its first "Take the baton", and single ceremonies don't affect it.
-Its address, or Engagements, brings it back where it had got to. A stop that was left in
-mid-performance comes back paused at the tick that it had reached, with all its switches. One that's
-decided comes back at its paper, until the big button has led on from there. Taking the baton in
-another tour replaces the kept one, and asks first if that's unfinished.
+It's saved at every tick. Its address, or Engagements, brings it back where it had got to. A stop
+that was left in mid-performance comes back paused at the tick that it had reached, with all its
+switches. One that's decided comes back at its paper, until the big button has led on from there.
+Taking the baton in another tour replaces the kept one, and asks first if that's unfinished.
 
 Every tab shows the same tour. While one plays a stop, the others show it paused, and "Play on" in
 one of those takes the baton over. A tab whose tour has been replaced goes back to that tour's first
@@ -161,6 +157,17 @@ were completed or sent home. A tie keeps the earlier one, and a tour that's give
 
 The four screen sizes apply to a tour too, and the special edition opens with its headline, stops
 won and total showing.
+
+## Limits
+
+- The four screen sizes hold at the browser's usual text size. Smaller screens may scroll.
+- A long audio buffer can make the rhythm uneven.
+- If saving fails in mid-tour, the page says so and the tour goes on, but a reload returns to the
+  last save.
+- A browser has no lock on its storage, so if two tabs save within a few milliseconds, one's step
+  can be lost, and both then show the other's.
+- After a crash, the tour and the medals come back a moment after the page opens. By then the plain
+  address has chosen its ceremony, which may be an easier one than the medals call for.
 
 ## What's proved
 
@@ -191,7 +198,7 @@ they answer. The proofs say nothing about a call that panics.
   sound are only tested.
 - **Medals follow the embarrassment,** with the lines just where the rules put them, and less of it
   never wins fewer (embarrassment.stet). A new result lowers none of your best medals, and raises no
-  other occasion's (career.stet).
+  other occasion's (career.stet). Keeping them, and carrying over old ones, is only tested.
 - **The band refuses a switch only when the rules say so:** before the first note, until a beat
   after the tune last changed, in the final chord, or to the tune that it's in. It takes any other,
   and a refusal changes nothing. Whatever has been played, the final chord is exactly the last bar
@@ -210,9 +217,13 @@ they answer. The proofs say nothing about a call that panics.
   by its own (tour.stet). That every switch and tick is recorded as it was played, and gives the
   same medley again, is only tested.
 - **A tab that has fallen behind the kept tour can't play on from its old copy.** The kept tour is
-  replaced only if it has ended, or the player has given it up (logbook.stet). Asking the player is
-  only tested. This doesn't cover two tabs that save within a few milliseconds, when a switch can be
-  lost.
+  replaced only if it has ended, or the player has given it up (logbook.stet). Asking whether to
+  give it up is only tested. This doesn't cover two tabs that save within a few milliseconds, when a
+  switch can be lost.
+- **"Tour again" erases nothing without a yes.** The page starts a tour afresh only after a question
+  has been answered yes (app.stet), and only if the kept tour has ended and is just as the tab had it
+  (logbook.stet). What the question says, that the tab passes on the tour that it asked about, and
+  that a slip can't answer it, are only tested.
 - **The best tour never gets worse.** It's as good as every ended tour that it has been compared
   with, a tie keeps the earlier one, and an unfinished one never counts (best_tour.stet). That each
   tour is compared as it ends is only tested.
@@ -270,19 +281,26 @@ One that's damaged is passed over, and the medals and the best tour are kept apa
   After every event, the band has just the switches that the tour has kept (game.stet).
 - A medley that's saved from the special edition has the same sound as one from its stop's paper.
   Each stage of a tour, and its special edition, is measured at all four sizes.
+- Medals and the tour outlast a Chromium that's killed, and what's older on the disk doesn't lower
+  the medals (test/crashes.py). Through six generated runs of games, tours and crashes, from an
+  earlier version's record, best medals never go down (career.tests).
+- Wherever the four sizes are measured, nothing covers the big button and the page doesn't scroll.
+  That includes every stage of a summit with the notice about saving up (layout.tests).
+- Runs of taps, Space and Enter don't agree to "Tour again", and a yes erases nothing once another
+  tab has changed the tour (edition and layout.tests).
+- Through four generated routes among briefings, papers and special editions, each opens at its top,
+  and one that stays keeps its place (layout.tests).
+- With Chromium's own light and dark colors forced, at 360 by 640 and 1366 by 620, the parts of the
+  ribbons, the map, the controls and Engagements make a contrast of 3 to 1 (test/contrast.py). No
+  real Windows theme was tried.
 - Where the pointer waits between bridges, the map, the paper and the saved medals, also with two
   tabs at once.
 
-The tests of timing listen in the browser's place, and the script gives Chromium's audio a clock of
+The tests of timing listen in the browser's place, and speakers.py gives Chromium's audio a clock of
 its own. So no test uses real speakers, and none can say whether the band sounds good. Sound that
 has left the browser can't be called back, so if a press comes just as the tunes part, the old tune
 can go on for as long as the output's delay. That time comes off the start of the new tune. The
 first sounds after a start, a pause or Mute can be late by as much.
-
-A tour is saved at every tick. That it outlasts a killed browser was only tried by hand. A browser
-has no lock on its storage, so if two tabs save within a few milliseconds, one's step can be lost,
-and both then show the other's. If the browser can't save at all, the page says so, and the tour
-lasts until a reload.
 
 ## The code
 
@@ -296,6 +314,7 @@ It's all in site/src.
 | State | game, career, logbook, best_tour, calendar |
 | Views | app, ribbons, route_map, controls, briefing, newspaper, engagements, and scene with its drawings |
 
-The page uses Stet's look, icons and dialogs. It leaves out widgets/shortcuts, since its five keys
-are game controls and not commands for a palette, and extra/data_table, since the paper's lists of
-switches and of stops are short sequences with nothing to sort or filter.
+The page uses Stet's look, icons, dialogs and notices. It leaves out widgets/shortcuts, since its
+five keys are game controls and not commands for a palette, and extra/data_table, since the paper's
+lists of switches and of stops are short sequences with nothing to sort or filter. It leaves out
+widgets/toasts, since they float over the page, and a notice mustn't cover the game.
