@@ -406,3 +406,16 @@ test "the special edition keeps its place through a medley, and through a no to 
   wait(45s)
   expect tab.is_visible("Hear the Peace Summit medley") and hidden_above(tab) == place
 }
+
+test "a notice that comes while a dialog is open waits for it to close" {
+  set_time_limit(3m)
+  tab = opened("/", screens[0])
+  tab.click("Engagements")
+  tab.set_storage_full(true)
+  tab.store(:local, "career", `{"medals":{"trade":2}}`)
+  expect tab.name_of(css(".diary button:nth-child(2) .medals")) == "2 of 3 medals"
+  expect not tab.is_visible(unsaved)
+  tab.click("Close")
+  expect tab.is_visible(unsaved)
+  expect_all_in_view(tab)
+}
