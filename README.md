@@ -78,7 +78,8 @@ briefing and special edition opens at its top, and one that's being read keeps i
 
 At those sizes, nothing but a dialog covers the big button. A notice, such as that the browser
 couldn't save, shows in the header until it's dismissed, and on a phone it takes the title's place.
-It covers no button, ribbon or map, takes no focus, and doesn't make the page scroll.
+It covers no button, ribbon or map, takes no focus, and doesn't make the page scroll. One that comes
+while a dialog is open waits for that to close.
 
 With light or dark colors forced, as by a high contrast theme, the ribbons, the map and the gauges
 take the theme's colors. The pointer, each bridge's start and end, the names, the lamps, the gauge's

@@ -39,6 +39,9 @@ h1 em { color: var(--gold); font-weight: 400; }
 .notices > * { display: flex; align-items: center; justify-content: space-between; }
 .notices button { flex: none; padding-inline: 0.4rem; }
 
+/* One that comes while a dialog is open would cover its buttons. It moves to the header afterward. */
+dialog #notices { display: none; }
+
 dialog { background: var(--night); color: var(--cream); }
 
 /* The question about touring again keeps its yes away from the big button, however tall the window. */
