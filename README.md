@@ -167,6 +167,8 @@ won and total showing.
   last save.
 - A browser has no lock on its storage, so if two tabs save within a few milliseconds, one's step
   can be lost, and both then show the other's.
+- A tab that's frozen while it asks about "Tour again" can't tell if another has played the very same
+  tour meanwhile, switch for switch. Its yes then erases that edition.
 - After a crash, the tour and the medals come back a moment after the page opens. By then the plain
   address has chosen its ceremony, which may be an easier one than the medals call for.
 
