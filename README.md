@@ -24,103 +24,81 @@ are experimental, and has only been tried in Chromium.
   back.
 
 There are six occasions, with 999 ceremonies each. Once you've begun one, the page's address names
-it, so you can send it to a friend. Your best medals are kept in the browser. While it can save,
-they never go down, and they outlast a crash as a tour does. Those from earlier versions of the page
-carry over. A single ceremony's medley isn't kept, unless it's saved as a file.
+it, so you can send it to a friend.
 
 **The Grand Tour** is six ceremonies in a row, with one go at each, and the embarrassment follows
 the band around. Engagements offers today's, which is the same for everyone.
 
-## The rules
+The game counts time in **ticks**. A tick is a sixteenth note, so a beat has 4 and a bar has 16. The
+drums count the band in for a bar, the tunes begin at tick 0, and the final chord is their last bar.
+
+## Rules that always hold
+
+The first three are SPEC.md's.
+
+1. Embarrassment depends on how many notes in a row matched, in pitch and length, before the switch.
+2. Switching never adds or drops a beat.
+3. Every ceremony has at least one route made entirely of smooth switches.
+4. An address always means the same ceremony, even with a tour's number added to it.
+5. The medley, its embarrassment and its saved file are those of an unbroken performance with the
+   switches that stand, however often the player goes back, pauses, mutes or puts the paper aside.
+6. Going back never changes a result once the final chord has begun.
+7. Within a tour, nothing takes back a switch or gives a stop a second go. Its total is exactly the
+   price of all its switches.
+8. The best tour never gets worse. While the browser can save, the best medals never go down.
+9. "Tour again" never erases a special edition unless the player has agreed to it.
+
+## The other rules
+
+### Switching
 
 When you press, the band finishes its note and goes on from the same place in the other tune. It
 then needs a beat before it can switch again. There's no switching once the final chord has begun.
 
-Embarrassment depends on how many notes in a row matched, going back from the one that was sounding.
-A note matches if the band played it, and the other tune has the same pitch and length at that
-moment.
+The matching notes are counted back from the one that was sounding. A note matches if the band
+played it, and the other tune has the same pitch and length at that moment.
 
 | Notes matched | 0 | 1 | 2 | 3 or more |
 |-|-|-|-|-|
 | Embarrassment | 70 | 40 | 15 | 0 |
 
-Ending in the right anthem wins three medals with no embarrassment, two with less than 40, and one
-with less than 100. They're awarded as the final chord begins, and arriving just then counts. One
-rough jump to the right anthem still wins what its embarrassment earns.
-
 Where bridges are marked, one is on the line just when a switch along it would be smooth. The way
 straight back to the tune that the band has just left isn't offered, though it's smooth for as long
-as the two go on agreeing.
+as the two go on agreeing. Each bridge on a ceremony's smooth route stays open for a beat or more,
+and for two beats in the first two occasions.
 
 At Midnight Arrival the map shows its bridges during the briefing. From the moment that the band
 starts until the ceremony ends, paused or not, neither the map nor the ribbons have any.
 
-Each bridge on a ceremony's smooth route stays open for a beat or more, and for two beats in the
-first two occasions. After a pause the band takes a run-up of two beats, in which it can't be
-switched. An address always means the same ceremony.
+### Medals
 
-The band is silent while the game is paused or muted, though the echo may go on dying away. When
-sound comes back, in a performance or a playback, the player hears what an unbroken performance
-would be playing, in time, with nothing doubled. Every brass note that's under way comes in at once, at its
-own pitch, and ends on time, unless too little of it is left to speak. A trombone comes in where its
-slide has got to. Drums, cymbals and bells whose moment has passed aren't struck, and everything
-that starts later is played once. The same goes when the browser's audio wakes, or a hidden playback
-is shown again. A note can start late by the output's delay.
+Ending in the right anthem wins three medals with no embarrassment, two with less than 40, and one
+with less than 100. They're awarded as the final chord begins, and arriving just then counts. One
+rough jump to the right anthem still wins what its embarrassment earns.
 
-A smooth switch rings the bells, and a rougher one brings more trombones for longer. The horns play
-the ceremony's chords, and the final chord is major.
+The browser keeps your best medals for each occasion. They outlast a crash, as a tour does, and
+those from earlier versions of the page carry over. A single ceremony's medley isn't kept, unless
+it's saved as a file.
 
-At 360 by 640, 390 by 800, 844 by 390 and 1366 by 620, the big button and the whole map are always
-in view, without scrolling the page. The briefing and the paper scroll inside themselves if they
-have to, and the paper opens with its headline and medals showing. It can be put aside and brought
-back while the music goes on. It stays aside until then, or until the next performance. Every paper,
-briefing and special edition opens at its top, and one that's being read keeps its place.
+### Pausing and going back
 
-At those sizes, nothing but a dialog covers the big button. A notice, such as that the browser
-couldn't save, shows in the header until it's dismissed, and on a phone it takes the title's place.
-It covers no button, ribbon or map, takes no focus, and doesn't make the page scroll. One that comes
-while a dialog is open waits for that to close.
+After a pause the band takes a run-up of two beats, in which it can't be switched.
 
-With light or dark colors forced, as by a high contrast theme, the ribbons, the map and the gauges
-take the theme's colors. The pointer, each bridge's start and end, the names, the lamps, the gauge's
-bar and the band's place on the map are all plain to see.
-
-A tap that comes late, as a ceremony ends, does what the new button says.
-
-Pausing, muting and putting the paper aside never change the medley, its embarrassment or its saved
-file.
-
-## The rules of going back
-
-These always hold:
-
-- However often the band goes back, its medley, its embarrassment and its saved file are those of an
-  unbroken performance with the switches that stand.
-- Going back never changes a result once the final chord has begun.
-
-The band goes back 32 ticks from where it had got to, but no further than the start of the count-in.
-During a run-up, or a pause in one, that's counted from the tick that the run-up leads to. The game
-is left paused there, another press goes back two more bars, and "Play on" gives the usual run-up. A
-key that's held counts once, whether it's Backspace, or Enter on the button.
+Going back takes the band 32 ticks from where it had got to, but no further than the start of the
+count-in. During a run-up, or a pause in one, that's counted from the tick that the run-up leads to.
+The game is left paused there, and another press goes back two more bars. A key that's held counts
+once, whether it's Backspace, or Enter on the button.
 
 A switch stands if the band had changed tune by that tick, or did so just then. Any later one is
 taken back, with its embarrassment, its bells and its trombones. The ribbons, the map and the gauge
 show this at once, and the pointer goes back to swinging by itself. Going back costs nothing, so the
 medals and the paper go by the switches that stand.
 
-Once the final chord has begun, there's no button and Backspace does nothing, even in a run-up that
-starts before the chord. Nor does it in a briefing or a playback, or while a dialog is open. The
-button is in view at all four screen sizes.
+Once the final chord has begun, there's no "Back two bars" and Backspace does nothing, even in a
+run-up that starts before the chord. Nor can you go back in a briefing or a playback, while a dialog
+is open, or on a tour, whose briefing doesn't list the key.
 
-## The rules of a tour
-
-These always hold:
-
-- Within a tour, nothing takes back a switch or gives a stop a second go. Its total is exactly the
-  price of all its switches.
-- The best tour never gets worse.
-- "Tour again" never erases a special edition unless the player has agreed to it.
-- Every ceremony's address means what it did, even with a tour's number added to it.
+### Tours
 
 Tour No. 5, at `?tour=5`, stops at ceremony No. 5 of each occasion, in order. The numbers run from 1
 to 999, and any other is ignored. Today's tour is No. 1 on 1 January 2027, by UTC, and goes up by one
@@ -131,8 +109,7 @@ The gauge starts each stop at the tour's total so far. A stop is decided as its 
 and until then the band plays on, whatever the total. It's won if the band is in the right anthem
 and the total is under 100. Otherwise the band is sent home, and the paper says why. Winning the
 sixth stop completes the tour. A stop earns its occasion's medals by its own embarrassment, even if
-the band is sent home. It has no "Try again", "Start again" or "New anthems". A tour never goes back,
-so there's no "Back two bars" either, Backspace does nothing, and the briefing doesn't list it.
+the band is sent home. It has no "Try again", "Start again" or "New anthems".
 
 The browser keeps one tour, from its first "Take the baton", and single ceremonies don't affect it.
 It's saved at every tick. Its address, or Engagements, brings it back where it had got to. A stop
@@ -156,17 +133,51 @@ the question goes, and in a tab that hasn't heard, a yes erases nothing.
 The best tour is the one with the most stops won, and then the least embarrassment, of those that
 were completed or sent home. A tie keeps the earlier one, and a tour that's given up doesn't count.
 
-The four screen sizes apply to a tour too, and the special edition opens with its headline, stops
-won and total showing.
+### Sound
+
+A smooth switch rings the bells, and a rougher one brings more trombones for longer. The horns play
+the ceremony's chords, and the final chord is major.
+
+The band is silent while the game is paused or muted, though the echo may go on dying away. When
+sound comes back, in a performance or a playback, the player hears what an unbroken performance
+would be playing, in time, with nothing doubled. Every brass note that's under way comes in at once,
+at its own pitch, and ends on time, unless too little of it is left to speak. A trombone comes in
+where its slide has got to. Drums, cymbals and bells whose moment has passed aren't struck, and
+everything that starts later is played once. The same goes when the browser's audio wakes, or a
+hidden playback is shown again.
+
+### The screen
+
+The page fits four screen sizes: 360 by 640, 390 by 800, 844 by 390 and 1366 by 620. At those sizes,
+in a single ceremony or a tour, the big button and the whole map are always in view without
+scrolling the page, and so is "Back two bars" when it's offered. Nothing but a dialog covers the big
+button. The paper opens with its headline and medals showing, and the special edition with its
+headline, stops won and total.
+
+A briefing, a paper or a special edition scrolls inside itself if it has to. Each opens at its top,
+and one that's being read keeps its place. The paper can be put aside and brought back while the
+music goes on. It stays aside until then, or until the next performance. A tap that comes late, as a
+ceremony ends, does what the new button says.
+
+A notice, such as that the browser couldn't save, shows in the header until it's dismissed, and on a
+phone it takes the title's place. It covers no button, ribbon or map, takes no focus, and doesn't
+make the page scroll. One that comes while a dialog is open waits for that to close.
+
+With light or dark colors forced, as by a high contrast theme, the ribbons, the map and the gauges
+take the theme's colors. The pointer, each bridge's start and end, the names, the lamps, the gauge's
+bar and the band's place on the map are all plain to see.
 
 ## Limits
 
 - The four screen sizes hold at the browser's usual text size. Smaller screens may scroll.
 - A long audio buffer can make the rhythm uneven.
+- Sound that has left the browser can't be called back. So if a press comes just as the tunes part,
+  the old tune can go on for as long as the output's delay, and that time comes off the start of the
+  new one. The first sounds after a start or a silence can be late by as much.
 - If saving fails in mid-tour, the page says so and the tour goes on, but a reload returns to the
   last save.
 - A browser has no lock on its storage, so if two tabs save within a few milliseconds, one's step
-  can be lost, and both then show the other's.
+  can be lost, even a switch, and both then show the other's. No proof covers that.
 - A tab that's frozen while it asks about "Tour again" can't tell if another has played the very same
   tour meanwhile, switch for switch. Its yes then erases that edition.
 - After a crash, the tour and the medals come back a moment after the page opens. By then the plain
@@ -174,7 +185,7 @@ won and total showing.
 
 ## What's proved
 
-The proofs are about the rules, which count time in ticks, or sixteenth notes. It's only tested that
+The proofs are about the rules. It's only tested that
 the page gives the rules the right press at the right tick, and that it draws, plays and keeps what
 they answer. The proofs say nothing about a call that panics.
 
@@ -221,8 +232,7 @@ they answer. The proofs say nothing about a call that panics.
   same medley again, is only tested.
 - **A tab that has fallen behind the kept tour can't play on from its old copy.** The kept tour is
   replaced only if it has ended, or the player has given it up (logbook.stet). Asking whether to
-  give it up is only tested. This doesn't cover two tabs that save within a few milliseconds, when a
-  switch can be lost.
+  give it up is only tested.
 - **"Tour again" erases nothing without a yes.** The page starts a tour afresh only after a question
   has been answered yes (app.stet), and only if the kept tour has ended and is just as the tab had it
   (logbook.stet). What the question says, that the tab passes on the tour that it asked about, and
@@ -300,10 +310,7 @@ One that's damaged is passed over, and the medals and the best tour are kept apa
   tabs at once.
 
 The tests of timing listen in the browser's place, and speakers.py gives Chromium's audio a clock of
-its own. So no test uses real speakers, and none can say whether the band sounds good. Sound that
-has left the browser can't be called back, so if a press comes just as the tunes part, the old tune
-can go on for as long as the output's delay. That time comes off the start of the new tune. The
-first sounds after a start, a pause or Mute can be late by as much.
+its own. So no test uses real speakers, and none can say whether the band sounds good.
 
 ## The code
 
