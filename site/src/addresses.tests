@@ -5,8 +5,9 @@ import codec
 import sha256
 import test_tabs { css, open_tab }
 import ./audio { Audio }
+import ./kit/listener { Listener }
+import ./kit/reading { text_of }
 import ./occasion { Occasion }
-import ./playing { Listener, text_of }
 import ./programme { Programme }
 
 fn written_out(made: Programme) -> Text {

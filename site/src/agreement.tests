@@ -1,4 +1,4 @@
-import ./samples { Sketch, beats, fitted, pitch_by_tick }
+import ./kit/samples { Sketch, beats, fitted, pitch_by_tick }
 
 fn three_tunes() -> List<Tune> {
   [

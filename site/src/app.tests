@@ -1,5 +1,7 @@
 import test_tabs { css, open_tab, wait }
-import ./playing { Listener, embarrassment, now_playing, started, take_baton, text_of, wait_ticks }
+import ./kit/listener { Listener }
+import ./kit/playing { frames_a_second, started, take_baton, wait_ticks }
+import ./kit/reading { embarrassment, now_playing, text_of }
 
 with test_tabs, Audio = Listener {}
 
@@ -59,7 +61,7 @@ test "a bridge that begins just after a rough switch is drawn, and the pointer s
 // After this jump, a bridge to Insomnia Minor ends at tick 192, and one to Flamingola opens at 195.
 test "the pointer doesn't linger on a bridge that's gone while another is on the line" {
   tab = open_tab("/?occasion=state&no=150")
-  tab.set_frame_rate(20)
+  tab.set_frame_rate(frames_a_second)
   tab.click("Take the baton")
   wait_ticks(16 + 176, tempo: 100)
   wait(75ms)  // This is half a tick.

@@ -1,5 +1,5 @@
+import ./kit/samples { tune_of }
 import ./programme { Programme }
-import ./samples { tune_of }
 
 fn two_tunes() -> Performance {
   Performance([tune_of([(0, 4), (1, 12), (0, 16)]), tune_of([(4, 8), (6, 8), (7, 16)])])

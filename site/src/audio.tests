@@ -1,9 +1,9 @@
 // These use the browser's real audio. Chromium can't call a fake from a page that's unloading, so
 // a test that reloads while the band plays belongs here.
-import test_tabs { css, open_tab, wait }
-import ./itinerary { too_rough }
-import ./playing { embarrassment, now_playing, started, text_of, wait_ticks }
-import ./touring { buttons, keep, play_to, position, press_at }
+import test_tabs { open_tab, wait }
+import ./kit/itinerary { too_rough }
+import ./kit/playing { keep, play_to, press_at, started, wait_ticks }
+import ./kit/reading { buttons, embarrassment, now_playing, paper_medals, position, text_of }
 
 with test_tabs
 
@@ -35,7 +35,7 @@ test "on a tour a reload is a pause, until the stop is decided" {
   press_at(tab, :courtesy, [("Fjordinary", 80)])
   play_to(tab, :courtesy, 115)
   tab.reload()
-  expect tab.name_of(css(".score .medals")) == "1 of 3 medals" and embarrassment(tab) == "70"
+  expect paper_medals(tab) == 1 and embarrassment(tab) == "70"
   expect buttons(tab) == "Next: Trade Mission"
   tab.click("Next: Trade Mission")
   for _ in 0..2 {

@@ -1,8 +1,9 @@
 import test_tabs { BrowserTab, open_tab }
 import ./audio { Audio }
-import ./itinerary { scraping_through, too_rough, toured, wrong_anthem }
-import ./playing { Listener, text_of }
-import ./touring { keep, play_stops, play_to }
+import ./kit/itinerary { scraping_through, too_rough, toured, wrong_anthem }
+import ./kit/listener { Listener }
+import ./kit/playing { keep, play_stops, play_to }
+import ./kit/reading { engagements_text }
 
 test "more stops won is better, then less embarrassment, and a tie keeps the earlier tour" {
   (stops_won, total, is_displaced) =
@@ -14,13 +15,6 @@ test "more stops won is better, then less embarrassment, and a tie keeps the ear
     == if is_displaced { Standing { number: 1, stops_won: 1, total: 100 } } else { held }
 }
 
-fn listed(tab: BrowserTab) -> Text {
-  tab.click("Engagements")
-  shown = text_of(tab, ".best")
-  tab.click("Close")
-  shown
-}
-
 fn tour_again(tab: BrowserTab) {
   for label in ["Special edition", "Tour again", "Yes, start again"] { tab.click(label) }
 }
@@ -28,7 +22,7 @@ fn tour_again(tab: BrowserTab) {
 test "Engagements shows the best tour that has ended" with test_tabs, Audio = Listener {} {
   set_time_limit(5m)
   tab = open_tab("/?tour=1")
-  expect listed(tab) == ""
+  expect engagements_text(tab, ".best") == ""
   for (stops, best) in [
     (too_rough, "1 stop won and a total of 100"),
     (wrong_anthem, "1 stop won and a total of 0"),
@@ -36,13 +30,13 @@ test "Engagements shows the best tour that has ended" with test_tabs, Audio = Li
     (scraping_through, "6 stops won and a total of 95"),
   ] {
     play_stops(tab, stops)
-    expect listed(tab) == "Best tour: No. 1, with {best}"
+    expect engagements_text(tab, ".best") == "Best tour: No. 1, with {best}"
     tour_again(tab)
   }
 
   tab.store(:unsent, "tour", "damaged")
   tab.visit("/")
-  expect listed(tab) == "Best tour: No. 1, with 6 stops won and a total of 95"
+  expect engagements_text(tab, ".best") == "Best tour: No. 1, with 6 stops won and a total of 95"
 }
 
 test "a tour counts as its last final chord begins, and not before"
@@ -51,8 +45,8 @@ test "a tour counts as its last final chord begins, and not before"
   keep(tab, scraping_through[..1])
   for label in ["Next: Trade Mission", "Take the baton"] { tab.click(label) }
   play_to(tab, :trade, 175)
-  expect listed(tab) == ""
+  expect engagements_text(tab, ".best") == ""
   tab.click("Play on")
   play_to(tab, :trade, 176)
-  expect listed(tab) == "Best tour: No. 1, with 1 stop won and a total of 15"
+  expect engagements_text(tab, ".best") == "Best tour: No. 1, with 1 stop won and a total of 15"
 }

@@ -2,9 +2,10 @@ import clock { FakeClock }
 import test_tabs { css, open_blank_tab, open_tab, wait }
 import time
 import ./audio { Audio }
-import ./itinerary { scraping_through, smooth, too_rough }
-import ./playing { Listener, text_of }
-import ./touring { buttons, keep, play_stop, play_to_paper }
+import ./kit/itinerary { scraping_through, smooth, too_rough }
+import ./kit/listener { Listener }
+import ./kit/playing { keep, play_ceremony, play_to_paper }
+import ./kit/reading { buttons, text_of }
 
 fn tour_on(written: Str) -> Int { tour_at(time.parse(written) else panic("not a time")) }
 
@@ -57,13 +58,13 @@ test "a win at a single Midnight Arrival leads to today's tour, and a loss doesn
     with test_tabs, Audio = Listener {} {
   tab = open_tab("/?occasion=midnight&no=1")
   if each(true, false) {
-    play_stop(tab, :midnight, smooth[5])
+    play_ceremony(tab, :midnight, smooth[5])
     expect buttons(tab) == "Today’s tour: No. 60|Try again|New anthems"
     tab.click(css("#baton"))
     expect text_of(tab, ".progress") == "Tour No. 60, stop 1 of 6. Total so far: 0"
     expect tab.address() == "/?tour=60" and Audio.heard.is_empty()
   } else {
-    play_stop(tab, :midnight, [])
+    play_ceremony(tab, :midnight, [])
     expect buttons(tab) == "Try again|New anthems"
   }
 }

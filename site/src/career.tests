@@ -2,9 +2,10 @@
 import random
 import test_tabs { BrowserTab, css, open_blank_tab, open_tab }
 import ./audio { Audio }
-import ./itinerary { Presses, scraping_through, smooth, too_rough }
-import ./playing { Listener, text_of }
-import ./touring { best_medals, keep, play_stop }
+import ./kit/itinerary { Presses, scraping_through, smooth, too_rough }
+import ./kit/listener { Listener }
+import ./kit/playing { keep, play_ceremony }
+import ./kit/reading { best_medals, engagements_text, paper_medals, text_of }
 
 with test_tabs, Audio = Listener {}
 
@@ -15,13 +16,6 @@ fn crash(tab: BrowserTab) {
   }
 
   tab.reload()
-}
-
-fn tours_listed(tab: BrowserTab) -> Text {
-  tab.click("Engagements")
-  shown = text_of(tab, ".tours button, .best")
-  tab.click("Close")
-  shown
 }
 
 // These games of Courtesy Call No. 1 win from no medals to three.
@@ -49,7 +43,7 @@ test "best medals never go down, and a crash takes nothing, however they were wo
       0 => {
         won = rng.below(games.size)
         tab.visit("/?occasion=courtesy&no=1")
-        play_stop(tab, :courtesy, games[won])
+        play_ceremony(tab, :courtesy, games[won])
         tab.click("Stop the medley")
         best[0] = max(best[0], won)
       }
@@ -61,9 +55,9 @@ test "best medals never go down, and a crash takes nothing, however they were wo
         for i, won in medals { best[i] = max(best[i], won) }
       }
       else => {
-        before = tours_listed(tab)
+        before = engagements_text(tab, ".tours button, .best")
         crash(tab)
-        expect tours_listed(tab) == before
+        expect engagements_text(tab, ".tours button, .best") == before
       }
     }
 
@@ -77,9 +71,9 @@ test "medals from an earlier version of the page carry over, and a worse game le
   tab.visit("/")
   expect text_of(tab, ".dateline").contains("Trade Mission") and best_medals(tab) == "2 0 0 0 0 0"
   tab.visit("/?occasion=courtesy&no=1")
-  play_stop(tab, :courtesy, [("Fjordinary", 111)])
+  play_ceremony(tab, :courtesy, [("Fjordinary", 111)])
   tab.click("Stop the medley")
-  expect tab.name_of(css(".score .medals")) == "1 of 3 medals" and best_medals(tab) == "2 0 0 0 0 0"
+  expect paper_medals(tab) == 1 and best_medals(tab) == "2 0 0 0 0 0"
   tab.reload()
   expect best_medals(tab) == "2 0 0 0 0 0"
 }

@@ -1,4 +1,4 @@
-import ./samples { anthem, beats, tune_of }
+import ./kit/samples { anthem, beats, tune_of }
 
 fn three_tunes() -> List<Tune> {
   [

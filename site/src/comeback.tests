@@ -1,18 +1,17 @@
 // What's heard when sound comes back, in the first ceremony.
 import random
-import test_tabs { becomes_true, css, open_tab, wait }
+import test_tabs { becomes_true, open_tab, wait }
 import ./arrangement { Instrument, Sound, arrange }
 import ./audio { Audio }
-import ./playing {
-  Listener, embarrassment, play_through, seconds_now, started, text_of, wait_ticks,
+import ./kit/listener { Listener, seconds_now }
+import ./kit/playing {
+  frames_a_second, play_through, seconds_a_frame, seconds_a_tick, started, wait_ticks,
 }
+import ./kit/reading { embarrassment, paper_medals }
 import ./performance { Performance }
 import ./programme { Programme }
 
 with test_tabs, Audio = Listener {}
-
-const seconds_a_tick = 15.0 / 84.0
-const frame = 0.05
 
 // Lists each sound since the time `began`, a frame before the band reached the tick `first`. That's
 // its instrument, its height, and the nearest ticks to where it comes in and where it stops.
@@ -21,7 +20,8 @@ fn heard_since(began: F64, first: F64) -> List<(Instrument, Int, Int, Int)> {
     .filter(one => one.at >= began)
     .map(one => {
       [from, until] = [one.at, one.until].map(time => {
-        (first + (time - began - frame) / seconds_a_tick).round().to_int() else panic("not a tick")
+        (first + (time - began - seconds_a_frame) / seconds_a_tick).round().to_int()
+          else panic("not a tick")
       }) else panic("there are two")
 
       (one.played.instrument, one.played.height, from, until)
@@ -52,7 +52,7 @@ test "after a pause in the final chord, the brass holds the rest of it, and noth
     (:tuba, -24, 113, 128),
   ]
   wait_ticks(2)
-  expect tab.name_of(css(".score .medals")) == "3 of 3 medals"
+  expect paper_medals(tab) == 3
 }
 
 test "unmuting just before the final chord brings all of it, in a performance or a playback" {
@@ -112,11 +112,11 @@ test "a playback that was hidden in the final chord comes back with the rest of 
   held = Audio.aloud.filter(one => one.at >= shown)
   expect held.map(one => one.played.instrument)
     == [:cornet, :euphonium, :groan, :groan, :groan, :groan, :tuba]
-  expect held.all(one => one.at <= shown + frame and one.until == held[0].until)
+  expect held.all(one => one.at <= shown + seconds_a_frame and one.until == held[0].until)
 
   // The chord lasts for just as long as the playback does.
   expect becomes_true(3s, () => tab.is_visible("Hear the medley"))
-  expect (seconds_now() - held[0].until).abs() <= 2.0 * frame
+  expect (seconds_now() - held[0].until).abs() <= 2.0 * seconds_a_frame
 }
 
 // The drum of tick 16 has left the browser by tick 15, and hasn't yet been heard.
@@ -152,25 +152,25 @@ fn expect_unbroken(score: [Sound], spells: [Spell], delay: F64) {
       expect found.size <= 1
 
       // The page acts at its next frame, or at the second after a pause.
-      latest = max(start + frame, opens + 2.0 * frame) + 0.001
+      latest = max(start + seconds_a_frame, opens + 2.0 * seconds_a_frame) + 0.001
       one = found.first() else {
         is_excused = if is_held {
-          end - frame <= latest
+          end - seconds_a_frame <= latest
         } else {
           start < spell.opens - 0.001 or struck.has((spell.origin, due))
         }
 
-        expect is_excused or closes - frame <= latest
+        expect is_excused or closes - seconds_a_frame <= latest
         continue
       }
 
       unexplained.retain(other => other != one)
-      expect start - frame <= one.at <= latest
+      expect start - seconds_a_frame <= one.at <= latest
       if is_held {
-        expect min(end, closes) - frame - 0.001 <= one.until
-        expect one.until <= max(min(end + frame, closes), one.at) + 0.001
+        expect min(end, closes) - seconds_a_frame - 0.001 <= one.until
+        expect one.until <= max(min(end + seconds_a_frame, closes), one.at) + 0.001
       } else {
-        expect start > spell.opens - 3.0 * frame and not struck.has((spell.origin, due))
+        expect start > spell.opens - 3.0 * seconds_a_frame and not struck.has((spell.origin, due))
         struck.push((spell.origin, due))
       }
     }
@@ -187,7 +187,7 @@ test "the player hears an unbroken performance whenever sound is on, and nothing
   made = Programme(:courtesy, rng.between(1, 999))
   var band = Performance(made.ceremony.tunes)
   tab = open_tab("/?occasion=courtesy&no={made.number}")
-  tab.set_frame_rate(20)
+  tab.set_frame_rate(frames_a_second)
   var origin = seconds_now() + 16.0 * seconds_a_tick, opens = seconds_now()
   tab.click("Take the baton")
   var spells = List<Spell>()
@@ -201,7 +201,7 @@ test "the player hears an unbroken performance whenever sound is on, and nothing
     tick = place.floor().to_int() else panic("not a tick")
 
     // Early in a tick, the page may still be showing the one before.
-    is_sure = place - F64(tick) > 2.0 * frame / seconds_a_tick
+    is_sure = place - F64(tick) > 2.0 * seconds_a_frame / seconds_a_tick
     match rng.below(8) {
       0..=2 if is_muted or rng.chance(0.6) => {
         tab.click("Mute")

@@ -1,18 +1,15 @@
 import random
 import test_tabs { BrowserTab, css, open_tab, role, wait }
 import ./audio { Audio }
-import ./itinerary { scraping_through, smooth, too_rough, wrong_anthem }
+import ./kit/itinerary { scraping_through, smooth, too_rough, wrong_anthem }
+import ./kit/listener { Listener }
+import ./kit/playing { keep, play_ceremony, play_to, press_at }
+import ./kit/reading {
+  best_medals, buttons, embarrassment, medals_by_row, now_playing, position, text_of,
+}
 import ./occasion { Occasion }
-import ./playing { Listener, embarrassment, now_playing, text_of }
-import ./touring { best_medals, buttons, keep, play_stop, play_to, position, press_at }
 
 with test_tabs, Audio = Listener {}
-
-fn medals_listed(tab: BrowserTab) -> Text {
-  rows = List.filled_by(tab.count(css(".edition li")), i => i + 1)
-  names = rows.map(row => tab.name_of(css(".edition li:nth-child({row}) .medals")))
-  names.map(name => name.replace(" of 3 medals", "")).join(" ")
-}
 
 test "a tour that's completed with 95 has a special edition, which outlasts a reload" {
   set_time_limit(4m)
@@ -20,7 +17,7 @@ test "a tour that's completed with 95 has a special edition, which outlasts a re
   var gauges = List<Text>()
   for i, presses in scraping_through {
     gauges.push(embarrassment(tab))
-    play_stop(tab, Occasion.all[i], presses)
+    play_ceremony(tab, Occasion.all[i], presses)
     expect tab.count(css(".controls button")) == 1
     tab.click(css("#baton"))
   }
@@ -32,7 +29,7 @@ test "a tour that's completed with 95 has a special edition, which outlasts a re
     expect text_of(tab, ".visit b")
       == "Fjordinary|Borschtia|Blancmange|Marzipania|West Dawdle|Vaguaria"
     expect text_of(tab, "li em").replace("Embarrassment ", "") == "15|40|40|0|0|0"
-    expect medals_listed(tab) == "2 1 1 3 3 3" and best_medals(tab) == "2 1 1 3 3 3"
+    expect medals_by_row(tab, ".edition li") == "2 1 1 3 3 3" and best_medals(tab) == "2 1 1 3 3 3"
     expect embarrassment(tab) == "95" and buttons(tab) == "Tour again"
     tab.reload()
   }
@@ -49,17 +46,17 @@ test "the special edition suits the ending, and lists just the stops that were p
   keep(tab, stops)
   tab.click("Put the paper aside")
   tab.click("Special edition")
-  expect text_of(tab, "#headline") == title and medals_listed(tab) == medals
+  expect text_of(tab, "#headline") == title and medals_by_row(tab, ".edition li") == medals
   expect text_of(tab, ".figures") == "Tour No. 1 Stops won: {won} of 6 Total: {total}"
 }
 
 test "a medley from the special edition is just as it was played, and changes nothing" {
   set_time_limit(2m)
   tab = open_tab("/?tour=1")
-  play_stop(tab, :courtesy, too_rough[0])
+  play_ceremony(tab, :courtesy, too_rough[0])
   performed = Audio.earlier
   tab.click("Next: Trade Mission")
-  play_stop(tab, :trade, too_rough[1])
+  play_ceremony(tab, :trade, too_rough[1])
   tab.click("Special edition")
   tab.reload()
   kept = tab.stored(:unsent, "tour")
@@ -124,7 +121,7 @@ fn expect_first_stop_lost(tab: BrowserTab) {
 test "a second tap, or Space or Enter after Engagements, doesn't erase the special edition" {
   set_time_limit(2m)
   tab = open_tab("/?tour=1")
-  play_stop(tab, :courtesy, [])
+  play_ceremony(tab, :courtesy, [])
   tab.tap("Special edition")
   wait(600ms)
   slip = each("tap", "space", "enter")

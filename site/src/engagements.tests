@@ -1,15 +1,10 @@
-import test_tabs { BrowserTab, css, open_tab, wait }
+import test_tabs { css, open_tab, wait }
 import ./audio { Audio }
-import ./playing { Listener, play_through, started, take_baton, text_of, wait_ticks }
+import ./kit/listener { Listener }
+import ./kit/playing { play_through, started, take_baton, wait_ticks }
+import ./kit/reading { best_medals, embarrassment, paper_medals, text_of }
 
 with test_tabs, Audio = Listener {}
-
-fn medals_listed(tab: BrowserTab) -> Text {
-  tab.click("Engagements")
-  names = [1, 2].map(row => tab.name_of(css(".diary button:nth-child({row}) .medals")))
-  tab.click("Close")
-  names.join(", ")
-}
 
 test "the best result is kept, and the next visit moves on" {
   set_time_limit(2m)
@@ -21,7 +16,7 @@ test "the best result is kept, and the next visit moves on" {
   tab.click("Hear a smooth route")
   wait_ticks(150)
   tab.visit("/")
-  expect medals_listed(tab) == "2 of 3 medals, 0 of 3 medals"
+  expect best_medals(tab) == "2 0 0 0 0 0"
   expect text_of(tab, ".dateline").contains("Trade Mission")
 }
 
@@ -36,14 +31,14 @@ test "a player who moves on during the final chord keeps the medals" {
   expect tab.count(css(".confetti")) > 0
   tab.click("Engagements")
   tab.click(css(".diary button:nth-child(2)"))
-  expect medals_listed(tab) == "3 of 3 medals, 0 of 3 medals"
+  expect best_medals(tab) == "3 0 0 0 0 0"
 }
 
 test "a ceremony that's given up before the final chord wins nothing" {
   tab = started()
   tab.click("Ribbon of Fjordinary")
   wait_ticks(111)
-  expect medals_listed(tab) == "0 of 3 medals, 0 of 3 medals"
+  expect best_medals(tab) == "0 0 0 0 0 0"
 }
 
 test "two tabs that play at once keep each other's medals" {
@@ -58,14 +53,14 @@ test "two tabs that play at once keep each other's medals" {
   wait(4s)
   for tab in [ours, theirs] { tab.click(css(".lane", showing: "★")) }
   wait(35s)
-  for tab in [ours, theirs] { expect medals_listed(tab) == "1 of 3 medals, 1 of 3 medals" }
+  for tab in [ours, theirs] { expect best_medals(tab) == "1 1 0 0 0 0" }
 }
 
 test "medals that were saved by an earlier visit are read, and a damaged record is passed over" {
   (record, listed) = each(
-    (`{"medals":{"courtesy":3,"trade":1}}`, "3 of 3 medals, 1 of 3 medals"),
-    (`{"medals":{"courtesy":4}}`, "0 of 3 medals, 0 of 3 medals"),
-    (`{"medals":{"cour`, "0 of 3 medals, 0 of 3 medals"),
+    (`{"medals":{"courtesy":3,"trade":1}}`, "3 1 0 0 0 0"),
+    (`{"medals":{"courtesy":4}}`, "0 0 0 0 0 0"),
+    (`{"medals":{"cour`, "0 0 0 0 0 0"),
   )
   tab = open_tab("/")
   if each(true, false) {
@@ -75,7 +70,7 @@ test "medals that were saved by an earlier visit are read, and a damaged record 
   }
 
   tab.reload()
-  expect medals_listed(tab) == listed
+  expect best_medals(tab) == listed
 }
 
 test "if the medals can't be saved, the player is told, and still gets the paper" {
@@ -90,7 +85,7 @@ test "a medal leads on to the next occasion, with a clean slate" {
   tab = started()
   play_through(tab, [54, 90])
   tab.click("Next: Trade Mission")
-  expect tab.count(css(".lane")) == 4 and text_of(tab, ".embarrassment strong") == "0"
+  expect tab.count(css(".lane")) == 4 and embarrassment(tab) == "0"
   expect tab.is_focused("Take the baton") and Audio.heard.is_empty()
 }
 
@@ -116,7 +111,7 @@ test "opening the list pauses the band, and a smaller occasion can be picked fro
   take_baton(tab, tempo: 100)
   tab.click("Ribbon of Blancmange")
   tab.press("up")
-  _ = medals_listed(tab)
+  for label in ["Engagements", "Close"] { tab.click(label) }
   expect tab.is_visible("Play on")
   tab.click("Engagements")
   tab.click(css(".diary button:first-child"))
@@ -161,7 +156,7 @@ test "at midnight the map has its bridges in the briefing, and none until the ce
   wait_ticks(255 - now, tempo: 92)
   expect tab.count(marks) == 0
   wait_ticks(2, tempo: 92)
-  expect tab.name_of(css(".score .medals")) == "3 of 3 medals" and tab.count(css(".junction")) == 5
+  expect paper_medals(tab) == 3 and tab.count(css(".junction")) == 5
 }
 
 test "the list says that only midnight has no markings in play" {

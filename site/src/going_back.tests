@@ -1,22 +1,13 @@
 // Going back two bars on the page. Most of these play the first ceremony.
 import test_tabs { BrowserTab, css, open_tab, wait }
 import ./audio { Audio }
-import ./occasion { Occasion }
-import ./playing { Listener, embarrassment, now_playing, seconds_now, text_of }
-import ./touring { best_medals, buttons, play_to, play_to_paper, position, press_at }
+import ./kit/listener { Listener, seconds_now }
+import ./kit/playing { at_count_in, play_to, play_to_paper, press_at }
+import ./kit/reading {
+  best_medals, buttons, embarrassment, expect_paused, now_playing, paper_medals, text_of, tick_of,
+}
 
 with test_tabs, Audio = Listener {}
-
-fn begun() -> BrowserTab {
-  tab = open_tab("/?occasion=courtesy&no=1")
-  tab.click("Take the baton")
-  tab
-}
-
-// The map rounds to a hundredth of a percent, and shows the count-in as 0.
-fn tick_of(tab: BrowserTab, occasion: Occasion = :courtesy) -> Int {
-  (position(tab, occasion) + 0.02).floor().to_int() else panic("not a tick")
-}
 
 // The ribbons show the count-in too. Reading them moves a test to Chromium, which is slower.
 fn tick_on_ribbons(tab: BrowserTab) -> Int {
@@ -25,15 +16,8 @@ fn tick_on_ribbons(tab: BrowserTab) -> Int {
   (0.01 - percent * 1.28).floor().to_int() else panic("not a tick")
 }
 
-fn expect_paused(tab: BrowserTab, tick: Int, land: Str, cost: Int) {
-  expect buttons(tab) == "Play on|Back two bars|Start again"
-  expect tick_of(tab) == tick and now_playing(tab) == land and embarrassment(tab) == "{cost}"
-}
-
-fn medals(tab: BrowserTab) -> Text { tab.name_of(css(".score .medals")) }
-
 test "going back gives another go at a missed bridge, after the usual run-up" {
-  tab = begun()
+  tab = at_count_in()
   play_to(tab, :courtesy, 70)
   tab.press("backspace")
   wait(2s)
@@ -46,12 +30,12 @@ test "going back gives another go at a missed bridge, after the usual run-up" {
   expect text_of(tab, ".switch small") == "Would cost 70 embarrassment"
   press_at(tab, :courtesy, [("Turnipstan", 54), ("Fjordinary", 80)])
   play_to_paper(tab, :courtesy)
-  expect medals(tab) == "3 of 3 medals" and best_medals(tab) == "3 0 0 0 0 0"
+  expect paper_medals(tab) == 3 and best_medals(tab) == "3 0 0 0 0 0"
 }
 
 test "a switch that's taken back leaves the ribbons, the map, the music and the paper" {
   set_time_limit(2m)
-  tab = begun()
+  tab = at_count_in()
   press_at(tab, :courtesy, [("Turnipstan", 48)])
   play_to(tab, :courtesy, 60)
   tab.click("Pause")
@@ -67,7 +51,7 @@ test "a switch that's taken back leaves the ribbons, the map, the music and the 
   press_at(tab, :courtesy, [("Turnipstan", 54), ("Fjordinary", 80)])
   play_to_paper(tab, :courtesy)
   expect text_of(tab, ".newspaper li b, .newspaper li em") == "Flamingola|Turnipstan|✓|Fjordinary|✓"
-  expect medals(tab) == "3 of 3 medals"
+  expect paper_medals(tab) == 3
 
   // This takes in the playback.
   tab.set_frame_rate(4)
@@ -76,7 +60,7 @@ test "a switch that's taken back leaves the ribbons, the map, the music and the 
 }
 
 test "a switch that stands keeps its embarrassment" {
-  tab = begun()
+  tab = at_count_in()
   press_at(tab, :courtesy, [("Turnipstan", 51), ("Fjordinary", 74)])
   play_to(tab, :courtesy, 90)
   expect embarrassment(tab) == "30"
@@ -85,11 +69,11 @@ test "a switch that stands keeps its embarrassment" {
   tab.click("Play on")
   press_at(tab, :courtesy, [("Fjordinary", 80)])
   play_to_paper(tab, :courtesy)
-  expect medals(tab) == "2 of 3 medals" and text_of(tab, ".total") == "Embarrassment in all: 15"
+  expect paper_medals(tab) == 2 and text_of(tab, ".total") == "Embarrassment in all: 15"
 }
 
 test "a switch stands if the tune changed just then, and the band still needs its beat" {
-  tab = begun()
+  tab = at_count_in()
   press_at(tab, :courtesy, [("Turnipstan", 51)])
   play_to(tab, :courtesy, 84)
   tab.press("backspace")
@@ -102,7 +86,7 @@ test "a switch stands if the tune changed just then, and the band still needs it
 }
 
 test "a switch that had only been ordered by then is taken back" {
-  tab = begun()
+  tab = at_count_in()
   press_at(tab, :courtesy, [("Turnipstan", 51)])
   play_to(tab, :courtesy, 83)
   tab.press("backspace")
@@ -111,7 +95,7 @@ test "a switch that had only been ordered by then is taken back" {
 
 test "each press goes back two more bars, as far as the start of the count-in" {
   set_time_limit(2m)
-  tab = begun()
+  tab = at_count_in()
   press_at(tab, :courtesy, [("Turnipstan", 2)])
   play_to(tab, :courtesy, 100)
   for tick in [68, 36, 4] {
@@ -131,7 +115,7 @@ test "each press goes back two more bars, as far as the start of the count-in" {
 }
 
 test "in a run-up, paused or not, the band counts from the tick that it leads to" {
-  tab = begun()
+  tab = at_count_in()
   play_to(tab, :courtesy, 100)
   tab.press("backspace")
   tab.click("Play on")
@@ -142,7 +126,7 @@ test "in a run-up, paused or not, the band counts from the tick that it leads to
 }
 
 test "a last-moment switch can be taken back, and has won no medal" {
-  tab = begun()
+  tab = at_count_in()
   press_at(tab, :courtesy, [("Fjordinary", 111)])
   expect embarrassment(tab) == "70"
   tab.press("backspace")
@@ -152,7 +136,7 @@ test "a last-moment switch can be taken back, and has won no medal" {
 }
 
 test "there's no going back once the final chord has begun, even in a run-up from before it" {
-  tab = begun()
+  tab = at_count_in()
   press_at(tab, :courtesy, [("Fjordinary", 111)])
   play_to(tab, :courtesy, 112)
   for tick in [112, 104] {
@@ -165,7 +149,7 @@ test "there's no going back once the final chord has begun, even in a run-up fro
   }
 
   play_to_paper(tab, :courtesy)
-  expect medals(tab) == "1 of 3 medals"
+  expect paper_medals(tab) == 1
 }
 
 test "Midnight Arrival stays unmarked, even back at the count-in" {
@@ -206,7 +190,7 @@ test "the longest ceremony, with a switch whenever it can take one, unwinds to t
 }
 
 test "the pointer goes back to swinging by itself" {
-  tab = begun()
+  tab = at_count_in()
   play_to(tab, :courtesy, 40)
   tab.press("down")
   expect text_of(tab, ".switch span") == "Switch to Fjordinary"
@@ -216,7 +200,7 @@ test "the pointer goes back to swinging by itself" {
 }
 
 test "a key that's held counts once" {
-  tab = begun()
+  tab = at_count_in()
   play_to(tab, :courtesy, 100)
   key = each("backspace", "enter", "space")
   if key != "backspace" {
@@ -257,7 +241,7 @@ fn expect_unmoved(tab: BrowserTab) {
 
 test "Backspace does nothing while a dialog is open, wherever the focus is" {
   set_time_limit(2m)
-  tab = begun()
+  tab = at_count_in()
   play_to(tab, :courtesy, 40)
   tab.click("Engagements")
   for _ in 0..10 {

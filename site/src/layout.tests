@@ -2,11 +2,12 @@
 import random
 import test_tabs { BrowserTab, css, open_blank_tab, role, wait }
 import ./audio { Audio }
-import ./itinerary { scraping_through, smooth, too_rough, wrong_anthem }
+import ./kit/itinerary { scraping_through, smooth, too_rough, wrong_anthem }
+import ./kit/listener { Listener }
+import ./kit/playing { keep, play_ceremony, play_to, play_to_paper, press_at, wait_ticks }
+import ./kit/reading { medals_in, now_playing, paper_medals, position, text_of }
 import ./occasion { Occasion }
-import ./playing { Listener, now_playing, text_of, wait_ticks }
 import ./programme { Programme }
-import ./touring { keep, play_stop, play_to, play_to_paper, position, press_at }
 
 with test_tabs, Audio = Listener {}
 
@@ -169,7 +170,7 @@ test "a paused summit has its three buttons in view, and going back saves the la
   tab.click("Play on")
   press_at(tab, :summit, [("West Dawdle", 273)])
   play_to_paper(tab, :summit)
-  expect tab.name_of(css(".score .medals")) == "3 of 3 medals"
+  expect paper_medals(tab) == 3
 }
 
 test "with the paper put aside, all six ribbons show on an upright phone" {
@@ -242,7 +243,7 @@ test "with saving blocked, the player is told, and the big button still takes a 
   play_to(tab, :courtesy, 80)
   tab.press("space")
   play_to_paper(tab, :courtesy)
-  expect tab.name_of(css(".score .medals")) == "3 of 3 medals"
+  expect paper_medals(tab) == 3
   expect tab.has_text(css("body"), unsaved)
   expect_in_view(tab, screen)
   tab.tap("Next: Trade Mission")
@@ -343,7 +344,7 @@ test "a tour's paper opens at its top, after another that was scrolled" {
   tab = opened("/?tour=1", screens[2])
   for address in ["/?tour=1", "/?occasion=courtesy&no=1"] {
     tab.visit(address)
-    play_stop(tab, :courtesy, smooth[0])
+    play_ceremony(tab, :courtesy, smooth[0])
     if address == "/?tour=1" { tab.click("Stop the medley") }
   }
 
@@ -354,7 +355,7 @@ test "a tour's paper opens at its top, after another that was scrolled" {
   tab.click("Engagements")
   tab.click(css(".tours button", showing: "Your tour"))
   expect text_of(tab, "#headline") == "Ambassador of Fjordinary weeps at faultless anthem"
-  expect tab.name_of(css(".score .medals")) == "3 of 3 medals" and hidden_above(tab) == 0.0
+  expect paper_medals(tab) == 3 and hidden_above(tab) == 0.0
   expect tab.is_focused("Next: Trade Mission")
   expect_in_view(tab, screens[2])
 }
@@ -413,7 +414,7 @@ test "a notice that comes while a dialog is open waits for it to close" {
   tab.click("Engagements")
   tab.set_storage_full(true)
   tab.store(:local, "career", `{"medals":{"trade":2}}`)
-  expect tab.name_of(css(".diary button:nth-child(2) .medals")) == "2 of 3 medals"
+  expect medals_in(tab, ".diary button:nth-child(2)") == 2
   expect not tab.is_visible(unsaved)
   tab.click("Close")
   expect tab.is_visible(unsaved)

@@ -1,4 +1,4 @@
-import ./itinerary { scraping_through, too_rough, toured, wrong_anthem }
+import ./kit/itinerary { scraping_through, too_rough, toured, wrong_anthem }
 
 test "a tour is kept from its first baton, and a tab that's behind is refused" {
   var book = Logbook {}

@@ -3,10 +3,13 @@
 import random
 import test_tabs { css, open_tab, wait }
 import ./audio { Audio }
+import ./kit/listener { Listener, seconds_now }
+import ./kit/playing {
+  frames_a_second, play_to, play_to_paper, reload_in_play, seconds_a_frame, seconds_a_tick,
+}
+import ./kit/reading { buttons, embarrassment, now_playing, paper_medals, text_of }
 import ./occasion { Occasion }
-import ./playing { Listener, embarrassment, now_playing, seconds_now, text_of }
 import ./programme { Number, Programme }
-import ./touring { buttons, play_to, play_to_paper, reload_in_play }
 import ./tune { Note }
 
 with test_tabs, Audio = Listener {}
@@ -40,15 +43,12 @@ fn Model.medals(self) -> Int {
   }
 }
 
-const seconds_a_tick = 15.0 / 84.0
-const frame_time = 0.05
-
 // The band plays from the tick `first`, which falls at the time `began`, until it's stopped.
 type Spell { first: Int, began: F64 }
 
 // Waits until the page is in the middle of a tick.
 fn Spell.reach(self, tick: Int) {
-  due = @began + (F64(tick - @first) + 0.5) * seconds_a_tick + frame_time
+  due = @began + (F64(tick - @first) + 0.5) * seconds_a_tick + seconds_a_frame
   wait(Duration.from_float_seconds(max(due - seconds_now(), 0.0)) else panic("not a time"))
 }
 
@@ -68,12 +68,12 @@ fn Spell.expect_heard(self, medley: [Note], last: Int) {
   var lags = List<F64>()
   for i, note in notes {
     lag = heard[i].at - @began - F64(max(note.start - @first, 0)) * seconds_a_tick
-    expect -0.001 < lag < 2.0 * frame_time + 0.001
+    expect -0.001 < lag < 2.0 * seconds_a_frame + 0.001
     if note.start > @first { lags.push(lag) }
     lags.push(heard[i].until - @began - F64(note.end - @first) * seconds_a_tick)
   }
 
-  expect lags.all(lag => -0.001 < lag < frame_time + 0.001 and (lag - lags[0]).abs() < 0.001)
+  expect lags.all(lag => -0.001 < lag < seconds_a_frame + 0.001 and (lag - lags[0]).abs() < 0.001)
 }
 
 type Move = tap(lane: Int) | rest | back
@@ -87,7 +87,7 @@ fn play_beside_model(number: Number, moves: [(Int, Move)]) {
   // This has the model as it was before each switch, with the tick at which the tune then changed.
   var history = List<(Int, Model)>()
   tab = open_tab("/?occasion=courtesy&no={number}")
-  tab.set_frame_rate(20)
+  tab.set_frame_rate(frames_a_second)
   var spell = Spell { first: -16, began: seconds_now() }
   tab.click("Take the baton")
   var tick = -16, furthest = -16
@@ -137,7 +137,7 @@ fn play_beside_model(number: Number, moves: [(Int, Move)]) {
   expect tab.count(css(".newspaper")) == 0
   spell.reach(128)
   expect text_of(tab, ".total") == "Embarrassment in all: {model.cost}"
-  expect tab.name_of(css(".score .medals")) == "{model.medals()} of 3 medals"
+  expect paper_medals(tab) == model.medals()
 }
 
 // A game takes seconds to run, so there are thirteen, and not the 200 that parameters would bring.
@@ -235,7 +235,7 @@ test "a tour follows the rules, however it's interrupted" {
     total += model.cost
     for one in tabs {
       expect text_of(one, ".total") == "Embarrassment here: {model.cost} Tour total: {total}"
-      expect one.name_of(css(".score .medals")) == "{model.medals()} of 3 medals"
+      expect paper_medals(one) == model.medals()
     }
 
     tab.click(css("#baton"))

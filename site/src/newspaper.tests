@@ -1,6 +1,8 @@
 import test_tabs { css }
 import ./audio { Audio }
-import ./playing { Listener, now_playing, play_through, started, text_of, wait_ticks }
+import ./kit/listener { Listener }
+import ./kit/playing { play_through, started, wait_ticks }
+import ./kit/reading { now_playing, paper_medals, text_of }
 
 with test_tabs, Audio = Listener {}
 
@@ -16,7 +18,7 @@ test "the paper's verdict follows how the ceremony went" {
   play_through(tab, presses)
   expect text_of(tab, "#headline") == title
   expect text_of(tab, ".total") == "Embarrassment in all: {total}"
-  expect tab.name_of(css(".score .medals")) == "{won} of 3 medals"
+  expect paper_medals(tab) == won
 }
 
 test "the paper lists each switch" {

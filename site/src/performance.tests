@@ -1,4 +1,4 @@
-import ./samples { Sketch, beats, fitted, pitch_by_tick, tune_of }
+import ./kit/samples { Sketch, beats, fitted, pitch_by_tick, tune_of }
 
 fn three_tunes() -> Performance {
   Performance([

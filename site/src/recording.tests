@@ -2,12 +2,16 @@ import math { tau }
 import test_tabs { BrowserTab, TestFile, becomes_true, open_tab }
 import ./audio { Audio }
 import ./harmony { semitones }
-import ./itinerary { scraping_through }
+import ./kit/itinerary { scraping_through }
+import ./kit/listener { Listener }
+import ./kit/playing {
+  keep, play_ceremony, play_through, play_to, play_to_paper, press_at, started, take_baton,
+  wait_ticks,
+}
+import ./kit/reading { text_of }
+import ./kit/samples { pitch_by_tick }
 import ./performance { Performance }
-import ./playing { Listener, play_through, started, take_baton, text_of, wait_ticks }
 import ./programme { Programme }
-import ./samples { pitch_by_tick }
-import ./touring { keep, play_stop, play_to, play_to_paper, press_at }
 
 // Measures how strong a pitch is, given its semitones above the E flat over middle C. This is
 // Goertzel's algorithm.
@@ -148,7 +152,7 @@ test "a medley that's saved from the special edition sounds like the one from it
   tab = open_tab("/?tour=1")
   keep(tab, scraping_through[..1])
   tab.click("Next: Trade Mission")
-  play_stop(tab, :trade, scraping_through[1])
+  play_ceremony(tab, :trade, scraping_through[1])
   expected = samples_of(saved_medley(tab).body)
   keep(tab, scraping_through)
   tab.click("Special edition")

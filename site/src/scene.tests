@@ -1,6 +1,8 @@
 import test_tabs { css }
 import ./audio { Audio }
-import ./playing { Listener, started, text_of, wait_ticks }
+import ./kit/listener { Listener }
+import ./kit/playing { started, wait_ticks }
+import ./kit/reading { text_of }
 
 with test_tabs, Audio = Listener {}
 

@@ -1,6 +1,8 @@
 import test_tabs
 import ./arrangement { Instrument }
-import ./playing { Listener, now_playing, play_through, seconds_now, started, wait_ticks }
+import ./kit/listener { Listener, seconds_now }
+import ./kit/playing { play_through, seconds_a_tick, started, wait_ticks }
+import ./kit/reading { now_playing }
 
 with test_tabs, Audio = Listener {}
 
@@ -69,7 +71,7 @@ test "the game goes on while the audio is asleep, and what was missed doesn't co
 
   // The band is back in time, too, and tick 36 began less than a tick ago.
   latest = Audio.aloud.last_where(one => one.played.start == 36) else panic("not played")
-  expect 0.0 < seconds_now() - latest.at < 15.0 / 84.0
+  expect 0.0 < seconds_now() - latest.at < seconds_a_tick
 }
 
 // Lists when each sound of this instrument starts, and for how long it lasts.

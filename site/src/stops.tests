@@ -1,11 +1,10 @@
 // Playing a tour's stops on the page, and coming back to them.
 import test_tabs { css, open_tab, wait }
 import ./audio { Audio }
-import ./itinerary { scraping_through, too_rough, wrong_anthem }
-import ./playing { Listener, embarrassment, now_playing, text_of }
-import ./touring {
-  best_medals, buttons, play_stop, play_stops, play_to, play_to_paper, press_at, reload_in_play,
-}
+import ./kit/itinerary { scraping_through, too_rough, wrong_anthem }
+import ./kit/listener { Listener }
+import ./kit/playing { play_ceremony, play_stops, play_to, play_to_paper, press_at, reload_in_play }
+import ./kit/reading { best_medals, buttons, embarrassment, now_playing, paper_medals, text_of }
 
 with test_tabs, Audio = Listener {}
 
@@ -69,7 +68,7 @@ test "closing the page keeps a switch that was only just ordered" {
 
 test "the playback and a smooth route don't change the tour" {
   tab = open_tab("/?tour=1")
-  play_stop(tab, :courtesy, too_rough[0])
+  play_ceremony(tab, :courtesy, too_rough[0])
   kept = tab.stored(:unsent, "tour")
   expect kept is not none
   for label in ["Mute", "Stop the medley", "Hear the medley", "Hear a smooth route"] {
@@ -85,7 +84,7 @@ test "the playback and a smooth route don't change the tour" {
 test "if the tour can't be saved, the player is told, and can still play it" {
   tab = open_tab("/?tour=1")
   tab.set_storage_full(true)
-  play_stop(tab, :courtesy, scraping_through[0])
+  play_ceremony(tab, :courtesy, scraping_through[0])
   expect tab.has_text(css("body"), "couldn't be saved")
   for label in ["Next: Trade Mission", "Take the baton"] { tab.click(label) }
   expect embarrassment(tab) == "15" and tab.is_visible("Pause")
@@ -96,14 +95,14 @@ test "a damaged tour is passed over, and the medals are kept" {
   tab.store(:local, "career", `{"medals":{"courtesy":3,"summit":1}}`)
   tab.store(:unsent, "tour", `{"kept":{"number":1,"stage":"clo`)
   tab.reload()
-  play_stop(tab, :courtesy, scraping_through[0])
+  play_ceremony(tab, :courtesy, scraping_through[0])
   expect best_medals(tab) == "3 0 0 0 1 0"
 }
 
 test "the gauge, the briefing and the paper carry the total from stop to stop" {
   tab = open_tab("/?tour=1")
   expect text_of(tab, ".progress") == "Tour No. 1, stop 1 of 6. Total so far: 0"
-  play_stop(tab, :courtesy, scraping_through[0])
+  play_ceremony(tab, :courtesy, scraping_through[0])
   expect text_of(tab, ".total") == "Embarrassment here: 15 Tour total: 15"
   tab.click("Next: Trade Mission")
   expect text_of(tab, ".progress") == "Tour No. 1, stop 2 of 6. Total so far: 15"
@@ -114,13 +113,12 @@ test "the gauge, the briefing and the paper carry the total from stop to stop" {
   play_to_paper(tab, :trade)
   expect text_of(tab, "#headline") == "Band finds anthem of Borschtia, eventually"
   expect text_of(tab, ".total") == "Embarrassment here: 40 Tour total: 55"
-  expect tab.name_of(css(".score .medals")) == "1 of 3 medals"
-    and buttons(tab) == "Next: State Visit"
+  expect paper_medals(tab) == 1 and buttons(tab) == "Next: State Visit"
 }
 
 test "at a total of 100 the band plays to the end, and is sent home with its medals" {
   tab = open_tab("/?tour=1")
-  play_stop(tab, :courtesy, too_rough[0])
+  play_ceremony(tab, :courtesy, too_rough[0])
   tab.click("Next: Trade Mission")
   tab.click("Take the baton")
   press_at(tab, :trade, too_rough[1])
@@ -131,7 +129,7 @@ test "at a total of 100 the band plays to the end, and is sent home with its med
   play_to_paper(tab, :trade)
   expect text_of(tab, "#headline") == "Band sent home as embarrassment reaches 100"
   expect text_of(tab, ".total") == "Embarrassment here: 70 Tour total: 100"
-  expect tab.name_of(css(".score .medals")) == "1 of 3 medals"
+  expect paper_medals(tab) == 1
   expect best_medals(tab) == "2 1 0 0 0 0"
 }
 
@@ -146,7 +144,7 @@ test "the wrong anthem sends the band home, with no embarrassment at all" {
 
 test "a band that's sent home for both reasons is told of both" {
   tab = open_tab("/?tour=1")
-  play_stop(tab, :courtesy, [("Turnipstan", 2), ("Flamingola", 20)])
+  play_ceremony(tab, :courtesy, [("Turnipstan", 2), ("Flamingola", 20)])
   expect text_of(tab, "#headline, .story")
     == "Band sent home for welcoming Fjordinary with the anthem of Flamingola|"
       + "A total of 100 is a diplomatic incident, and the tour’s has reached 140."

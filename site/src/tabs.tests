@@ -1,9 +1,10 @@
 // The kept tour, among other tabs, other tours and single ceremonies.
 import test_tabs { css, open_tab, wait }
 import ./audio { Audio }
-import ./itinerary { scraping_through, smooth }
-import ./playing { Listener, embarrassment, now_playing, text_of }
-import ./touring { buttons, play_stop, play_to, play_to_paper, position, press_at }
+import ./kit/itinerary { scraping_through, smooth }
+import ./kit/listener { Listener }
+import ./kit/playing { play_ceremony, play_to, play_to_paper, press_at }
+import ./kit/reading { buttons, embarrassment, now_playing, position, text_of }
 
 with test_tabs, Audio = Listener {}
 
@@ -46,7 +47,7 @@ test "playing on in a second tab takes the baton from the first" {
 // Returns the text that's kept once the first stop has been won with 15, in another browser.
 fn first_stop_won() -> Text? {
   elsewhere = open_tab("/?tour=1", browser: "another")
-  play_stop(elsewhere, :courtesy, scraping_through[0])
+  play_ceremony(elsewhere, :courtesy, scraping_through[0])
   elsewhere.click("Stop the medley")
   elsewhere.stored(:unsent, "tour")
 }
@@ -75,11 +76,11 @@ test "a tab that never heard of the other's play catches up at its next step" {
 test "a single ceremony leaves the tour alone, and so does saying no to another tour" {
   set_time_limit(2m)
   tab = open_tab("/?tour=1")
-  play_stop(tab, :courtesy, scraping_through[0])
+  play_ceremony(tab, :courtesy, scraping_through[0])
   kept = tab.stored(:unsent, "tour")
   tab.visit("/?occasion=trade&no=1")
   expect embarrassment(tab) == "0"
-  play_stop(tab, :trade, smooth[1])
+  play_ceremony(tab, :trade, smooth[1])
   expect text_of(tab, ".total") == "Embarrassment in all: 0"
   tab.visit("/?tour=8")
   tab.click("Take the baton")
@@ -125,7 +126,7 @@ test "choosing another engagement in mid-performance is a pause" {
   tab.click("Engagements")
   tab.click(css(".diary button:first-child"))
   expect embarrassment(tab) == "0" and tab.is_visible("New anthems")
-  play_stop(tab, :courtesy, [])
+  play_ceremony(tab, :courtesy, [])
   tab.click("Engagements")
   tab.click(css(".tours button", showing: "At stop 1 of 6, paused, with a total of 70"))
   expect tab.is_focused("Play on")
@@ -135,7 +136,7 @@ test "choosing another engagement in mid-performance is a pause" {
 test "a double click or a held key on the paper's button doesn't skip the next briefing" {
   set_time_limit(2m)
   tab = open_tab("/?tour=1")
-  play_stop(tab, :courtesy, scraping_through[0])
+  play_ceremony(tab, :courtesy, scraping_through[0])
   if each(true, false) {
     tab.double_click(css("#baton"))
   } else {

@@ -1,14 +1,15 @@
 // When the page's sounds reach the ear. The answers here are worked out by hand.
 import random
-import test_tabs { css, open_tab, wait }
+import test_tabs { open_tab, wait }
 import ./arrangement { Instrument }
 import ./audio { Audio }
-import ./playing { Listener, Sounding, now_playing, play_through, seconds_now, started, wait_ticks }
+import ./kit/listener { Listener, Sounding, seconds_now }
+import ./kit/playing {
+  frames_a_second, play_through, seconds_a_frame, seconds_a_tick, started, wait_ticks,
+}
+import ./kit/reading { now_playing, position }
 
 with test_tabs, Audio = Listener {}
-
-// The tests have 20 frames a second.
-const frame = 0.05
 
 fn part(aloud: [Sounding], instrument: Instrument) -> List<Sounding> {
   aloud.filter(one => one.played.instrument == instrument).sorted_by(one => millis(one.at))
@@ -31,13 +32,13 @@ test "the band counts in for a bar, and then keeps the occasion's tempo" {
     ("midnight", 2609),
   )
   tab = open_tab("/?occasion={name}&no=1")
-  tab.set_frame_rate(20)
+  tab.set_frame_rate(frames_a_second)
   clicked = seconds_now()
   tab.click("Take the baton")
   wait(6s)
   bars = part(Audio.aloud, :bass_drum)
   expect millis(bars[1].at - bars[0].at) == ms_in_a_bar
-  expect ms_in_a_bar <= millis(bars[0].at - clicked) <= ms_in_a_bar + millis(frame)
+  expect ms_in_a_bar <= millis(bars[0].at - clicked) <= ms_in_a_bar + millis(seconds_a_frame)
 }
 
 // A tick of the first ceremony lasts for 178.57 milliseconds.
@@ -73,8 +74,8 @@ test "a pause cuts the band off, and it comes back in time after a run-up of two
   notes = part(Audio.aloud, :cornet).filter(one => one.at > paused and one.played.start < 72)
   expect notes.map(one => (one.played.start, one.played.height))
     == [(48, 11), (51, 12), (52, 11), (56, 7), (64, 0), (68, 0)]
-  expect millis(notes[0].at - resumed) <= millis(frame) and notes[0].until == notes[1].at
-  expect 179 <= millis(notes[1].at - resumed) <= 179 + millis(frame)
+  expect millis(notes[0].at - resumed) <= millis(seconds_a_frame) and notes[0].until == notes[1].at
+  expect 179 <= millis(notes[1].at - resumed) <= 179 + millis(seconds_a_frame)
   expect spans(notes[1..]) == [(0, 179), (179, 893), (893, 2321), (2321, 3036), (3036, 3750)]
 }
 
@@ -83,12 +84,11 @@ test "the map's line gets to each bar as the drum marks it" {
   wait_ticks(16)
   for bar in 1..7 {
     drum = part(Audio.aloud, :bass_drum)[bar]
-    by_ear = F64(bar * 16) + (seconds_now() - drum.at) * 84.0 / 15.0
-    percent = tab.attribute(css(".now"), "x1")?.strip_suffix("%")?.to_float() else panic("no line")
-    by_eye = percent * 1.28
+    by_ear = F64(bar * 16) + (seconds_now() - drum.at) / seconds_a_tick
+    by_eye = position(tab, :courtesy)
 
     // The picture is that of the last frame, and the map rounds to a hundredth of a percent.
-    expect -0.01 <= by_ear - by_eye <= frame * 84.0 / 15.0 + 0.01
+    expect -0.01 <= by_ear - by_eye <= seconds_a_frame / seconds_a_tick + 0.01
     if bar is 2 | 4 { tab.press("space") }
     wait_ticks(16)
   }

@@ -1,4 +1,4 @@
-import ./itinerary { scraping_through, smooth, too_rough, toured, wrong_anthem }
+import ./kit/itinerary { scraping_through, smooth, too_rough, toured, wrong_anthem }
 import ./programme { Programme }
 
 test "six smooth routes complete a tour with no embarrassment" {

@@ -1,4 +1,4 @@
-import ./samples { Sketch, beats, fitted, pitch_by_tick, tune_of }
+import ./kit/samples { Sketch, beats, fitted, pitch_by_tick, tune_of }
 
 test "a tick belongs to the note that has begun and not yet ended" {
   found = [-1, 0, 3, 4, 7, 8].map(tick => beats([0, 1]).index_at(tick) else -1)

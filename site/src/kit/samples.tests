@@ -1,5 +1,5 @@
 // Tunes for the tests of the rules.
-import ./tune { Tune }
+import ../tune { Tune }
 
 // There are few pitches and lengths, so that generated tunes often agree.
 pub type SamplePitch = Int where 0 <= it <= 1

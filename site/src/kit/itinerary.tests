@@ -1,8 +1,8 @@
-// The ticket's games in Tour No. 1. Each press is a country and a tick.
-import ./occasion { Occasion }
-import ./performance { Performance }
-import ./programme { Programme }
-import ./tour { Tour }
+// Ways to play Tour No. 1, stop by stop, to each kind of ending. A press is a country and a tick.
+import ../occasion { Occasion }
+import ../performance { Performance }
+import ../programme { Programme }
+import ../tour { Tour }
 
 pub type Presses = List<(Text, Int)>
 
