@@ -14,10 +14,10 @@ window.until = async found => {
   throw new Error("it never came");
 };
 window.element = selector => until(() => document.querySelector(selector));
-window.playUntil = async isThere => {
+window.playUntil = async (isThere, frameMs = 100) => {
   for (let frames = 0; !isThere(); frames++) {
     if (frames > 2000) throw new Error("the band isn't playing");
-    now += 100;
+    now += frameMs;
     for (const callback of waiting.splice(0)) callback(now);
     await settle();
   }

@@ -1,10 +1,10 @@
-// speakers.py runs this in the page, before the page's own code. It takes over the frames and the
-// audio clock, so that a game sounds the same on any machine, and sends back what was played.
-const frameTime = 0.02;
+// speakers.py runs this in the page, after chromium.py's FRAMES and before the page's own code. It
+// ties the audio clock to those frames, so that a game sounds the same on any machine.
+const msPerFrame = 20;
 const samplesPerSecond = 22050;
-let now = 1.0, waiting = [], context;
+let context;
 
-window.requestAnimationFrame = callback => waiting.push(callback);
+const seconds = () => 1 + now / 1000;
 
 // These are wireless headphones.
 window.AudioContext = class extends OfflineAudioContext {
@@ -12,19 +12,11 @@ window.AudioContext = class extends OfflineAudioContext {
     super(1, 18 * samplesPerSecond, samplesPerSecond);
     context = this;
   }
-  get currentTime() { return now; }
+  get currentTime() { return seconds(); }
   get outputLatency() { return 0.2; }
   get state() { return "running"; }
   async resume() {}
 };
-
-const settle = () => new Promise(done => setTimeout(done));
-
-async function frame() {
-  now += frameTime;
-  for (const callback of waiting.splice(0)) callback(now * 1000);
-  await settle();
-}
 
 // The first ceremony lasts for 128 ticks, and the ribbons move by a percentage of that.
 const position = () => -1.28 * parseFloat(document.querySelector(".roll").style.translate);
@@ -36,24 +28,20 @@ function make(move) {
   document.querySelector("main").dispatchEvent(new KeyboardEvent("keydown", { key: move }));
 }
 
-// The recording goes on for fifteen ticks after the last move.
-async function play(moves) {
-  while (!document.querySelector("#baton")) await settle();
+// Returns the time of tick 0, and the samples in base 64. They go on for fifteen ticks after the
+// last move.
+async function record(moves) {
   document.querySelector("#baton").click();
-  await frame();
-  while (position() < -1 || now < 2) await frame();
-  const origin = now - position() * 15 / 84;
+  await playUntil(() => position() >= -1 && seconds() >= 2, msPerFrame);
+  const origin = seconds() - position() * 15 / 84;
 
   for (const [tick, move] of moves) {
-    while (position() < tick) await frame();
+    await playUntil(() => position() >= tick, msPerFrame);
     make(move);
   }
-  const end = now + 15 * 15 / 84;
-  while (now < end) await frame();
+  const end = seconds() + 15 * 15 / 84;
+  await playUntil(() => seconds() >= end, msPerFrame);
 
-  const sound = await context.startRendering();
-  await fetch(`/sound?${origin}`, { method: "POST", body: sound.getChannelData(0) });
-  location.reload();
+  const bytes = new Uint8Array((await context.startRendering()).getChannelData(0).buffer);
+  return [origin, btoa(Array.from(bytes, byte => String.fromCharCode(byte)).join(""))];
 }
-
-fetch("/moves").then(reply => reply.json()).then(moves => moves && play(moves));

@@ -3,10 +3,12 @@
 
 The page tests put a listener in place of audio.stet, so this is what tests that file.
 """
-import array, cmath, http.server, json, math, os, pathlib, queue, shutil, signal, subprocess
-import tempfile, threading
+import array, base64, cmath, json, math, os, pathlib, sys, tempfile
 
-SITE = pathlib.Path(os.environ["SITE"])
+sys.dont_write_bytecode = True
+from chromium import Browser, serve
+
+SITE = serve(os.environ["SITE"])
 SAMPLES_PER_SECOND = 22050
 SECONDS_PER_TICK = 15 / 84
 DELAY = 0.2
@@ -25,9 +27,6 @@ GAMES = {
     "too late": [(50.7, "Ribbon of Fjordinary")],
 }
 
-games = list(GAMES.values())
-recordings = queue.Queue()
-
 
 class Recording:
     def __init__(self, origin, data):
@@ -40,56 +39,16 @@ class Recording:
         return self.samples[round(start * SAMPLES_PER_SECOND) : round(end * SAMPLES_PER_SECOND)]
 
 
-class Handler(http.server.SimpleHTTPRequestHandler):
-    def __init__(self, *args):
-        super().__init__(*args, directory=SITE)
-
-    def reply(self, kind, text):
-        self.send_response(200)
-        self.send_header("content-type", kind)
-        self.end_headers()
-        self.wfile.write(text.encode())
-
-    def do_GET(self):
-        path = self.path.split("?")[0]
-        if path == "/":
-            page = (SITE / "index.html").read_text()
-            script = '<script src="/test.js"></script>'
-            self.reply("text/html", page.replace("<title>", script + "<title>"))
-        elif path == "/test.js":
-            self.reply("text/javascript", pathlib.Path(__file__).with_suffix(".js").read_text())
-        elif path == "/moves":
-            self.reply("application/json", json.dumps(games.pop(0) if games else None))
-        else:
-            super().do_GET()
-
-    def do_POST(self):
-        data = self.rfile.read(int(self.headers["content-length"]))
-        recordings.put(Recording(float(self.path.split("?")[1]), data))
-        self.reply("text/plain", "")
-
-    def log_message(self, *args):
-        pass
-
-
 def record():
-    server = http.server.ThreadingHTTPServer(("127.0.0.1", 0), Handler)
-    threading.Thread(target=server.serve_forever, daemon=True).start()
-    program = os.environ.get("CHROME_PATH") or shutil.which("chromium") or "google-chrome"
-    with tempfile.TemporaryDirectory(ignore_cleanup_errors=True) as profile:
-        address = f"http://127.0.0.1:{server.server_port}/?occasion=courtesy&no=1"
-        flags = ["--headless", "--disable-gpu", f"--user-data-dir={profile}"]
-        if os.geteuid() == 0:
-            flags.append("--no-sandbox")  # Chromium won't start as root with its sandbox.
-        browser = subprocess.Popen(
-            [program, *flags, address],
-            stdout=subprocess.DEVNULL, stderr=subprocess.DEVNULL, start_new_session=True,
-        )
-        try:
-            return [recordings.get(timeout=120) for _ in GAMES]
-        finally:
-            os.killpg(browser.pid, signal.SIGKILL)
-            browser.wait()
+    recorder = pathlib.Path(__file__).with_suffix(".js").read_text()
+    recordings = []
+    with tempfile.TemporaryDirectory(ignore_cleanup_errors=True) as profile, Browser(profile) as page:
+        page.call("Page.addScriptToEvaluateOnNewDocument", source=recorder)
+        for moves in GAMES.values():
+            page.visit(SITE + "?occasion=courtesy&no=1")
+            origin, samples = page.run(f"record({json.dumps(moves)})")
+            recordings.append(Recording(origin, base64.b64decode(samples)))
+    return recordings
 
 
 def loudness(samples):
