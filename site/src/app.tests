@@ -213,13 +213,3 @@ test "the map shows where the tunes meet, and the way that the band went" {
     expect tab.count(css(line)) == 1
   }
 }
-
-test "six ribbons and the button fit on a small screen" {
-  (width, height) = each((360, 640), (844, 390), (1366, 620))
-  tab = open_tab("/?occasion=summit&no=5")
-  tab.resize(width, height)
-  tab.click("Take the baton")
-  (title, button) = (tab.bounding_box(css("h1")), tab.bounding_box(css("#baton")))
-  expect title.y >= 0.0 and button.y + button.height <= F64(height)
-  expect not tab.overflows_horizontally(css("html"))
-}

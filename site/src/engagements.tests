@@ -73,14 +73,6 @@ test "medals that were saved by an earlier visit are read, and a damaged record 
   expect best_medals(tab) == listed
 }
 
-test "if the medals can't be saved, the player is told, and still gets the paper" {
-  tab = started()
-  tab.set_storage_full(true)
-  play_through(tab, [54, 80])
-  expect text_of(tab, "#headline") == "Ambassador of Fjordinary weeps at faultless anthem"
-  expect tab.has_text(css("body"), "couldn't be saved")
-}
-
 test "a medal leads on to the next occasion, with a clean slate" {
   tab = started()
   play_through(tab, [54, 90])

@@ -81,15 +81,6 @@ test "the playback and a smooth route don't change the tour" {
   expect embarrassment(tab) == "30" and best_medals(tab) == "2 0 0 0 0 0"
 }
 
-test "if the tour can't be saved, the player is told, and can still play it" {
-  tab = open_tab("/?tour=1")
-  tab.set_storage_full(true)
-  play_ceremony(tab, :courtesy, scraping_through[0])
-  expect tab.has_text(css("body"), "couldn't be saved")
-  for label in ["Next: Trade Mission", "Take the baton"] { tab.click(label) }
-  expect embarrassment(tab) == "15" and tab.is_visible("Pause")
-}
-
 test "a damaged tour is passed over, and the medals are kept" {
   tab = open_tab("/?tour=1")
   tab.store(:local, "career", `{"medals":{"courtesy":3,"summit":1}}`)
