@@ -1,12 +1,12 @@
-// An address that's been sent to a friend has to go on meaning the same ceremony. If a test here
-// fails, a change to the composer, its tables or Stet's random numbers has broken those addresses.
-// So don't paste in the new figures. Give the new ceremonies addresses of their own.
+// An address that's been sent to a friend has to go on meaning the same ceremony. If the first
+// test fails, a change to the composer, its tables or Stet's random numbers has broken those
+// addresses. So don't paste in the new figures. Give the new ceremonies addresses of their own.
 import codec
 import sha256
 import test_tabs { css, open_tab }
 import ./audio { Audio }
 import ./kit/listener { Listener }
-import ./kit/reading { text_of }
+import ./kit/reading { buttons, text_of }
 import ./occasion { Occasion }
 import ./programme { Programme }
 
@@ -58,4 +58,42 @@ test "beginning a ceremony puts it in the address" with test_tabs, Audio = Liste
   tab = open_tab("/")
   tab.click("Take the baton")
   expect tab.address() == "/?occasion=courtesy&no=1"
+}
+
+test "the address brings back the same ceremony" with test_tabs, Audio = Listener {} {
+  tab = open_tab("/?occasion=state&no=1")
+  first = text_of(tab, ".lane strong")
+  expect first == "Insomnia Minor|Borschtia|Hedgemony|Isle of Ahem|Blancmange"
+  tab.click("New anthems")
+  second = text_of(tab, ".lane strong")
+  tab.reload()
+  expect text_of(tab, ".lane strong") == second and second != first
+}
+
+test "an address that makes no sense is ignored" with test_tabs, Audio = Listener {} {
+  tab = open_tab(
+    each("/?occasion=picnic&no=2", "/?occasion=state&no=1000", "/?occasion=state&no=x")
+  )
+  expect text_of(tab, ".dateline").ends_with("Courtesy Call No. 1")
+}
+
+test "a tour's address opens at its first briefing, with no other anthems on offer"
+    with test_tabs, Audio = Listener {} {
+  tab = open_tab("/?tour=8")
+  expect text_of(tab, ".dateline").ends_with("Courtesy Call No. 8")
+  expect text_of(tab, ".briefing h2").ends_with("Our guests are from Blancmange!")
+  expect buttons(tab) == "Take the baton" and tab.is_focused("Take the baton")
+  expect tab.stored(:unsent, "tour") is none
+}
+
+test "any other number opens what the plain address does" with test_tabs, Audio = Listener {} {
+  plain = open_tab("/").screen()
+  address = each("/?tour=0", "/?tour=1000", "/?tour=five", "/?tour=-1", "/?tour=")
+  expect open_tab(address).screen().lines()[1..] == plain.lines()[1..]
+}
+
+test "a ceremony's address means that ceremony, even with a tour's number in it"
+    with test_tabs, Audio = Listener {} {
+  tab = open_tab("/?occasion=state&no=7&tour=8")
+  expect text_of(tab, ".dateline").ends_with("State Visit No. 7") and tab.is_visible("New anthems")
 }

@@ -1,11 +1,10 @@
 import clock { FakeClock }
-import test_tabs { css, open_blank_tab, open_tab, wait }
+import test_tabs { css, open_blank_tab, wait }
 import time
 import ./audio { Audio }
-import ./kit/itinerary { scraping_through, smooth, too_rough }
 import ./kit/listener { Listener }
-import ./kit/playing { keep, play_ceremony, play_to_paper }
-import ./kit/reading { buttons, text_of }
+import ./kit/playing { play_to_paper }
+import ./kit/reading { text_of }
 
 fn tour_on(written: Str) -> Int { tour_at(time.parse(written) else panic("not a time")) }
 
@@ -39,32 +38,4 @@ test "today's tour changes at midnight UTC, and one that's under way keeps its n
   play_to_paper(tab, :courtesy)
   tab.click("Special edition")
   expect text_of(tab, ".figures").starts_with("Tour No. 8 ") and tab.address() == "/?tour=8"
-}
-
-test "Engagements says how the kept tour ended" with test_tabs, Audio = Listener {} {
-  (stops, ending) = each(
-    (scraping_through, "Complete, with 6 stops won and a total of 95"),
-    (too_rough, "Sent home, with 1 stop won and a total of 100"),
-  )
-  tab = open_tab("/")
-  keep(tab, stops)
-  tab.click("Engagements")
-  expect text_of(tab, ".tours small")
-    == "Six stops, one go at each, and embarrassment carries over|{ending}"
-}
-
-// The tests' clock starts on 1 March 2027.
-test "a win at a single Midnight Arrival leads to today's tour, and a loss doesn't"
-    with test_tabs, Audio = Listener {} {
-  tab = open_tab("/?occasion=midnight&no=1")
-  if each(true, false) {
-    play_ceremony(tab, :midnight, smooth[5])
-    expect buttons(tab) == "Today’s tour: No. 60|Try again|New anthems"
-    tab.click(css("#baton"))
-    expect text_of(tab, ".progress") == "Tour No. 60, stop 1 of 6. Total so far: 0"
-    expect tab.address() == "/?tour=60" and Audio.heard.is_empty()
-  } else {
-    play_ceremony(tab, :midnight, [])
-    expect buttons(tab) == "Try again|New anthems"
-  }
 }

@@ -1,13 +1,80 @@
-// What the player has won, through crashes.
+// Keeping the best medals, through later games, other tabs and crashes.
 import random
-import test_tabs { BrowserTab, css, open_blank_tab, open_tab }
+import test_tabs { BrowserTab, css, open_blank_tab, open_tab, wait }
 import ./audio { Audio }
 import ./kit/itinerary { Presses, scraping_through, smooth, too_rough }
 import ./kit/listener { Listener }
-import ./kit/playing { keep, play_ceremony }
+import ./kit/playing { keep, play_ceremony, play_through, started, wait_ticks }
 import ./kit/reading { best_medals, engagements_text, paper_medals, text_of }
 
 with test_tabs, Audio = Listener {}
+
+test "the best result is kept, and the next visit moves on" {
+  set_time_limit(2m)
+  tab = started()
+  play_through(tab, [51, 80])
+  tab.click("Try again")
+  wait_ticks(150)
+  expect text_of(tab, "#headline") == "Fjordinary welcomed with anthem of Flamingola"
+  tab.click("Hear a smooth route")
+  wait_ticks(150)
+  tab.visit("/")
+  expect best_medals(tab) == "2 0 0 0 0 0"
+  expect text_of(tab, ".dateline").contains("Trade Mission")
+}
+
+test "a player who moves on during the final chord keeps the medals" {
+  tab = started()
+  for ticks in [54, 26] {
+    wait_ticks(ticks)
+    tab.press("space")
+  }
+
+  wait_ticks(32)
+  expect tab.count(css(".confetti")) > 0
+  tab.click("Engagements")
+  tab.click(css(".diary button:nth-child(2)"))
+  expect best_medals(tab) == "3 0 0 0 0 0"
+}
+
+test "a ceremony that's given up before the final chord wins nothing" {
+  tab = started()
+  tab.click("Ribbon of Fjordinary")
+  wait_ticks(111)
+  expect best_medals(tab) == "0 0 0 0 0 0"
+}
+
+test "two tabs that play at once keep each other's medals" {
+  set_time_limit(2m)
+  (ours, theirs) = (open_tab("/"), open_tab("/?occasion=trade&no=1"))
+  for tab in [ours, theirs] {
+    tab.set_frame_rate(4)
+    tab.click("Take the baton")
+  }
+
+  // One rough switch straight to the right anthem is worth a medal.
+  wait(4s)
+  for tab in [ours, theirs] { tab.click(css(".lane", showing: "★")) }
+  wait(35s)
+  for tab in [ours, theirs] { expect best_medals(tab) == "1 1 0 0 0 0" }
+}
+
+test "medals that were saved by an earlier visit are read, and a damaged record is passed over" {
+  (record, listed) = each(
+    (`{"medals":{"courtesy":3,"trade":1}}`, "3 1 0 0 0 0"),
+    (`{"medals":{"courtesy":4}}`, "0 0 0 0 0 0"),
+    (`{"medals":{"cour`, "0 0 0 0 0 0"),
+  )
+  tab = open_tab("/")
+  if each(true, false) {
+    tab.store(:unsent, "medals", record)
+  } else {
+    tab.store(:local, "career", record)
+  }
+
+  tab.reload()
+  expect best_medals(tab) == listed
+}
 
 // A killed browser is only sure to keep the area :unsent. test/crashes.py kills a real one.
 fn crash(tab: BrowserTab) {

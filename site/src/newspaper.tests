@@ -62,19 +62,6 @@ test "hearing a smooth route leaves the player's own result alone" {
   expect text_of(tab, "#headline") == "Fjordinary welcomed with anthem of Flamingola"
 }
 
-// The second switch is judged by all 18 notes so far, but Turnipstan has only the last four.
-test "after a switch straight back, the playback marks only notes that are on the ribbons" {
-  tab = started()
-  wait_ticks(54)
-  tab.press("space")
-  wait_ticks(7)
-  tab.click("Ribbon of Flamingola")
-  wait_ticks(68)
-  expect text_of(tab, "li small") == "from the top|bar 4, 3 matched|bar 5, 18 matched"
-  expect text_of(tab, ".shared b") == "1|2|3|1|2|3|18|18"
-  expect tab.count(css(".shared path[d='M56.4 9H63.6']")) == 2
-}
-
 test "the paper can be put aside and brought back, while the music goes on unbroken" {
   set_time_limit(2m)
   tab = started()

@@ -8,25 +8,6 @@ import ./kit/reading { best_medals, buttons, embarrassment, now_playing, paper_m
 
 with test_tabs, Audio = Listener {}
 
-test "a tour's address opens at its first briefing, with no other anthems on offer" {
-  tab = open_tab("/?tour=8")
-  expect text_of(tab, ".dateline").ends_with("Courtesy Call No. 8")
-  expect text_of(tab, ".briefing h2").ends_with("Our guests are from Blancmange!")
-  expect buttons(tab) == "Take the baton" and tab.is_focused("Take the baton")
-  expect tab.stored(:unsent, "tour") is none
-}
-
-test "any other number opens what the plain address does" {
-  plain = open_tab("/").screen()
-  address = each("/?tour=0", "/?tour=1000", "/?tour=five", "/?tour=-1", "/?tour=")
-  expect open_tab(address).screen().lines()[1..] == plain.lines()[1..]
-}
-
-test "a ceremony's address means that ceremony, even with a tour's number in it" {
-  tab = open_tab("/?occasion=state&no=7&tour=8")
-  expect text_of(tab, ".dateline").ends_with("State Visit No. 7") and tab.is_visible("New anthems")
-}
-
 // The first bridge ends at tick 64.
 test "reloading again and again brings no missed bridge back" {
   tab = open_tab("/?tour=1")
