@@ -97,3 +97,18 @@ test "a ceremony's address means that ceremony, even with a tour's number in it"
   tab = open_tab("/?occasion=state&no=7&tour=8")
   expect text_of(tab, ".dateline").ends_with("State Visit No. 7") and tab.is_visible("New anthems")
 }
+
+test "the plain address opens the easiest occasion of those with the fewest medals"
+    with test_tabs, Audio = Listener {} {
+  (medals, title) =
+    each(([3, 2, 3, 1, 1, 3], "Royal Wedding"), ([0, 3, 3, 3, 3, 3], "Courtesy Call"))
+  entries = Occasion.all.map(occasion => "\"{occasion.name}\":{medals[Int(occasion)]}")
+  tab = open_tab("/")
+  tab.store(:unsent, "medals", "\{\"medals\":\{{entries.join(",")}\}\}")
+  tab.visit("/")
+  dateline = text_of(tab, ".dateline")
+  expect dateline.contains("{title} No. ")
+
+  // Until Courtesy Call has won a medal, it's always the same ceremony.
+  if medals[0] == 0 { expect dateline.ends_with("No. 1") }
+}

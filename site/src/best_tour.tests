@@ -1,9 +1,9 @@
 import test_tabs { BrowserTab, open_tab }
 import ./audio { Audio }
-import ./kit/itinerary { scraping_through, too_rough, toured, wrong_anthem }
+import ./kit/itinerary { scraping_through, smooth, too_rough, toured, wrong_anthem }
 import ./kit/listener { Listener }
-import ./kit/playing { keep, play_stops, play_to }
-import ./kit/reading { engagements_text }
+import ./kit/playing { keep, play_ceremony, play_stops, play_to, play_to_paper }
+import ./kit/reading { best_medals, engagements_text }
 
 test "more stops won is better, then less embarrassment, and a tie keeps the earlier tour" {
   (stops_won, total, is_displaced) =
@@ -49,4 +49,19 @@ test "a tour counts as its last final chord begins, and not before"
   tab.click("Play on")
   play_to(tab, :trade, 176)
   expect engagements_text(tab, ".best") == "Best tour: No. 1, with 1 stop won and a total of 15"
+}
+
+test "a tour that's given up doesn't count, though its medals are kept"
+    with test_tabs, Audio = Listener {} {
+  set_time_limit(2m)
+  tab = open_tab("/?tour=1")
+  play_ceremony(tab, :courtesy, smooth[0])
+  tab.click("Next: Trade Mission")
+  tab.visit("/?tour=8")
+  for label in ["Take the baton", "Yes, give it up"] { tab.click(label) }
+  expect engagements_text(tab, ".best") == ""
+  tab.click("Play on")
+  play_to_paper(tab, :courtesy)
+  expect engagements_text(tab, ".best") == "Best tour: No. 8, with 0 stops won and a total of 0"
+  expect best_medals(tab) == "3 0 0 0 0 0"
 }

@@ -1,10 +1,10 @@
 // Where the big button leads from a single ceremony's paper.
-import test_tabs { css, open_tab }
+import test_tabs { css, open_tab, wait }
 import ./audio { Audio }
 import ./kit/itinerary { smooth }
 import ./kit/listener { Listener }
-import ./kit/playing { play_ceremony, play_through, started }
-import ./kit/reading { buttons, embarrassment, text_of }
+import ./kit/playing { at_count_in, play_ceremony, play_through, play_to, press_at, started }
+import ./kit/reading { best_medals, buttons, embarrassment, now_playing, text_of }
 
 with test_tabs, Audio = Listener {}
 
@@ -29,4 +29,17 @@ test "a win at a single Midnight Arrival leads to today's tour, and a loss doesn
     play_ceremony(tab, :midnight, [])
     expect buttons(tab) == "Try again|New anthems"
   }
+}
+
+test "a tap that comes late, as a ceremony ends, does what the new button says" {
+  set_time_limit(2m)
+  tab = at_count_in()
+  press_at(tab, :courtesy, smooth[0])
+  play_to(tab, :courtesy, 127)
+  tab.tap(css("#baton"))
+  expect tab.is_visible("Pause") and now_playing(tab) == "Fjordinary"
+  wait(700ms)
+  expect tab.count(css(".newspaper")) == 1
+  tab.tap(css("#baton"))
+  expect text_of(tab, ".dateline").contains("Trade Mission") and best_medals(tab) == "3 0 0 0 0 0"
 }

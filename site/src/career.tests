@@ -4,7 +4,7 @@ import test_tabs { BrowserTab, css, open_blank_tab, open_tab, wait }
 import ./audio { Audio }
 import ./kit/itinerary { Presses, scraping_through, smooth, too_rough }
 import ./kit/listener { Listener }
-import ./kit/playing { keep, play_ceremony, play_through, started, wait_ticks }
+import ./kit/playing { choose, keep, play_ceremony, play_through, started, wait_ticks }
 import ./kit/reading { best_medals, engagements_text, paper_medals, text_of }
 
 with test_tabs, Audio = Listener {}
@@ -32,8 +32,7 @@ test "a player who moves on during the final chord keeps the medals" {
 
   wait_ticks(32)
   expect tab.count(css(".confetti")) > 0
-  tab.click("Engagements")
-  tab.click(css(".diary button:nth-child(2)"))
+  choose(tab, css(".diary button:nth-child(2)"))
   expect best_medals(tab) == "3 0 0 0 0 0"
 }
 

@@ -2,7 +2,7 @@ import test_tabs { css, open_tab }
 import ./audio { Audio }
 import ./kit/itinerary { scraping_through, too_rough }
 import ./kit/listener { Listener }
-import ./kit/playing { keep, take_baton }
+import ./kit/playing { choose, keep, take_baton }
 import ./kit/reading { text_of }
 
 with test_tabs, Audio = Listener {}
@@ -14,8 +14,7 @@ test "opening the list pauses the band, and a smaller occasion can be picked fro
   tab.press("up")
   for label in ["Engagements", "Close"] { tab.click(label) }
   expect tab.is_visible("Play on")
-  tab.click("Engagements")
-  tab.click(css(".diary button:first-child"))
+  choose(tab, css(".diary button:first-child"))
   expect tab.count(css(".lane")) == 3 and tab.is_focused("Take the baton")
 }
 

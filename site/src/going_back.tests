@@ -2,7 +2,7 @@
 import test_tabs { BrowserTab, css, open_tab, wait }
 import ./audio { Audio }
 import ./kit/listener { Listener, seconds_now }
-import ./kit/playing { at_count_in, play_to, play_to_paper, press_at }
+import ./kit/playing { at_count_in, choose, play_to, play_to_paper, press_at }
 import ./kit/reading {
   best_medals, buttons, embarrassment, expect_paused, now_playing, paper_medals, text_of, tick_of,
 }
@@ -266,4 +266,21 @@ test "a tour's stop can't go back, and its briefing doesn't say that it can" {
   tab.click("Pause")
   expect_unmoved(tab)
   expect embarrassment(tab) == "40" and tab.stored(:unsent, "tour") == kept
+}
+
+test "a single ceremony can go back while a tour is kept, and the tour still can't" {
+  tab = open_tab("/?tour=1")
+  tab.click("Take the baton")
+  press_at(tab, :courtesy, [("Turnipstan", 48)])
+  play_to(tab, :courtesy, 70)
+  choose(tab, css(".diary button", showing: "Courtesy Call"))
+  opening = now_playing(tab)
+  tab.click("Take the baton")
+  play_to(tab, :courtesy, 40)
+  tab.press("backspace")
+  expect_paused(tab, 8, opening, 0)
+  choose(tab, css(".tours button", showing: "Your tour"))
+  tab.press("backspace")
+  expect tick_of(tab) == 70 and now_playing(tab) == "Turnipstan" and embarrassment(tab) == "40"
+  expect buttons(tab) == "Play on"
 }

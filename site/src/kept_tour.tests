@@ -3,7 +3,7 @@ import test_tabs { css, open_tab }
 import ./audio { Audio }
 import ./kit/itinerary { scraping_through, smooth, too_rough }
 import ./kit/listener { Listener }
-import ./kit/playing { keep, play_ceremony, play_to, press_at }
+import ./kit/playing { choose, keep, play_ceremony, play_to, press_at }
 import ./kit/reading { buttons, embarrassment, now_playing, position, text_of }
 
 with test_tabs, Audio = Listener {}
@@ -36,12 +36,10 @@ test "choosing another engagement in mid-performance is a pause" {
   tab.click("Take the baton")
   press_at(tab, :courtesy, [("Turnipstan", 2)])
   play_to(tab, :courtesy, 20)
-  tab.click("Engagements")
-  tab.click(css(".diary button:first-child"))
+  choose(tab, css(".diary button:first-child"))
   expect embarrassment(tab) == "0" and tab.is_visible("New anthems")
   play_ceremony(tab, :courtesy, [])
-  tab.click("Engagements")
-  tab.click(css(".tours button", showing: "At stop 1 of 6, paused, with a total of 70"))
+  choose(tab, css(".tours button", showing: "At stop 1 of 6, paused, with a total of 70"))
   expect tab.is_focused("Play on")
   expect position(tab, :courtesy).round() == 20.0 and embarrassment(tab) == "70"
 }

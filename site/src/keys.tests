@@ -2,8 +2,8 @@
 import test_tabs
 import ./audio { Audio }
 import ./kit/listener { Listener }
-import ./kit/playing { started }
-import ./kit/reading { now_playing }
+import ./kit/playing { at_count_in, play_to, started }
+import ./kit/reading { expect_paused, now_playing, text_of }
 
 with test_tabs, Audio = Listener {}
 
@@ -12,4 +12,18 @@ test "Space switches even when another button has the focus" {
   tab.click("Mute")
   tab.press("space")
   expect now_playing(tab) == "Turnipstan" and tab.attribute("Mute", "aria-pressed") == "true"
+}
+
+test "a key with Ctrl, Alt or Meta is left to the browser, and one with Shift isn't" {
+  tab = at_count_in()
+  play_to(tab, :courtesy, 54)
+  for modifier in ["ctrl", "alt", "meta"] {
+    for key in ["backspace", "escape", "down"] {
+      tab.press("{modifier}+{key}")
+      expect tab.is_visible("Pause") and text_of(tab, ".switch span") == "Switch to Turnipstan"
+    }
+  }
+
+  tab.press("shift+backspace")
+  expect_paused(tab, 22, "Flamingola", 0)
 }

@@ -1,8 +1,8 @@
-import test_tabs { css }
+import test_tabs { css, open_tab, wait }
 import ./audio { Audio }
 import ./kit/listener { Listener }
-import ./kit/playing { play_through, started, wait_ticks }
-import ./kit/reading { now_playing, paper_medals, text_of }
+import ./kit/playing { play_ceremony, play_through, play_to, started, wait_ticks }
+import ./kit/reading { embarrassment, now_playing, paper_medals, text_of, tick_of }
 
 with test_tabs, Audio = Listener {}
 
@@ -90,4 +90,26 @@ test "a new paper is open, though the last was put aside" {
   tab.click("Try again")
   wait_ticks(146)
   expect tab.is_visible("The Evening Protocol") and tab.is_visible("Put the paper aside")
+}
+
+test "the playback makes each switch in its turn, and leaves the paper aside when it ends" {
+  set_time_limit(2m)
+  tab = open_tab("/?occasion=courtesy&no=1")
+  play_ceremony(tab, :courtesy, [("Turnipstan", 51), ("Fjordinary", 74)])
+  tab.click("Put the paper aside")
+  for (tick, land, gauge) in [
+    (51, "Flamingola", "0"),
+    (52, "Turnipstan", "15"),
+    (75, "Turnipstan", "15"),
+    (76, "Fjordinary", "30"),
+  ] {
+    play_to(tab, :courtesy, tick)
+    expect now_playing(tab) == land and embarrassment(tab) == gauge
+  }
+
+  play_to(tab, :courtesy, 127)
+  wait(1s)
+  expect tick_of(tab) == 128 and tab.count(css(".newspaper")) == 0
+  tab.click("Bring the paper back")
+  expect paper_medals(tab) == 2 and tab.is_visible("Hear the medley")
 }

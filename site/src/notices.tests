@@ -3,7 +3,7 @@ import test_tabs { BrowserTab, css, open_tab, role }
 import ./audio { Audio }
 import ./kit/itinerary { scraping_through }
 import ./kit/listener { Listener }
-import ./kit/playing { keep, play_ceremony, play_through, play_to, play_to_paper, started }
+import ./kit/playing { choose, keep, play_ceremony, play_through, play_to, play_to_paper, started }
 import ./kit/reading { embarrassment, medals_in, now_playing, paper_medals, text_of }
 import ./kit/screens { expect_all_in_view, expect_in_view, opened, screens }
 
@@ -72,8 +72,7 @@ test "a notice covers nothing at any stage, and the ribbons don't jump as it com
     expect_all_in_view(tab)
   }
 
-  tab.click("Engagements")
-  tab.click(css(".diary button:nth-child(5)"))
+  choose(tab, css(".diary button:nth-child(5)"))
   expect tab.has_text(role(:alert), unsaved)
   expect_all_in_view(tab)
   tab.click("Dismiss")

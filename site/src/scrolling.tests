@@ -4,7 +4,7 @@ import test_tabs { BrowserTab, css, wait }
 import ./audio { Audio }
 import ./kit/itinerary { scraping_through, smooth, too_rough, wrong_anthem }
 import ./kit/listener { Listener }
-import ./kit/playing { keep, play_ceremony }
+import ./kit/playing { choose, keep, play_ceremony }
 import ./kit/reading { paper_medals, text_of }
 import ./kit/screens { expect_in_view, opened, screens }
 
@@ -21,11 +21,6 @@ fn hidden_above(tab: BrowserTab) -> F64 {
   max((paper.y - first.y).round(), 0.0)
 }
 
-fn choose(tab: BrowserTab, target: Str) {
-  tab.click("Engagements")
-  tab.click(target)
-}
-
 test "a tour's paper opens at its top, after another that was scrolled" {
   set_time_limit(3m)
   tab = opened("/?tour=1", screens[2])
@@ -39,8 +34,7 @@ test "a tour's paper opens at its top, after another that was scrolled" {
   place = hidden_above(tab)
   tab.tap("Stop the medley")
   expect hidden_above(tab) == place
-  tab.click("Engagements")
-  tab.click(css(".tours button", showing: "Your tour"))
+  choose(tab, css(".tours button", showing: "Your tour"))
   expect text_of(tab, "#headline") == "Ambassador of Fjordinary weeps at faultless anthem"
   expect paper_medals(tab) == 3 and hidden_above(tab) == 0.0
   expect tab.is_focused("Next: Trade Mission")

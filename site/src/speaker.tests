@@ -1,8 +1,11 @@
-import test_tabs
+import test_tabs { css, open_tab }
 import ./arrangement { Instrument }
+import ./kit/itinerary { smooth }
 import ./kit/listener { Listener, seconds_now }
-import ./kit/playing { play_through, seconds_a_tick, started, wait_ticks }
-import ./kit/reading { now_playing }
+import ./kit/playing {
+  choose, play_through, play_to, play_to_paper, press_at, seconds_a_tick, started, wait_ticks,
+}
+import ./kit/reading { now_playing, paper_medals }
 
 with test_tabs, Audio = Listener {}
 
@@ -96,4 +99,23 @@ test "a rougher switch brings more trombones for longer, and no bell" {
   wait_ticks(12)
   expect entries(Audio.heard, :groan) == List.filled(trombones, (start, length))
   expect entries(Audio.heard, :bell) == []
+}
+
+test "Mute lasts through going back, starting again, the playback and a tour" {
+  set_time_limit(2m)
+  tab = open_tab("/?occasion=courtesy&no=1")
+  for label in ["Mute", "Take the baton"] { tab.click(label) }
+  play_to(tab, :courtesy, 40)
+  tab.press("backspace")
+  tab.click("Start again")
+  press_at(tab, :courtesy, smooth[0])
+  play_to_paper(tab, :courtesy)
+  expect paper_medals(tab) == 3
+  choose(tab, css(".tours button", showing: "Today"))
+  tab.click("Take the baton")
+  play_to(tab, :courtesy, 8)
+  expect Audio.aloud.is_empty()
+  tab.click("Mute")
+  play_to(tab, :courtesy, 12)
+  expect Audio.aloud.any(one => one.played.instrument == :cornet and one.at < seconds_now())
 }

@@ -1,10 +1,12 @@
 // Playing a tour's stops on the page, and coming back to them.
-import test_tabs { css, open_tab, wait }
+import test_tabs { open_tab, wait }
 import ./audio { Audio }
 import ./kit/itinerary { scraping_through, too_rough, wrong_anthem }
 import ./kit/listener { Listener }
 import ./kit/playing { play_ceremony, play_stops, play_to, play_to_paper, press_at, reload_in_play }
-import ./kit/reading { best_medals, buttons, embarrassment, now_playing, paper_medals, text_of }
+import ./kit/reading {
+  best_medals, buttons, embarrassment, mood, now_playing, paper_medals, text_of,
+}
 
 with test_tabs, Audio = Listener {}
 
@@ -97,7 +99,7 @@ test "at a total of 100 the band plays to the end, and is sent home with its med
   play_to(tab, :trade, 170)
   expect embarrassment(tab) == "100" and tab.is_visible("Pause")
   play_to(tab, :trade, 180)
-  expect tab.name_of(css(".scene svg")).ends_with("looks aghast")
+  expect mood(tab) == "aghast"
   play_to_paper(tab, :trade)
   expect text_of(tab, "#headline") == "Band sent home as embarrassment reaches 100"
   expect text_of(tab, ".total") == "Embarrassment here: 70 Tour total: 100"

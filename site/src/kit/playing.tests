@@ -66,6 +66,12 @@ pub fn play_stops(tab: BrowserTab, stops: [Presses]) {
   }
 }
 
+// Opens Engagements, and clicks something in it.
+pub fn choose(tab: BrowserTab, target: Str) {
+  tab.click("Engagements")
+  tab.click(target)
+}
+
 // Puts Tour No. 1 in the browser at the last of these stops' papers, as another tab would have.
 pub fn keep(tab: BrowserTab, stops: [Presses]) {
   tab.store(:unsent, "tour", "\{\"kept\":{json.encode(toured(stops))}\}")

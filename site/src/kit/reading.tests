@@ -8,6 +8,12 @@ pub fn now_playing(tab: BrowserTab) -> Text { text_of(tab, ".lane[aria-current] 
 
 pub fn embarrassment(tab: BrowserTab) -> Text { text_of(tab, ".embarrassment strong") }
 
+// Returns how the delegation looks, such as "solemn".
+pub fn mood(tab: BrowserTab) -> Text {
+  name = tab.name_of(css(".scene svg"))
+  name.cut_text(" looks ").1 else panic("no mood in {name}")
+}
+
 pub fn buttons(tab: BrowserTab) -> Text { text_of(tab, ".controls button") }
 
 // Reads from the map how far the music has got, in ticks. The count-in reads as 0.
