@@ -1,7 +1,8 @@
 // Finds where tunes agree, from their notes alone, and aims the pointer by that.
 import ./embarrassment { smooth_run }
+import ./meter { ticks_per_beat }
 import ./performance { Performance, Switch, page_turn }
-import ./tune { Note, Tune, ticks_per_beat }
+import ./tune { Note, Tune }
 
 // An unbroken run of notes that the lanes `from` and `to` have in common. `earlier` counts the
 // notes that matched just before these, while the band was in some other lane, and `ready_at` is

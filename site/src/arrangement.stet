@@ -1,12 +1,10 @@
 // Scores a performance for the whole band.
-import ./composer { ticks_per_cell }
-import ./harmony { Chord, cells_per_phrase, semitones }
+import ./harmony { Chord, semitones }
+import ./meter {
+  cells_per_bar, cells_per_phrase, count_in, ticks_per_bar, ticks_per_beat, ticks_per_cell,
+}
 import ./performance { Performance, Switch }
-import ./plan { cells_per_bar }
-import ./tune { Note, ticks_per_bar, ticks_per_beat }
-
-// The drums count the band in for a bar before the first note.
-pub const count_in = -ticks_per_bar
+import ./tune { Note }
 
 // A `groan` is a trombone that slides off its note.
 pub type Instrument = cornet | euphonium | horn | tuba | groan | bell | snare | bass_drum | cymbal

@@ -1,6 +1,7 @@
 // A ceremony is a set of tunes that's known to have a smooth route through it.
+import ./meter { ticks_per_bar, ticks_per_beat }
 import ./performance { Performance, page_turn }
-import ./tune { Note, Tune, ticks_per_bar, ticks_per_beat }
+import ./tune { Note, Tune }
 
 // Three or more notes in a row. From the third on, the band can slip into lane `to`.
 pub data Crossing { to: Int, notes: List<Note> } where notes.size >= 3

@@ -1,13 +1,13 @@
 // Composes all the tunes of a ceremony together, half a bar at a time. For each half bar it tries
 // a handful of figures, and keeps the one that sings best and echoes no other tune by accident.
 import random { Rng }
-import ./harmony { Chord, cells_per_phrase }
-import ./plan { Passage, cells_per_bar }
-import ./tune { Tune, ticks_per_bar, ticks_per_beat }
+import ./harmony { Chord }
+import ./meter { cells_per_bar, cells_per_phrase, ticks_per_bar, ticks_per_beat }
+import ./plan { Passage }
+import ./tune { Tune }
 
 pub const lowest_pitch = -1
 pub const highest_pitch = 9
-pub const ticks_per_cell = ticks_per_bar / cells_per_bar
 
 const figures_tried = 20
 

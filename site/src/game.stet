@@ -1,16 +1,16 @@
 // The state of the page, and everything that changes it.
 import router
 import ./agreement { suggested_lane }
-import ./arrangement { arrange, count_in }
+import ./arrangement { arrange }
 import ./best_tour
 import ./career
 import ./logbook
+import ./meter { count_in, ticks_per_beat }
 import ./occasion { Occasion }
 import ./performance { Performance, Switch, embarrassment_of }
 import ./programme { Number, Programme, highest_number }
 import ./speaker
 import ./tour { Step, Stop, Tour }
-import ./tune { ticks_per_beat }
 
 // After a performance, the player's medley is replayed, and a smooth route can be demonstrated.
 pub type Phase = briefing | performing | paused | replaying | demonstrating | finished

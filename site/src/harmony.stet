@@ -13,8 +13,6 @@ pub table Chord | root: Int {
 
 pub fn Chord.has(self, pitch: Int) -> Bool { (pitch - @root).floor_mod(7) is 0 | 2 | 4 }
 
-pub const cells_per_phrase = 8
-
 // Each of these is half a phrase.
 const themes: List<List<Chord>> = [
   [:tonic, :tonic, :subdominant, :tonic],

@@ -7,12 +7,12 @@ import ./embarrassment { Verdict, incident }
 import ./flag { Flag }
 import ./game
 import ./medals { MedalRow }
+import ./meter { ticks_per_bar }
 import ./occasion { Occasion }
 import ./performance { Performance, Switch }
 import ./programme { Number, Programme }
 import ./recording
 import ./tour { Stop, Tour }
-import ./tune { ticks_per_bar }
 
 fn headline(verdict: Verdict, guest: Country, last: Country) -> Text {
   match verdict {

@@ -1,5 +1,5 @@
 // The six kinds of ceremony, from the easiest to the hardest.
-import ./tune { ticks_per_bar, ticks_per_beat }
+import ./meter { ticks_per_bar, ticks_per_beat }
 
 // `hops` is how many smooth switches it takes to reach the right anthem, and `detours` is how many
 // other shared passages the plan tries to add. `brevity` is the chance that a passage is a short

@@ -1,7 +1,7 @@
 // What the band plays as it's switched from tune to tune.
-import ./arrangement { count_in }
 import ./embarrassment { Reaction, Verdict, reaction_to, verdict }
-import ./tune { Note, Tune, ticks_per_bar, ticks_per_beat }
+import ./meter { count_in, ticks_per_bar, ticks_per_beat }
+import ./tune { Note, Tune }
 
 // The band needs this long after one switch before it can take another. That also keeps a button
 // that's pressed twice from switching twice.

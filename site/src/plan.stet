@@ -1,9 +1,7 @@
 // Decides where the tunes will agree, before a note of them is composed.
 import random { Rng }
+import ./meter { cells_per_bar }
 import ./occasion { Occasion }
-
-// Tunes are planned and composed in cells of half a bar.
-pub const cells_per_bar = 2
 
 // A long passage leaves at least two beats in which to switch, and a brief one leaves one. A tease
 // has only two notes, which is one too few.

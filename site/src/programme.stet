@@ -1,11 +1,12 @@
 // Turns an occasion and a number into a ceremony. The same pair always gives the same one.
 import random
 import ./ceremony { Ceremony, Crossing }
-import ./composer { compose, ticks_per_cell }
+import ./composer { compose }
 import ./country { Country, random_countries }
-import ./harmony { Chord, cells_per_phrase, progression }
+import ./harmony { Chord, progression }
+import ./meter { cells_per_bar, cells_per_phrase, ticks_per_cell }
 import ./occasion { Occasion }
-import ./plan { Passage, Plan, cells_per_bar }
+import ./plan { Passage, Plan }
 import ./tune { Tune }
 
 pub const highest_number = 999

@@ -1,8 +1,8 @@
 // Saves a medley as a file, by having the band play it again where nobody can hear.
 import browser
 import ./arrangement { Sound }
+import ./meter { ticks_per_bar }
 import ./synthesizer { Synthesizer }
-import ./tune { ticks_per_bar }
 import ./wav
 
 const samples_per_second = 44_100

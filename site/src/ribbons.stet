@@ -4,7 +4,8 @@ import ./agreement { Agreement }
 import ./composer { highest_pitch, lowest_pitch }
 import ./flag { Flag }
 import ./game
-import ./tune { Note, Tune, ticks_per_beat }
+import ./meter { ticks_per_beat }
+import ./tune { Note, Tune }
 
 // A lane is measured in steps of the scale, with room above the notes for their numbers.
 const headroom = 4

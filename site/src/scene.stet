@@ -5,9 +5,9 @@ import ./delegation { Delegation }
 import ./embarrassment { Reaction, incident }
 import ./flag { Cloth }
 import ./game
+import ./meter { ticks_per_beat }
 import ./people { Mood }
 import ./performance { Switch }
-import ./tune { ticks_per_beat }
 
 table mood_after(reaction: Reaction) -> Mood {
   :unnoticed => :pleased

@@ -1,7 +1,7 @@
 // A Grand Tour is one ceremony of each occasion, each played once, and its embarrassment adds up.
 import json { Json }
-import ./arrangement { count_in }
 import ./embarrassment { Verdict, incident, verdict }
+import ./meter { count_in }
 import ./occasion { Occasion }
 import ./performance { Performance, Switch, bill_for, embarrassment_of }
 import ./programme { Number }

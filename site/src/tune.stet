@@ -1,9 +1,5 @@
 // Notes and tunes, and the two things that a switch does with them: comparing and splicing.
 
-// Time is counted in ticks, which are sixteenth notes.
-pub const ticks_per_beat = 4
-pub const ticks_per_bar = 16
-
 // A pitch counts steps of the major scale, so 0 is the keynote and 7 is the octave above it.
 pub data Note { key start: Int, end: Int, pitch: Int } where 0 <= start < end
 
