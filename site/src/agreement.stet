@@ -1,7 +1,7 @@
 // Finds where tunes agree, from their notes alone, and aims the pointer by that.
 import ./embarrassment { smooth_run }
 import ./meter { ticks_per_beat }
-import ./performance { Performance, Switch, page_turn }
+import ./performance { Performance, Switch, lane_after, page_turn }
 import ./tune { Note, Tune }
 
 // An unbroken run of notes that the lanes `from` and `to` have in common. `earlier` counts the
@@ -76,7 +76,7 @@ pub fn chances(band: Performance) -> List<Agreement> {
   }
 
   if band.switches.last() is some(latest) {
-    left = lane_before(band, band.switches.size - 1)
+    left = lane_after(band.switches[..band.switches.size - 1])
     found = found
       .filter(run => run.end() > latest.at + page_turn)
       .filter(run => run.to != left or run.start() >= latest.at)
@@ -93,15 +93,12 @@ pub fn taken(band: Performance) -> List<Agreement> {
     if change.matched == 0 { continue }
     before = band.medley.notes.filter(note => note.end <= change.at)
     notes = before[before.size - change.matched..]
-    run = Agreement { from: lane_before(band, i), to: change.to, notes }
+    run = Agreement { from: lane_after(band.switches[..i]), to: change.to, notes }
     found.push(if band.switches.get(i - 1) is some(entry) { run.after(entry) } else { run })
   }
 
   found
 }
-
-// Returns the lane that the band was in before the switch at this position.
-fn lane_before(band: Performance, switch: Int) -> Int { band.switches.get(switch - 1)?.to else 0 }
 
 // The pointer stays this long after a chance has gone, so that a late press at least goes to the
 // tune that the player meant.

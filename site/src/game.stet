@@ -7,7 +7,7 @@ import ./career
 import ./logbook
 import ./meter { count_in, ticks_per_beat }
 import ./occasion { Occasion }
-import ./performance { Performance, Switch, embarrassment_of }
+import ./performance { Performance, Switch, embarrassment_of, lane_after, performed }
 import ./programme { Number, Programme, highest_number }
 import ./speaker
 import ./tour { Step, Stop, Tour }
@@ -58,7 +58,7 @@ pub live passages = if @is_over { agreement.taken(@band) } else { agreement.chan
 
 // A switch shows as soon as it's ordered, but in a playback it waits for its turn.
 live switches_so_far = @band.switches.filter(change => not @is_over or change.at <= @tick)
-pub live lane = @switches_so_far.last()?.to else 0
+pub live lane = lane_after(@switches_so_far)
 live carried_over = @tour?.total_before(@today.occasion) else 0
 pub live embarrassment = @carried_over + embarrassment_of(@switches_so_far)
 
@@ -180,7 +180,7 @@ fn show_stop(number: Number, stop: Stop) {
     @today = Programme(stop.occasion, number)
   }
 
-  @attempt = stop.performed(@today.ceremony.tunes)
+  @attempt = performed(@today.ceremony.tunes, stop.switches)
 }
 
 // This can be done any number of times. It's done again whenever a paper is shown, in case the

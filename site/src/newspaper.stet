@@ -9,7 +9,7 @@ import ./game
 import ./medals { MedalRow }
 import ./meter { ticks_per_bar }
 import ./occasion { Occasion }
-import ./performance { Performance, Switch }
+import ./performance { Performance, Switch, performed }
 import ./programme { Number, Programme }
 import ./recording
 import ./tour { Stop, Tour }
@@ -171,7 +171,7 @@ view StopEntry(number: Number, stop: Stop) {
 
   fn save() {
     @is_saving = true
-    save_medley(@made, stop.performed(@made.ceremony.tunes))
+    save_medley(@made, performed(@made.ceremony.tunes, stop.switches))
   }
 
   <li>

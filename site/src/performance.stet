@@ -12,6 +12,9 @@ pub data Switch { key at: Int, to: Int, matched: Size } where at > 0
 
 pub fn Switch.reaction(self) -> Reaction { reaction_to(@matched) }
 
+// Returns the lane that these switches lead to, from the first.
+pub fn lane_after(switches: [Switch]) -> Int { switches.last()?.to else 0 }
+
 // A tune's position in `tunes` is called its lane. The medley is what the band has played so far,
 // followed by what it will play if it's left alone.
 pub type Performance {
@@ -61,7 +64,7 @@ pub fn Performance.new(tunes: List<Tune>) -> Performance {
 }
 
 // Returns the lane that the band will finish in if there are no more switches.
-pub fn Performance.lane(self) -> Int { @switches.last()?.to else 0 }
+pub fn Performance.lane(self) -> Int { lane_after(@switches) }
 
 pub fn Performance.has_arrived(self) -> Bool { @lane() == @tunes.size - 1 }
 

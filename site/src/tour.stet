@@ -3,14 +3,13 @@ import json { Json }
 import ./embarrassment { Verdict, incident, verdict }
 import ./meter { count_in }
 import ./occasion { Occasion }
-import ./performance { Performance, Switch, bill_for, embarrassment_of }
+import ./performance { Switch, bill_for, embarrassment_of, lane_after }
 import ./programme { Number }
-import ./tune { Tune }
 
 pub data Stop { key occasion: Occasion, switches: List<Switch> = [] }
   where switches.all(change => 0 <= change.to < occasion.tunes)
 
-pub fn Stop.has_arrived(self) -> Bool { (@switches.last()?.to else 0) == @occasion.tunes - 1 }
+pub fn Stop.has_arrived(self) -> Bool { lane_after(@switches) == @occasion.tunes - 1 }
 
 pub fn Stop.embarrassment(self) -> Int { embarrassment_of(@switches) }
 
@@ -20,10 +19,6 @@ pub fn Stop.verdict(self) -> Verdict {
   claim result == verdict(is_right_anthem, bill_for(@switches))
 
   verdict(@has_arrived(), @embarrassment())
-}
-
-pub fn Stop.performed(self, tunes: List<Tune>) -> Performance {
-  performance.performed(tunes, @switches)
 }
 
 // How far the current stop has got. A tour is closed by opening its special edition.

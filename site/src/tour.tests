@@ -1,4 +1,5 @@
 import ./kit/itinerary { scraping_through, smooth, too_rough, toured, wrong_anthem }
+import ./performance { Performance, performed }
 import ./programme { Programme }
 
 test "six smooth routes complete a tour with no embarrassment" {
@@ -50,5 +51,5 @@ test "a stop's switches give back the very performance that made them" (
   }
 
   stop = Stop { occasion, switches: band.switches }
-  expect stop.performed(tunes) == band and stop.verdict() == band.verdict()
+  expect performed(tunes, stop.switches) == band and stop.verdict() == band.verdict()
 }
