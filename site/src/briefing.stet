@@ -15,7 +15,7 @@ table advice(occasion: Occasion) -> Str {
 
 pub view Briefing() {
   live wrong = game.today.countries[0]
-  live guest = game.today.countries[game.goal]
+  live guest = game.today.guest()
 
   <article class="paper briefing" tabindex="0">
     <p class="dateline">"Urgent · {game.today.occasion.title} No. {game.today.number}"</p>

@@ -51,7 +51,7 @@ pub view Newspaper() {
   <article class="paper newspaper" aria-labelledby="headline" tabindex="-1" autofocus>
     <p class="masthead">"The Evening Protocol"</p>
     <div class="report">
-      (guest, last) = (@lands[game.goal], @lands[game.band.lane()])
+      (guest, last) = (game.today.guest(), @lands[game.band.lane()])
       if game.tour is some(ended) and ended.is_sent_home() {
         <h2 id="headline">{dismissal(ended, guest, last)}</h2>
         <p class="story">{dismissal_story(ended)}</p>
@@ -103,7 +103,7 @@ view Entry(change: Switch, land: Country) {
 }
 
 fn save_medley(made: Programme, band: Performance) {
-  name = "Nearly the anthem of {made.countries[made.ceremony.goal()].name}"
+  name = "Nearly the anthem of {made.guest().name}"
   recording.download(arrange(band, made.chords), made.occasion.seconds_per_tick(), name)
 }
 
@@ -157,7 +157,7 @@ pub view SpecialEdition(ended: Tour) {
 
 view StopEntry(number: Number, stop: Stop) {
   live made = Programme(stop.occasion, number)
-  live guest = @made.countries[@made.ceremony.goal()]
+  live guest = @made.guest()
   live is_playing = game.phase == :replaying and game.today.occasion == stop.occasion
 
   // Only one medley can be recorded at a time, and this says whether the latest was this one.

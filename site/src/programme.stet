@@ -37,6 +37,9 @@ pub fn Programme.new(occasion: Occasion, number: Number) -> Programme {
   Programme { occasion, number, ceremony, chords, countries }
 }
 
+// Returns the country whose anthem is the right one.
+pub fn Programme.guest(self) -> Country { @countries[@ceremony.goal()] }
+
 // Finds the notes of each passage along a route.
 fn crossings(route: [Passage], tunes: [Tune]) -> List<Crossing> {
   var lane = 0

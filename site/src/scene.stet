@@ -31,7 +31,7 @@ fn current_mood() -> Mood {
 
 // The children go beside the caption.
 pub view Scene(children: view()) {
-  live guest = game.today.countries[game.goal]
+  live guest = game.today.guest()
   live mood = current_mood()
   live blush = min(F64(game.embarrassment) / F64(incident), 1.0)
 
