@@ -223,7 +223,7 @@ they answer. The proofs say nothing about a call that panics.
   length of its bridges, which at the occasion's tempo comes to at least 0.45 seconds, and 1.3 in the
   first two occasions (occasion.stet).
 - **While any bridge is on the line, the pointer is on one that is,** in a performance, unless the
-  player has moved it or the band is in the right anthem (agreement.stet). Finding the bridges, and
+  player has moved it or the band is in the right anthem (runs.stet). Finding the bridges, and
   when each is on the line, is only tested.
 - **A tour never takes back a switch that it has recorded, or gives a stop a second go.** The stops
   come in order, each is decided just at its final chord, and the band goes on only from one that it
@@ -280,7 +280,7 @@ One that's damaged is passed over, and the medals and the best tour are kept apa
   of one ceremony of each occasion, with a touch screen and the longest headline (layout.tests).
   That's with the fonts of the machine that runs the tests.
 - In generated games, the bridges are just the smooth switches, and every marked note is on both of
-  its ribbons (agreement.tests).
+  its ribbons (runs.tests).
 - Two saved files are measured for length, for clipping, and for the tune's note at every tick where
   no groan covers it. The octave is checked at seven places. A game that's paused and muted, with
   its paper put aside, saves the same sound as one that isn't. A game that takes back a switch saves
@@ -318,7 +318,7 @@ It's all in site/src.
 
 | Part | Files |
 |-|-|
-| The rules | tune, performance, embarrassment, ceremony, agreement, tour |
+| The rules | tune, performance, embarrassment, ceremony, runs, tour |
 | Making a ceremony | programme, which uses occasion, plan, harmony, composer and country |
 | Sound | arrangement, timetable, speaker, audio, synthesizer, recording, wav |
 | State | game, career, logbook, best_tour, calendar |

@@ -107,14 +107,14 @@ def the_gauge_fills(page):
 def midnight_has_no_bridges(page):
     page.begin("midnight")
     page.play_to(30, length=256)
-    assert page.run("document.querySelectorAll('.bridge, .shared, .junction').length") == 0
+    assert page.run("document.querySelectorAll('.bridge, .shared, .map-bridge').length") == 0
 
 
 # This numbers the first of each kind of innermost element that's on the screen, and describes them.
 # What has passed the line, the ribbons' silk and the shading of the map's bridges are meant to be
 # faint. Shared notes lie over the same notes of a ribbon. Flags and medals keep their own colors.
 PARTS = """scope => {
-  const faint = ".silk, .junction rect, .shared path, .flag *, g[transform] *, .medals *";
+  const faint = ".silk, .map-bridge rect, .shared path, .flag *, g[transform] *, .medals *";
   const line = document.querySelector(".past").getBoundingClientRect().right;
   const kinds = new Set();
   for (const part of document.querySelectorAll("[data-part]")) delete part.dataset.part;

@@ -3,7 +3,7 @@
 import random { Rng }
 import ./harmony { Chord }
 import ./meter { cells_per_bar, cells_per_phrase, ticks_per_bar, ticks_per_beat }
-import ./plan { Passage }
+import ./plan { PlannedRun }
 import ./tune { Tune }
 
 pub const lowest_pitch = -1
@@ -46,17 +46,17 @@ type Draft {
   melody: Tune = Tune(),
 }
 
-pub fn compose(count: Int, chords: [Chord], passages: [Passage], edit rng: Rng) -> List<Tune> {
+pub fn compose(count: Int, chords: [Chord], runs: [PlannedRun], edit rng: Rng) -> List<Tune> {
   var drafts = List.filled_by(count, _ => Draft.random(edit rng))
   for cell in 0..(chords.size - cells_per_bar) {
     for lane in 0..count {
-      shared = passages.first_where(passage => passage.covers(cell, lane))
+      shared = runs.first_where(run => run.covers(cell, lane))
       if shared is none {
         rhythm = drafts[lane].rhythms[cell % cells_per_phrase]
         add_figure(edit drafts, [lane], [rhythm], chords[cell], edit rng)
-      } else if shared is some(passage) and lane == passage.upper {
-        lanes = [passage.upper, passage.lower]
-        add_figure(edit drafts, lanes, shared_rhythms(passage, cell), chords[cell], edit rng)
+      } else if shared is some(run) and lane == run.upper {
+        lanes = [run.upper, run.lower]
+        add_figure(edit drafts, lanes, shared_rhythms(run, cell), chords[cell], edit rng)
       }
     }
   }
@@ -64,11 +64,11 @@ pub fn compose(count: Int, chords: [Chord], passages: [Passage], edit rng: Rng) 
   drafts.map(draft => draft.finished())
 }
 
-fn shared_rhythms(passage: Passage, cell: Int) -> List<Rhythm> {
-  match passage.kind {
+fn shared_rhythms(run: PlannedRun, cell: Int) -> List<Rhythm> {
+  match run.kind {
     :tease => two_notes
     :brief => three_notes
-    :long if cell == passage.cell => two_notes + three_notes
+    :long if cell == run.cell => two_notes + three_notes
     :long => two_notes + held
   }
 }

@@ -1,6 +1,5 @@
 // The state of the page, and everything that changes it.
 import router
-import ./agreement { suggested_lane }
 import ./arrangement { arrange }
 import ./best_tour
 import ./career
@@ -9,6 +8,7 @@ import ./meter { count_in, ticks_per_beat }
 import ./occasion { Occasion }
 import ./performance { Performance, Switch, embarrassment_of, lane_after, performed }
 import ./programme { Number, Programme, highest_number }
+import ./runs { all_bridges, runs_ahead, runs_taken, suggested_lane }
 import ./speaker
 import ./tour { Step, Stop, Tour }
 
@@ -43,7 +43,7 @@ pub var sheet = 0
 
 pub live length = @today.ceremony.length()
 pub live goal = @today.ceremony.goal()
-pub live junctions = agreement.junctions(@today.ceremony.tunes)
+pub live bridges = all_bridges(@today.ceremony.tunes)
 pub live tick = @position.floor().to_int_clamped(count_in, @length)
 pub live is_final_chord = @tick >= @today.ceremony.final_chord()
 live is_over = @phase is :replaying | :demonstrating | :finished
@@ -54,7 +54,7 @@ pub live is_marked = @is_over or @today.occasion.is_marked()
 pub live band = if @phase == :demonstrating { @today.ceremony.played_perfectly() } else { @attempt }
 pub live sounds = arrange(@band, @today.chords)
 pub live verdict = @band.verdict()
-pub live passages = if @is_over { agreement.taken(@band) } else { agreement.chances(@band) }
+pub live runs = if @is_over { runs_taken(@band) } else { runs_ahead(@band) }
 
 // A switch shows as soon as it's ordered, but in a playback it waits for its turn.
 live switches_so_far = @band.switches.filter(change => not @is_over or change.at <= @tick)
@@ -93,7 +93,7 @@ tested claim if @tour is some(shown) {
 
 fn pointed_lane() -> Int? {
   if @is_over { return none }
-  if @aim is none { suggested_lane(@band, @passages, @tick) } else { @aim }
+  if @aim is none { suggested_lane(@band, @runs, @tick) } else { @aim }
 }
 
 // How many notes would have matched, if the player pressed now.
@@ -308,7 +308,7 @@ task keep_time {
   loop {
     now = await Window.next_frame()
 
-    // If the page stalls, the band waits for it, so that no chance slips by unseen.
+    // If the page stalls, the band waits for it, so that no bridge slips by unseen.
     seconds = min(now - last_frame, 250.0) / 1000.0
     last_frame = now
     advance(seconds)

@@ -154,7 +154,7 @@ test "there's no going back once the final chord has begun, even in a run-up fro
 
 test "Midnight Arrival stays unmarked, even back at the count-in" {
   tab = open_tab("/?occasion=midnight&no=1")
-  marks = css(".junction, .bridge, .shared")
+  marks = css(".map-bridge, .bridge, .shared")
   expect tab.count(marks) > 0
   tab.click("Take the baton")
   press_at(tab, :midnight, [("East Pardon", 30), ("Fjordinary", 101)])

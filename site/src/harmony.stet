@@ -21,19 +21,19 @@ const themes: List<List<Chord>> = [
   [:tonic, :tonic, :dominant, :tonic],
 ]
 
-const bridge: List<Chord> = [:subdominant, :subdominant, :tonic, :tonic]
+const contrast: List<Chord> = [:subdominant, :subdominant, :tonic, :tonic]
 const question: List<Chord> = [:submediant, :supertonic, :dominant, :dominant]
 const answer: List<Chord> = [:subdominant, :dominant, :tonic, :tonic]
 
-// Returns a chord for each half bar. Every phrase begins with the same theme, apart from a bridge
-// before the last one.
+// Returns a chord for each half bar. Every phrase begins with the same theme, apart from a
+// contrast before the last one.
 pub fn progression(phrases: Int, edit rng: Rng) -> List<Chord> {
   theme = themes[rng.below(themes.size)]
   var chords = List<Chord>()
   for phrase in 0..phrases {
-    is_bridge = phrase > 0 and phrase == phrases - 2
-    chords.extend(if is_bridge { bridge } else { theme })
-    chords.extend(if is_bridge or phrase == 0 { question } else { answer })
+    is_contrast = phrase > 0 and phrase == phrases - 2
+    chords.extend(if is_contrast { contrast } else { theme })
+    chords.extend(if is_contrast or phrase == 0 { question } else { answer })
   }
 
   chords

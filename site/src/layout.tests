@@ -64,10 +64,10 @@ test "the big button and the whole map are in view at every stage of every occas
 
   tab.click("Start again")
   var now = -17
-  for crossing in made.ceremony.route {
-    wait_ticks(crossing.opens() + 1 - now, tempo: occasion.tempo)
-    tab.click("Ribbon of {made.countries[crossing.to].name}")
-    now = crossing.opens() + 1
+  for bridge in made.ceremony.route {
+    wait_ticks(bridge.opens() + 1 - now, tempo: occasion.tempo)
+    tab.click("Ribbon of {made.countries[bridge.to].name}")
+    now = bridge.opens() + 1
   }
 
   wait_ticks(made.ceremony.length() + 2 - now, tempo: occasion.tempo)

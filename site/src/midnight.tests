@@ -10,7 +10,7 @@ with test_tabs, Audio = Listener {}
 test "at midnight nothing is marked, but a smooth switch is still smooth" {
   tab = open_tab("/?occasion=midnight&no=1")
   take_baton(tab, tempo: 92)
-  expect tab.count(css(".bridge, .shared, .junction")) == 0
+  expect tab.count(css(".bridge, .shared, .map-bridge")) == 0
   wait_ticks(30, tempo: 92)
   tab.press("space")
   expect text_of(tab, ".caption").starts_with("Nobody noticed.")
@@ -21,12 +21,12 @@ test "at midnight the map has its bridges in the briefing, and none until the ce
   set_time_limit(2m)
   tab = open_tab("/?occasion=midnight&no=5")
   expect text_of(tab, ".advice").starts_with("Learn the map before the lamps go out.")
-  expect tab.count(css(".junction")) == 5 and tab.count(css(".bridge, .shared")) == 0
+  expect tab.count(css(".map-bridge")) == 5 and tab.count(css(".bridge, .shared")) == 0
   for place in ["12.50%", "21.88%", "39.06%", "48.44%", "76.56%"] {
-    expect tab.count(css(".junction rect[x='{place}']")) == 1
+    expect tab.count(css(".map-bridge rect[x='{place}']")) == 1
   }
 
-  marks = css(".bridge, .shared, .junction")
+  marks = css(".bridge, .shared, .map-bridge")
   tab.click("Take the baton")
   expect tab.count(marks) == 0
   tab.click("Pause")
@@ -45,7 +45,7 @@ test "at midnight the map has its bridges in the briefing, and none until the ce
   wait_ticks(255 - now, tempo: 92)
   expect tab.count(marks) == 0
   wait_ticks(2, tempo: 92)
-  expect paper_medals(tab) == 3 and tab.count(css(".junction")) == 5
+  expect paper_medals(tab) == 3 and tab.count(css(".map-bridge")) == 5
 }
 
 test "the list says that only midnight has no markings in play" {

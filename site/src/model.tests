@@ -202,11 +202,11 @@ test "a tour follows the rules, however it's interrupted" {
     tunes = made.ceremony.tunes.map(anthem => anthem.notes)
     var model = Model { tunes, medley: tunes[0] }
     tab.click("Take the baton")
-    for crossing in made.ceremony.route {
-      tick = crossing.opens() - if rng.chance(0.2) { rng.between(1, 8) } else { 0 }
+    for bridge in made.ceremony.route {
+      tick = bridge.opens() - if rng.chance(0.2) { rng.between(1, 8) } else { 0 }
       play_to(tab, occasion, tick)
-      tab.click("Ribbon of {made.countries[crossing.to].name}")
-      model.tap(crossing.to, tick)
+      tab.click("Ribbon of {made.countries[bridge.to].name}")
+      model.tap(bridge.to, tick)
       match rng.below(6) {
         0 => reload_in_play(tab)
         1 => tab = tabs[if tab == tabs[0] { 1 } else { 0 }]

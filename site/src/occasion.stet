@@ -2,8 +2,7 @@
 import ./meter { ticks_per_bar, ticks_per_beat }
 
 // `hops` is how many smooth switches it takes to reach the right anthem, and `detours` is how many
-// other shared passages the plan tries to add. `brevity` is the chance that a passage is a short
-// one.
+// other runs of shared notes the plan tries to add. `brevity` is the chance that a run is brief.
 pub table Occasion | title: Str | tunes: Int | bars: Int | tempo: Int | hops: Int | detours: Int
     | brevity: F64 {
   courtesy | "Courtesy Call"    | 3 | 8  | 84  | 2 | 0  | 0.0
@@ -25,7 +24,7 @@ claim every occasion: Occasion {
   occasion.leeway() * 15_000 / occasion.tempo >= if Int(occasion) < 2 { 1300 } else { 450 }
 }
 
-// At midnight the shared passages aren't marked during play, so the player has to learn the map
+// At midnight the bridges aren't marked during play, so the player has to learn the map
 // in the briefing, and then spot them.
 pub fn Occasion.is_marked(self) -> Bool { self != :midnight }
 

@@ -1,17 +1,17 @@
-import ./agreement { chances, junctions, suggested_lane }
 import ./performance { Performance }
+import ./runs { all_bridges, runs_ahead, suggested_lane }
 
-// Follows the route with the button alone, pressing on the first or the last tick of each crossing.
+// Follows the route with the button alone, pressing on the first or the last tick of each bridge.
 // The pointer is left to itself, and has to be right at every tick in between too.
 fn played_by_pointer(made: Ceremony, is_late: Bool) -> Performance? {
   var band = Performance(made.tunes)
-  for crossing in made.route {
-    ahead = chances(band)
-    for tick in crossing.opens()..crossing.closes() {
-      if suggested_lane(band, ahead, tick) != crossing.to { return none }
+  for bridge in made.route {
+    ahead = runs_ahead(band)
+    for tick in bridge.opens()..bridge.closes() {
+      if suggested_lane(band, ahead, tick) != bridge.to { return none }
     }
 
-    band.switch_to(crossing.to, if is_late { crossing.closes() - 1 } else { crossing.opens() })
+    band.switch_to(bridge.to, if is_late { bridge.closes() - 1 } else { bridge.opens() })
   }
 
   band
@@ -29,8 +29,8 @@ test "every ceremony can be won with one button, and none with one switch" {
     }
 
     least = if Int(occasion) < 2 { 8 } else { 4 }
-    expect made.route.all(crossing => crossing.closes() - crossing.opens() >= least)
-    direct = junctions(made.tunes).filter(run => run.from == 0 and run.to == made.goal())
+    expect made.route.all(bridge => bridge.closes() - bridge.opens() >= least)
+    direct = all_bridges(made.tunes).filter(run => run.from == 0 and run.to == made.goal())
     expect (number, direct.size) == (number, 0)
   }
 }
@@ -64,7 +64,7 @@ test "a switch on a bridge is smooth, however the band got there" (
 ) {
   var band = Performance(Programme(occasion, number).ceremony.tunes)
   band.switch_to(1, first_press)
-  for run in chances(band) {
+  for run in runs_ahead(band) {
     opens = run.opens() else continue
     for tick in [opens, run.end() - 1] {
       var crossed = copy band

@@ -1,10 +1,10 @@
 // The tunes as ribbons, which scroll past a fixed line. Style variables give each thing's place in
 // ticks and lanes, and ribbons.css turns those into pixels to suit the screen.
-import ./agreement { Agreement }
 import ./composer { highest_pitch, lowest_pitch }
 import ./flag { Flag }
 import ./game
 import ./meter { ticks_per_beat }
+import ./runs { Run }
 import ./tune { Note, Tune }
 
 // A lane is measured in steps of the scale, with room above the notes for their numbers.
@@ -16,7 +16,7 @@ fn depth(note: Note) -> Int { headroom + highest_pitch - note.pitch }
 // During the briefing the first bridge is brought into view, to show what the note means.
 fn scroll() -> F64 {
   if game.phase != :briefing or not game.is_marked { return game.position }
-  first = game.passages.first_where(run => run.is_smooth()) else return game.position
+  first = game.runs.first_where(run => run.is_bridge()) else return game.position
   F64(first.start() - ticks_per_beat)
 }
 
@@ -25,8 +25,8 @@ pub view Ribbons() {
     <div class="roll" style.translate="{-100.0 * scroll() / F64(game.length)}%" aria-hidden="true">
       for lane, anthem in game.band.tunes key lane { <Ribbon lane={lane} anthem={anthem}/> }
       if game.is_marked {
-        for run in game.passages key (run.to, run.start()) {
-          if run.matched() > 1 { <Passage run={run}/> }
+        for run in game.runs key (run.to, run.start()) {
+          if run.matched() > 1 { <MarkedRun run={run}/> }
         }
       }
       <div class="final-chord"><span>"Final chord"</span></div>
@@ -68,7 +68,7 @@ fn notes_path(notes: [Note]) -> Text {
 }
 
 // Marks shared notes on both ribbons, with a bridge for as long as a switch would be smooth.
-view Passage(run: Agreement) {
+view MarkedRun(run: Run) {
   if run.opens() is some(opens) {
     <div
       class="bridge"
@@ -84,10 +84,10 @@ view Passage(run: Agreement) {
   <SharedNotes run={run} lane={run.to}/>
 }
 
-view SharedNotes(run: Agreement, lane: Int) {
+view SharedNotes(run: Run, lane: Int) {
   <div
     class="shared"
-    class.smooth={run.is_smooth()}
+    class.smooth={run.is_bridge()}
     style.--start={run.start()}
     style.--end={run.end()}
     style.--lane={lane}

@@ -13,8 +13,8 @@ text { fill: var(--gold); font-size: 15px; }
 .track { stroke: var(--bright); stroke-width: 1.5; opacity: 0.5; }
 .trail { stroke: var(--bright); stroke-width: 4; }
 .leap { stroke: white; stroke-width: 3; }
-.junction rect { fill: var(--gold); opacity: 0.55; }
-.junction line { stroke: var(--gold); stroke-width: 6; }
+.map-bridge rect { fill: var(--gold); opacity: 0.55; }
+.map-bridge line { stroke: var(--gold); stroke-width: 6; }
 .gone { opacity: 0.45; }
 .finish { stroke: var(--cream); stroke-dasharray: 2 4; }
 .now { stroke: var(--cream); stroke-width: 1.5; }

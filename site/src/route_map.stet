@@ -27,7 +27,7 @@ pub view RouteMap() {
           y2={level(lane)}
         />
       }
-      if game.is_marked or game.phase == :briefing { <Junctions/> }
+      if game.is_marked or game.phase == :briefing { <Bridges/> }
       <Trail stretches={game.band.stretches()}/>
       <line class="finish" x1={@finish} x2={@finish} y1="0" y2="100%"/>
       <text x="100%" dx="4" y={level(game.goal) + 5}>"★"</text>
@@ -38,13 +38,13 @@ pub view RouteMap() {
 
 fn across(tick: Int) -> Text { percent(F64(tick), game.length) }
 
-// Like a bridge on the ribbons, a junction is as wide as the time in which it can be crossed.
-view Junctions() {
-  for run in game.junctions key (run.from, run.to, run.end()) {
+// As on the ribbons, a bridge is as wide as the time in which it can be crossed.
+view Bridges() {
+  for run in game.bridges key (run.from, run.to, run.end()) {
     opens = run.opens() else continue
     (left, right) = (across(opens), across(run.end()))
     (top, bottom) = (level(run.from), level(run.to))
-    <g class="junction" class.gone={run.end() <= game.tick}>
+    <g class="map-bridge" class.gone={run.end() <= game.tick}>
       <rect x={left} y={top} width={across(run.end() - opens)} height={bottom - top}/>
       <line x1={left} x2={right} y1={top} y2={top}/>
       <line x1={left} x2={right} y1={bottom} y2={bottom}/>

@@ -10,10 +10,10 @@ test "the map shows where the tunes meet, and the way that the band went" {
   tab = started()
   wait_ticks(30)
   tab.click("Ribbon of Fjordinary")
-  expect tab.count(css(".junction")) == 2 and tab.count(css(".trail")) == 2
+  expect tab.count(css(".map-bridge")) == 2 and tab.count(css(".trail")) == 2
   for line in [
-    ".junction rect[x='40.63%'][width='9.38%'][y='7'][height='14']",
-    ".junction rect[x='59.38%'][width='9.38%'][y='21'][height='14']",
+    ".map-bridge rect[x='40.63%'][width='9.38%'][y='7'][height='14']",
+    ".map-bridge rect[x='59.38%'][width='9.38%'][y='21'][height='14']",
     ".trail[x1='0.00%'][x2='25.00%'][y1='7']",
     ".leap[x1='25.00%'][y1='7'][y2='35']",
     ".trail[x1='25.00%'][x2='100.00%'][y1='35']",

@@ -8,44 +8,44 @@ fn three_tunes() -> List<Tune> {
   ]
 }
 
-fn outline(runs: [Agreement]) -> List<(Int, Int, Int)> {
+fn outline(runs: [Run]) -> List<(Int, Int, Int)> {
   runs.map(run => (run.to, run.start(), run.end()))
 }
 
-test "a junction takes three notes, and opens on the third" {
-  expect outline(junctions(three_tunes())) == [(1, 4, 20)]
-  expect junctions(three_tunes())[0].opens() == 12
+test "a bridge takes three notes, and opens on the third" {
+  expect outline(all_bridges(three_tunes())) == [(1, 4, 20)]
+  expect all_bridges(three_tunes())[0].opens() == 12
 }
 
-test "the final chord doesn't make a junction" {
-  expect junctions([beats([0, 1, 2, 7]), beats([9, 1, 2, 7])]).is_empty()
+test "the final chord doesn't make a bridge" {
+  expect all_bridges([beats([0, 1, 2, 7]), beats([9, 1, 2, 7])]).is_empty()
 }
 
-test "chances include short runs, but not those that end while the page is being turned" {
+test "the runs ahead include short ones, but not those that end while the page is being turned" {
   var band = Performance(three_tunes())
-  expect outline(chances(band)) == [(1, 4, 20), (2, 32, 40)]
+  expect outline(runs_ahead(band)) == [(1, 4, 20), (2, 32, 40)]
   band.switch_to(1, 12)
-  expect outline(chances(band)) == [(2, 28, 32)]
+  expect outline(runs_ahead(band)) == [(2, 28, 32)]
 }
 
 test "the pointer lingers for a beat, then falls back on the right anthem, and then goes" {
   var band = Performance(three_tunes())
-  expect [0, 23, 24].map(tick => suggested_lane(band, chances(band), tick) else -1) == [1, 1, 2]
+  expect [0, 23, 24].map(tick => suggested_lane(band, runs_ahead(band), tick) else -1) == [1, 1, 2]
   band.switch_to(2, 24)
-  expect suggested_lane(band, chances(band), 32) is none
+  expect suggested_lane(band, runs_ahead(band), 32) is none
 }
 
 test "the pointer doesn't swing back over the bridge that was just crossed" {
   var band = Performance(three_tunes())
   band.switch_to(1, 4)
-  expect suggested_lane(band, chances(band), 12) == 2
+  expect suggested_lane(band, runs_ahead(band), 12) == 2
 }
 
 test "a playback marks the notes that matched before each switch" {
   var band = Performance(three_tunes())
   for (lane, tick) in [(1, 12), (2, 28), (1, 40)] { band.switch_to(lane, tick) }
-  expect outline(taken(band)) == [(1, 4, 16), (2, 28, 32)]
-  expect taken(band).map(run => run.from) == [0, 1]
+  expect outline(runs_taken(band)) == [(1, 4, 16), (2, 28, 32)]
+  expect runs_taken(band).map(run => run.from) == [0, 1]
 }
 
 type SampleLane = Int where 0 <= it <= 2
@@ -72,7 +72,7 @@ test "a marked note is on both of its ribbons, and no two marks have the same pl
   game: SampleGame,
 ) {
   for band in game.stages() {
-    for runs in [chances(band), taken(band)] {
+    for runs in [runs_ahead(band), runs_taken(band)] {
       for run in runs {
         expect run.notes.all(note => sounds_in(note, band.tunes[run.from]))
         expect run.notes.all(note => band.tunes[run.to].notes.has(note))
@@ -102,7 +102,7 @@ test "a bridge is on the line just when a switch is smooth, unless it would lead
   game: SampleGame,
 ) {
   for band in game.stages() {
-    ahead = chances(band)
+    ahead = runs_ahead(band)
     for lane in 0..3 {
       for tick in 0..24 {
         expect ahead.any(run => run.to == lane and run.is_open(tick))
