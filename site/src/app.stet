@@ -6,6 +6,7 @@ import ./briefing { Briefing }
 import ./controls { Controls }
 import ./engagements { Engagements }
 import ./game
+import ./keys
 import ./logbook
 import ./newspaper { Newspaper, PaperToggle, SpecialEdition }
 import ./ribbons { Ribbons }
@@ -35,7 +36,7 @@ view Page() {
     Window.focus("baton")
   }
 
-  <main class="dark" on.keydown={handle_key(event)}>
+  <main class="dark" on.keydown={keys.handle(event)}>
     <header>
       <h1><em>"Sorry,"</em>" Wrong Anthem"</h1>
       <Notices class="notices" show={Message}/>
@@ -84,24 +85,4 @@ view Message(notice: Notice) {
       if offered.choice == :dismiss { <Icon name={icons.x}/> } else { {offered.label} }
     </notices.Button>
   }
-}
-
-// While the band plays, Space switches wherever the focus is.
-fn handle_key(event: KeyEvent) {
-  // A tour's steps can't be undone, so a key that's held takes only one of them.
-  if game.tour is not none and event.key == "Enter" and event.repeat { event.prevent_default() }
-
-  if event.ctrl or event.alt or event.meta { return }
-  match event.key {
-    "Backspace" if game.can_go_back => if not event.repeat { game.go_back() }
-    _ if game.phase != :performing => return
-    " " => if not event.repeat { game.press() }
-    "Enter" if event.repeat => {}  // Otherwise it would click the button again and again.
-    "ArrowUp" => game.move_pointer(-1)
-    "ArrowDown" => game.move_pointer(1)
-    "Escape" => game.pause()
-    else => return
-  }
-
-  event.prevent_default()
 }

@@ -1,5 +1,5 @@
 // Which presses of a key the game takes.
-import test_tabs
+import test_tabs { open_tab }
 import ./audio { Audio }
 import ./kit/listener { Listener }
 import ./kit/playing { at_count_in, play_to, started }
@@ -26,4 +26,20 @@ test "a key with Ctrl, Alt or Meta is left to the browser, and one with Shift is
 
   tab.press("shift+backspace")
   expect_paused(tab, 22, "Flamingola", 0)
+}
+
+// The page leaves this to Stet, and a tour's steps can't be undone.
+test "a held Enter clicks a button once, in a briefing, a performance or a pause" {
+  tab = open_tab(each("/", "/?tour=1"))
+  for label in ["Take the baton", "Pause", "Play on"] {
+    for is_muted in ["true", "false"] {
+      tab.focus("Mute")
+      tab.key_down("enter")
+      tab.key_repeat("enter")
+      tab.key_up("enter")
+      expect tab.attribute("Mute", "aria-pressed") == is_muted
+    }
+
+    tab.click(label)
+  }
 }
