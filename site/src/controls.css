@@ -6,26 +6,6 @@
   padding: 0.7rem 1rem;
 }
 
-#baton {
-  display: flex;
-  flex-direction: column;
-  gap: 0;
-  height: 3.7rem;
-  border: 2px solid var(--gold);
-  border-radius: 2rem;
-  background: linear-gradient(#ffe29a, #f0b93c);
-  color: #2b1d02;
-  font: 700 1.2rem var(--font-heading);
-  touch-action: manipulation;
-  user-select: none;
-  transition: none;
-}
-
-#baton small { color: inherit; font: 500 0.78rem var(--font-sans); }
-#baton:active { scale: 0.98; }
-#baton.switch:not(.smooth) { border-color: #59639a; background: #28305a; color: var(--cream); }
-.smooth { box-shadow: 0 0 30px #ffd36699; }
-
 .beside button { background: #28305a; }
 .beside button:hover { background: #384279; }
 .beside { display: flex; flex-wrap: wrap; gap: 0.5rem; align-items: center; justify-content: end; }
@@ -38,7 +18,6 @@
 
 @media (width < 760px) {
   .controls { grid-template-columns: minmax(8.5rem, 1fr) minmax(55%, auto); column-gap: 1rem; }
-  #baton { grid-area: 2 / 1 / 3 / 3; }
 }
 
 /* A second row of buttons would take its room from the ribbons. */
@@ -50,13 +29,4 @@
 @media (forced-colors: active) {
   .tube, .lamps div { box-sizing: border-box; border: 1px solid CanvasText; }
   .tube div, .lamps .lit { background: Highlight; box-shadow: none; forced-color-adjust: none; }
-
-  #baton.smooth {
-    border-color: Highlight;
-    outline-color: Highlight;
-    background: Highlight;
-    color: HighlightText;
-    box-shadow: none;
-    forced-color-adjust: none;
-  }
 }

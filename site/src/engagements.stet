@@ -10,7 +10,7 @@ import ./occasion { Occasion }
 import ./programme { Number }
 
 pub view Engagements(on.close) {
-  live today = calendar.todays_tour()
+  live todays_tour = calendar.todays_tour()
 
   fn accept(occasion: Occasion) {
     game.open_new(occasion)
@@ -20,8 +20,8 @@ pub view Engagements(on.close) {
   <dialog.Dialog aria-label="The band’s engagements" on.close={on.close()}>
     <h2>"The band’s engagements"</h2>
     <div class="tours">
-      <TourOffer title="Today’s tour" number={@today.number} on.accept={on.close()}/>
-      if logbook.kept is some(kept) and kept.number != @today.number {
+      <TourOffer title="Today’s tour" number={@todays_tour.number} on.accept={on.close()}/>
+      if logbook.kept is some(kept) and kept.number != @todays_tour.number {
         <TourOffer title="Your tour" number={kept.number} on.accept={on.close()}/>
       }
     </div>
