@@ -29,7 +29,7 @@ view Baton(children: view(), ...button) {
 view AfterCeremony() {
   if game.verdict.medals == 0 {
     <Baton on.click={game.begin()}>"Try again"</Baton>
-  } else if game.today.occasion.next() is some(next) {
+  } else if game.programme.occasion.next() is some(next) {
     <Baton on.click={game.open_new(next)}>"Next: {next.title}"</Baton>
   } else {
     <TodaysTour/>
@@ -65,7 +65,7 @@ view SwitchButton() {
     on.click={if event.click_count == 0 { game.press() }}
   >
     if game.pointer is some(lane) {
-      <span>"Switch to {game.today.countries[lane].name}"</span>
+      <span>"Switch to {game.programme.countries[lane].name}"</span>
       <small>
         if game.can_switch { {price(game.matching)} } else { "Not now" }
       </small>

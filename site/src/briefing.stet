@@ -14,11 +14,11 @@ table advice(occasion: Occasion) -> Str {
 }
 
 pub view Briefing() {
-  live wrong = game.today.countries[0]
-  live guest = game.today.guest()
+  live wrong = game.programme.countries[0]
+  live guest = game.programme.guest()
 
   <article class="paper briefing" tabindex="0">
-    <p class="dateline">"Urgent · {game.today.occasion.title} No. {game.today.number}"</p>
+    <p class="dateline">"Urgent · {game.programme.occasion.title} No. {game.programme.number}"</p>
     if game.tour is some(shown) {
       <p class="progress">
         "Tour No. {shown.number}, stop {shown.stops().size} of {Occasion.all.size}. "
@@ -32,12 +32,12 @@ pub view Briefing() {
     <p>
       "The band can’t stop. Slip it from tune to tune, and reach theirs before the final chord. "
       "Nobody notices a switch " <strong>"if the last three notes matched"</strong>
-      if game.today.occasion.is_marked() {
+      if game.programme.occasion.is_marked() {
         ", so press while a " <mark>"gold bridge"</mark> " crosses the line"
       }
       "."
     </p>
-    <p class="advice">{advice(game.today.occasion)}</p>
+    <p class="advice">{advice(game.programme.occasion)}</p>
     if game.tour is not none {
       <p>
         "There’s one go at each stop. A wrong anthem, or a total of {incident}, sends the band home."

@@ -35,7 +35,7 @@ view OtherGoes() {
 }
 
 view NewAnthems() {
-  <button on.click={game.open_new(game.today.occasion)}>"New anthems"</button>
+  <button on.click={game.open_new(game.programme.occasion)}>"New anthems"</button>
 }
 
 view Embarrassment() {

@@ -32,7 +32,7 @@ pub view Engagements(on.close) {
       for occasion in Occasion.all {
         <button
           class="plain"
-          aria-current={if game.tour is none and occasion == game.today.occasion { "true" }}
+          aria-current={if game.tour is none and occasion == game.programme.occasion { "true" }}
           on.click={accept(occasion)}
         >
           <span>

@@ -18,9 +18,9 @@ pub type Phase = briefing | performing | paused | replaying | demonstrating | fi
 const reaction_time = 3 * ticks_per_beat
 const run_up = 2 * ticks_per_beat
 
-pub var today = linked_programme() else suggested_programme()
+pub var programme = linked_programme() else suggested_programme()
 pub var phase = Phase.briefing
-var attempt = Performance(@today.ceremony.tunes)
+var attempt = Performance(@programme.ceremony.tunes)
 
 // The tour that's showing, if this ceremony is one of its stops.
 pub var tour: Tour? = none
@@ -41,25 +41,30 @@ pub var is_paper_aside = false
 // of paper, and not one that's scrolled to where the last was left.
 pub var sheet = 0
 
-pub live length = @today.ceremony.length()
-pub live goal = @today.ceremony.goal()
-pub live bridges = all_bridges(@today.ceremony.tunes)
+pub live length = @programme.ceremony.length()
+pub live goal = @programme.ceremony.goal()
+pub live bridges = all_bridges(@programme.ceremony.tunes)
 pub live tick = @position.floor().to_int_clamped(count_in, @length)
-pub live is_final_chord = @tick >= @today.ceremony.final_chord()
+pub live is_final_chord = @tick >= @programme.ceremony.final_chord()
 live is_over = @phase is :replaying | :demonstrating | :finished
 pub live has_paper = @phase is :replaying | :finished
-pub live is_marked = @is_over or @today.occasion.is_marked()
+pub live is_marked = @is_over or @programme.occasion.is_marked()
 
 // The performance that's being seen and heard.
-pub live band = if @phase == :demonstrating { @today.ceremony.played_perfectly() } else { @attempt }
-pub live sounds = arrange(@band, @today.chords)
+pub live band = if @phase == :demonstrating {
+  @programme.ceremony.played_perfectly()
+} else {
+  @attempt
+}
+
+pub live sounds = arrange(@band, @programme.chords)
 pub live verdict = @band.verdict()
 pub live runs = if @is_over { runs_taken(@band) } else { runs_ahead(@band) }
 
 // A switch shows as soon as it's ordered, but in a playback it waits for its turn.
 live switches_so_far = @band.switches.filter(change => not @is_over or change.at <= @tick)
 pub live lane = lane_after(@switches_so_far)
-live carried_over = @tour?.total_before(@today.occasion) else 0
+live carried_over = @tour?.total_before(@programme.occasion) else 0
 pub live embarrassment = @carried_over + embarrassment_of(@switches_so_far)
 
 // The latest switch, for as long as the delegation is reacting to it.
@@ -74,20 +79,22 @@ live reached = max(@paused_at, @tick)
 
 // A tour has one go at each stop, and never takes back a switch.
 pub live can_go_back =
-  @phase is :performing | :paused and @tour is none and @reached < @today.ceremony.final_chord()
+  @phase is :performing | :paused and @tour is none and @reached < @programme.ceremony.final_chord()
 
 // What's proved of a ceremony holds on the page only while the band has that ceremony's tunes.
-tested claim @attempt.tunes == @today.ceremony.tunes
+tested claim @attempt.tunes == @programme.ceremony.tunes
 tested claim not (@can_switch and @is_final_chord)
 tested claim not (@can_go_back and (@is_final_chord or @tour is not none))
 
 // Once the result can't change, the player has its medals, whatever they do next.
-tested claim if @is_final_chord { career.best(@today.occasion) >= @attempt.verdict().medals }
+tested claim if @is_final_chord {
+  career.best(@programme.occasion) >= @attempt.verdict().medals
+}
 
 // What the band has played at a stop is what the tour has kept, and only an open stop can change.
 tested claim if @tour is some(shown) {
-  @today.number == shown.number
-    and @attempt.switches == shown.stops()[Int(@today.occasion)].switches
+  @programme.number == shown.number
+    and @attempt.switches == shown.stops()[Int(@programme.occasion)].switches
     and (not @can_switch or (shown.stage == :under_way and @tick == shown.reached))
 }
 
@@ -116,8 +123,8 @@ fn suggested_programme() -> Programme {
 
 // Opens any ceremony of this kind but the one that's showing.
 pub fn open_new(occasion: Occasion) {
-  @today =
-    Programme(occasion, 1 + (@today.number + Random.below(highest_number - 1)) % highest_number)
+  @programme =
+    Programme(occasion, 1 + (@programme.number + Random.below(highest_number - 1)) % highest_number)
   start_afresh()
   @phase = :briefing
   @position = 0.0
@@ -127,11 +134,11 @@ pub fn open_new(occasion: Occasion) {
 // The ceremony goes in the address, so that it can be sent to a friend.
 fn start_afresh() {
   @tour = none
-  @attempt = Performance(@today.ceremony.tunes)
+  @attempt = Performance(@programme.ceremony.tunes)
   @aim = none
   @paused_at = count_in
   turn_to_new_sheet()
-  router.replace("?occasion={@today.occasion.name}&no={@today.number}")
+  router.replace("?occasion={@programme.occasion.name}&no={@programme.number}")
 }
 
 pub fn begin() {
@@ -176,11 +183,11 @@ fn show_tour(shown: Tour) {
 }
 
 fn show_stop(number: Number, stop: Stop) {
-  if (@today.occasion, @today.number) != (stop.occasion, number) {
-    @today = Programme(stop.occasion, number)
+  if (@programme.occasion, @programme.number) != (stop.occasion, number) {
+    @programme = Programme(stop.occasion, number)
   }
 
-  @attempt = performed(@today.ceremony.tunes, stop.switches)
+  @attempt = performed(@programme.ceremony.tunes, stop.switches)
 }
 
 // This can be done any number of times. It's done again whenever a paper is shown, in case the
@@ -221,7 +228,7 @@ pub fn tour_again(ended: Tour) {
 
 // Plays a medley from the special edition, on its own ribbons.
 pub fn replay_stop(stop: Stop) {
-  show_stop(@today.number, stop)
+  show_stop(@programme.number, stop)
   replay()
 }
 
@@ -255,7 +262,7 @@ fn play_from_top(next: Phase) {
 
 fn play(next: Phase) {
   @phase = next
-  speaker.start(@today.occasion.seconds_per_tick(), @tick)
+  speaker.start(@programme.occasion.seconds_per_tick(), @tick)
 }
 
 pub fn pause() {
@@ -317,12 +324,12 @@ task keep_time {
 
 fn advance(seconds: F64) {
   was_undecided = @phase == :performing and not @is_final_chord
-  @position = min(@position + seconds / @today.occasion.seconds_per_tick(), F64(@length))
+  @position = min(@position + seconds / @programme.occasion.seconds_per_tick(), F64(@length))
   if @tour is some(shown) and shown.stage == :under_way and @tick > shown.reached {
     if not log(:reach(@tick)) { return }
   }
 
-  if was_undecided and @is_final_chord { career.award(@today.occasion, @verdict.medals) }
+  if was_undecided and @is_final_chord { career.award(@programme.occasion, @verdict.medals) }
   speaker.follow(@sounds, @position)
   if @tick == @length { reach_end() }
 }

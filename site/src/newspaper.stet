@@ -46,12 +46,12 @@ table story(verdict: Verdict) -> Str {
 }
 
 pub view Newspaper() {
-  live lands = game.today.countries
+  live lands = game.programme.countries
 
   <article class="paper newspaper" aria-labelledby="headline" tabindex="-1" autofocus>
     <p class="masthead">"The Evening Protocol"</p>
     <div class="report">
-      (guest, last) = (game.today.guest(), @lands[game.band.lane()])
+      (guest, last) = (game.programme.guest(), @lands[game.band.lane()])
       if game.tour is some(ended) and ended.is_sent_home() {
         <h2 id="headline">{dismissal(ended, guest, last)}</h2>
         <p class="story">{dismissal_story(ended)}</p>
@@ -118,7 +118,7 @@ view Playback() {
         <Icon name={icons.play}/> "Hear the medley"
       }
     </button>
-    <button class="small" on.click={save_medley(game.today, game.band)}>
+    <button class="small" on.click={save_medley(game.programme, game.band)}>
       <Icon name={icons.download}/> if recording.download.running {
         "Recording…"
       } else {
@@ -158,7 +158,7 @@ pub view SpecialEdition(ended: Tour) {
 view StopEntry(number: Number, stop: Stop) {
   live made = Programme(stop.occasion, number)
   live guest = @made.guest()
-  live is_playing = game.phase == :replaying and game.today.occasion == stop.occasion
+  live is_playing = game.phase == :replaying and game.programme.occasion == stop.occasion
 
   // Only one medley can be recorded at a time, and this says whether the latest was this one.
   var is_saving = false

@@ -40,7 +40,7 @@ pub view Ribbons() {
 
 view Ribbon(lane: Int, anthem: Tune) {
   <svg
-    class="ribbon tint-{game.today.countries[lane].hue.name}"
+    class="ribbon tint-{game.programme.countries[lane].hue.name}"
     class.played={lane == game.lane}
     viewBox="0 0 {anthem.length()} {lane_height}"
     preserveAspectRatio="none"
@@ -111,7 +111,7 @@ view SharedNotes(run: Run, lane: Int) {
 
 // Timing matters, so a pointer acts as it goes down. A click with no count is from the keyboard.
 view LaneButton(lane: Int) {
-  live land = game.today.countries[lane]
+  live land = game.programme.countries[lane]
 
   <button
     class="plain lane tint-{@land.hue.name}"

@@ -10,9 +10,9 @@ fn level(lane: Int) -> Int { lane * lane_gap + lane_gap / 2 }
 fn percent(tick: F64, length: Int) -> Text { "{(100.0 * tick / F64(length)).to_fixed(2)}%" }
 
 pub view RouteMap() {
-  live lands = game.today.countries
+  live lands = game.programme.countries
   live now = percent(max(game.position, 0.0), game.length)
-  live finish = across(game.today.ceremony.final_chord())
+  live finish = across(game.programme.ceremony.final_chord())
 
   <div class="route-map">
     <span>"The whole ceremony"</span>
@@ -55,7 +55,7 @@ view Bridges() {
 view Trail(stretches: List<Stretch>) {
   for i, stretch in stretches {
     (x, y) = (across(stretch.end), level(stretch.lane))
-    hue = game.today.countries[stretch.lane].hue
+    hue = game.programme.countries[stretch.lane].hue
     <line class="trail tint-{hue.name}" x1={across(stretch.start)} x2={x} y1={y} y2={y}/>
     if stretches.get(i + 1) is some(next) {
       <line class="leap" x1={x} x2={x} y1={y} y2={level(next.lane)}/>

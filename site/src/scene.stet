@@ -31,7 +31,7 @@ fn current_mood() -> Mood {
 
 // The children go beside the caption.
 pub view Scene(children: view()) {
-  live guest = game.today.guest()
+  live guest = game.programme.guest()
   live mood = current_mood()
   live blush = min(F64(game.embarrassment) / F64(incident), 1.0)
 
@@ -42,7 +42,7 @@ pub view Scene(children: view()) {
       role="img"
       aria-label="A brass band, and a delegation that looks {@mood.name}"
     >
-      <Backdrop occasion={game.today.occasion} guest={@guest}/>
+      <Backdrop occasion={game.programme.occasion} guest={@guest}/>
       <Flagpole/>
       <Band beat={game.position / F64(ticks_per_beat)} mood={@mood} blush={@blush}/>
       <Delegation mood={@mood} blush={@blush}/>
@@ -61,7 +61,9 @@ view Flagpole() {
   <path d="M18 246V44" stroke="#f4efe4" stroke-width="4"/>
   <circle cx="18" cy="42" r="5" fill="#f7c948"/>
   <g class="hoisted" key={game.lane}>
-    <g transform="translate(20 50) scale(2.2)"><Cloth land={game.today.countries[game.lane]}/></g>
+    <g transform="translate(20 50) scale(2.2)">
+      <Cloth land={game.programme.countries[game.lane]}/>
+    </g>
   </g>
 }
 
@@ -80,7 +82,7 @@ view Confetti() {
 }
 
 view Caption() {
-  live land = game.today.countries[game.lane]
+  live land = game.programme.countries[game.lane]
 
   if game.fresh_switch is some(change) {
     <strong class.rough={change.reaction() != :unnoticed}>"{change.reaction().label}."</strong>
