@@ -9,6 +9,7 @@ import ./game
 import ./keys
 import ./logbook
 import ./newspaper { Newspaper, PaperToggle, SpecialEdition }
+import ./paper
 import ./ribbons { Ribbons }
 import ./route_map { RouteMap }
 import ./scene { Scene }
@@ -56,12 +57,12 @@ view Page() {
     </Scene>
     <div class="stand">
       <Ribbons/>
-      if game.phase == :briefing { <Briefing key={game.sheet}/> }
-      if game.has_paper and not game.is_paper_aside {
+      if game.phase == :briefing { <Briefing key={paper.sheet}/> }
+      if game.has_paper and not paper.is_aside {
         if game.tour is some(ended) and ended.stage == :closed {
-          <SpecialEdition key={game.sheet} ended={ended}/>
+          <SpecialEdition key={paper.sheet} ended={ended}/>
         } else {
-          <Newspaper key={game.sheet}/>
+          <Newspaper key={paper.sheet}/>
         }
       }
     </div>

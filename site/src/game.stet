@@ -1,11 +1,12 @@
 // The state of the page, and everything that changes it.
-import router
+import ./address
 import ./arrangement { arrange }
 import ./best_tour
 import ./career
 import ./logbook
 import ./meter { count_in, ticks_per_beat }
 import ./occasion { Occasion }
+import ./paper
 import ./performance { Performance, Switch, embarrassment_of, lane_after, performed }
 import ./programme { Number, Programme, highest_number }
 import ./runs { all_bridges, runs_ahead, runs_taken, suggested_lane }
@@ -18,7 +19,7 @@ pub type Phase = briefing | performing | paused | replaying | demonstrating | fi
 const reaction_time = 3 * ticks_per_beat
 const run_up = 2 * ticks_per_beat
 
-pub var programme = linked_programme() else suggested_programme()
+pub var programme = address.linked_programme() else suggested_programme()
 pub var phase = Phase.briefing
 var attempt = Performance(@programme.ceremony.tunes)
 
@@ -33,13 +34,6 @@ var aim: Int? = none
 
 // After a pause the band takes a run-up, and can't be switched until it's back at this tick.
 var paused_at = count_in
-
-// The paper can be put aside, to watch the ribbons under it. Each new one is opened.
-pub var is_paper_aside = false
-
-// This counts the times that a ceremony or a tour has been opened, so that each gets a fresh sheet
-// of paper, and not one that's scrolled to where the last was left.
-pub var sheet = 0
 
 pub live length = @programme.ceremony.length()
 pub live goal = @programme.ceremony.goal()
@@ -110,11 +104,6 @@ fn matched_now() -> Size? {
   @band.medley.matched(try @band.medley.index_at(@tick), @band.tunes[try @pointer])
 }
 
-fn linked_programme() -> Programme? {
-  occasion = try Occasion.from_name(try router.query("occasion"))
-  Programme(occasion, try Number.of(try router.query("no")?.to_int()))
-}
-
 // A newcomer always gets the same gentle ceremony.
 fn suggested_programme() -> Programme {
   if career.best(:courtesy) == 0 { return Programme(:courtesy, 1) }
@@ -131,14 +120,13 @@ pub fn open_new(occasion: Occasion) {
   speaker.hush()
 }
 
-// The ceremony goes in the address, so that it can be sent to a friend.
 fn start_afresh() {
   @tour = none
   @attempt = Performance(@programme.ceremony.tunes)
   @aim = none
   @paused_at = count_in
-  turn_to_new_sheet()
-  router.replace("?occasion={@programme.occasion.name}&no={@programme.number}")
+  paper.turn_to_new_sheet()
+  address.link_to_programme(@programme)
 }
 
 pub fn begin() {
@@ -146,15 +134,13 @@ pub fn begin() {
   play_from_top(:performing)
 }
 
-// An address that names a ceremony means that, whatever else is in it.
 task open_linked_tour {
-  number = Number.of(router.query("tour")?.to_int() else return) else return
-  if linked_programme() is none { open_tour(number) }
+  if address.linked_tour() is some(number) { open_tour(number) }
 }
 
 pub fn open_tour(number: Number) {
   show_tour(logbook.find(number))
-  router.replace("?tour={number}")
+  address.link_to_tour(number)
 }
 
 task follow_other_tabs {
@@ -177,7 +163,7 @@ fn show_tour(shown: Tour) {
 
   @aim = none
   @paused_at = shown.reached
-  turn_to_new_sheet()
+  paper.turn_to_new_sheet()
   speaker.hush()
   honor(shown)
 }
@@ -247,13 +233,6 @@ fn finish_playback() {
   @phase = :finished
   @position = F64(@length)
 }
-
-fn turn_to_new_sheet() {
-  @sheet += 1
-  @is_paper_aside = false
-}
-
-pub fn toggle_paper() { @is_paper_aside = not @is_paper_aside }
 
 fn play_from_top(next: Phase) {
   @position = F64(count_in)

@@ -9,6 +9,7 @@ import ./game
 import ./medals { MedalRow }
 import ./meter { ticks_per_bar }
 import ./occasion { Occasion }
+import ./paper
 import ./performance { Performance, Switch, performed }
 import ./programme { Number, Programme }
 import ./recording
@@ -81,9 +82,9 @@ pub view Newspaper() {
 }
 
 pub view PaperToggle() {
-  <button class="small toggle" on.click={game.toggle_paper()}>
+  <button class="small toggle" on.click={paper.toggle()}>
     <Icon name={icons.newspaper}/>
-    if game.is_paper_aside { "Bring the paper back" } else { "Put the paper aside" }
+    if paper.is_aside { "Bring the paper back" } else { "Put the paper aside" }
   </button>
 }
 
