@@ -8,12 +8,14 @@ import ./engagements { Engagements }
 import ./game
 import ./keys
 import ./logbook
+import ./metronome  // Nothing calls this, but its tasks start with the page.
 import ./newspaper { Newspaper, PaperToggle, SpecialEdition }
 import ./paper
 import ./ribbons { Ribbons }
 import ./route_map { RouteMap }
 import ./scene { Scene }
 import ./speaker
+import ./touring
 
 with Audio = BrowserAudio {}
 
@@ -59,7 +61,7 @@ view Page() {
       <Ribbons/>
       if game.phase == :briefing { <Briefing key={paper.sheet}/> }
       if game.has_paper and not paper.is_aside {
-        if game.tour is some(ended) and ended.stage == :closed {
+        if touring.shown is some(ended) and ended.stage == :closed {
           <SpecialEdition key={paper.sheet} ended={ended}/>
         } else {
           <Newspaper key={paper.sheet}/>

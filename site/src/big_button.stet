@@ -1,22 +1,27 @@
 // The one big button, which always offers the next thing to do.
 import ./calendar
+import ./conductor
 import ./embarrassment { reaction_to, smooth_run }
 import ./game
+import ./pointer
 import ./tour { Tour }
 import ./tour_questions
+import ./touring
 
 pub view BigButton() {
   match game.phase {
-    :briefing if game.tour is none => <Baton on.click={game.begin()}>"Take the baton"</Baton>
+    :briefing if touring.shown is none => <Baton on.click={conductor.begin()}>
+      "Take the baton"
+    </Baton>
     :briefing => <Baton on.click={tour_questions.ask_to_begin()}>"Take the baton"</Baton>
     :performing => <SwitchButton/>
-    :paused => <Baton on.click={game.resume()}>"Play on"</Baton>
-    :finished | :replaying => if game.tour is some(shown) {
+    :paused => <Baton on.click={conductor.resume()}>"Play on"</Baton>
+    :finished | :replaying => if touring.shown is some(shown) {
       <AfterStop shown={shown}/>
     } else {
       <AfterCeremony/>
     }
-    :demonstrating => <Baton on.click={game.stop_playback()}>"Back to the paper"</Baton>
+    :demonstrating => <Baton on.click={conductor.stop_playback()}>"Back to the paper"</Baton>
   }
 }
 
@@ -28,9 +33,9 @@ view Baton(children: view(), ...button) {
 
 view AfterCeremony() {
   if game.verdict.medals == 0 {
-    <Baton on.click={game.begin()}>"Try again"</Baton>
+    <Baton on.click={conductor.begin()}>"Try again"</Baton>
   } else if game.programme.occasion.next() is some(next) {
-    <Baton on.click={game.open_new(next)}>"Next: {next.title}"</Baton>
+    <Baton on.click={conductor.open_new(next)}>"Next: {next.title}"</Baton>
   } else {
     <TodaysTour/>
   }
@@ -39,16 +44,16 @@ view AfterCeremony() {
 view TodaysTour() {
   live todays_tour = calendar.todays_tour()
 
-  <Baton on.click={game.open_tour(@todays_tour.number)}>
+  <Baton on.click={touring.open(@todays_tour.number)}>
     "Today’s tour: No. {@todays_tour.number}"
   </Baton>
 }
 
 view AfterStop(shown: Tour) {
   if shown.next_occasion() is some(next) {
-    <Baton on.click={game.go_on()}>"Next: {next.title}"</Baton>
+    <Baton on.click={touring.go_on()}>"Next: {next.title}"</Baton>
   } else if shown.stage == :decided {
-    <Baton on.click={game.go_on()}>"Special edition"</Baton>
+    <Baton on.click={touring.go_on()}>"Special edition"</Baton>
   } else {
     // The class has style.css keep the question's yes away from here, so that no run of taps
     // agrees.
@@ -60,14 +65,14 @@ view AfterStop(shown: Tour) {
 view SwitchButton() {
   <Baton
     class="switch"
-    class.smooth={game.can_switch and game.matching >= smooth_run}
-    on.pointerdown={if event.button == 0 { game.press() }}
-    on.click={if event.click_count == 0 { game.press() }}
+    class.smooth={game.can_switch and pointer.matching >= smooth_run}
+    on.pointerdown={if event.button == 0 { conductor.press() }}
+    on.click={if event.click_count == 0 { conductor.press() }}
   >
-    if game.pointer is some(lane) {
+    if pointer.lane is some(lane) {
       <span>"Switch to {game.programme.countries[lane].name}"</span>
       <small>
-        if game.can_switch { {price(game.matching)} } else { "Not now" }
+        if game.can_switch { {price(pointer.matching)} } else { "Not now" }
       </small>
     } else {
       <span>"Hold steady"</span>

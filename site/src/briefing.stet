@@ -3,6 +3,7 @@ import ./embarrassment { incident }
 import ./flag { Flag }
 import ./game
 import ./occasion { Occasion }
+import ./touring
 
 table advice(occasion: Occasion) -> Str {
   :courtesy => "There’s no direct way, so you’ll have to go through a third country."
@@ -19,7 +20,7 @@ pub view Briefing() {
 
   <article class="paper briefing" tabindex="0">
     <p class="dateline">"Urgent · {game.programme.occasion.title} No. {game.programme.number}"</p>
-    if game.tour is some(shown) {
+    if touring.shown is some(shown) {
       <p class="progress">
         "Tour No. {shown.number}, stop {shown.stops().size} of {Occasion.all.size}. "
         "Total so far: {shown.total()}"
@@ -38,7 +39,7 @@ pub view Briefing() {
       "."
     </p>
     <p class="advice">{advice(game.programme.occasion)}</p>
-    if game.tour is not none {
+    if touring.shown is not none {
       <p>
         "There’s one go at each stop. A wrong anthem, or a total of {incident}, sends the band home."
       </p>
@@ -47,7 +48,7 @@ pub view Briefing() {
       <span class="keyboard">
         <kbd>"Space"</kbd> " switches to the pointer’s tune. "
         <kbd>"↑"</kbd> " " <kbd>"↓"</kbd> " move the pointer. "
-        if game.tour is none { <kbd>"Backspace"</kbd> " goes back two bars. " }
+        if touring.shown is none { <kbd>"Backspace"</kbd> " goes back two bars. " }
       </span>
       "Tapping a ribbon switches to it."
     </p>

@@ -1,8 +1,11 @@
 // The bar under the map, with the gauges and the buttons.
 import icons { Icon }
 import ./big_button { BigButton }
+import ./conductor
 import ./embarrassment { incident, smooth_run }
 import ./game
+import ./pointer
+import ./touring
 
 pub view Controls() {
   <div class="controls">
@@ -15,7 +18,7 @@ pub view Controls() {
           <Icon name={icons.pause}/>
         </button>
       </div>
-    } else if game.tour is none and game.phase != :demonstrating {
+    } else if touring.shown is none and game.phase != :demonstrating {
       <div class="beside"><OtherGoes/></div>
     }
   </div>
@@ -26,20 +29,22 @@ view OtherGoes() {
   if game.phase == :briefing {
     <NewAnthems/>
   } else if game.phase == :paused {
-    if game.can_go_back { <button on.click={game.go_back()}>"Back two bars"</button> }
-    <button on.click={game.begin()}>"Start again"</button>
+    if conductor.can_go_back {
+      <button on.click={conductor.go_back()}>"Back two bars"</button>
+    }
+    <button on.click={conductor.begin()}>"Start again"</button>
   } else if game.has_paper {
-    if game.verdict.medals > 0 { <button on.click={game.begin()}>"Try again"</button> }
+    if game.verdict.medals > 0 { <button on.click={conductor.begin()}>"Try again"</button> }
     <NewAnthems/>
   }
 }
 
 view NewAnthems() {
-  <button on.click={game.open_new(game.programme.occasion)}>"New anthems"</button>
+  <button on.click={conductor.open_new(game.programme.occasion)}>"New anthems"</button>
 }
 
 view Embarrassment() {
-  live total = game.embarrassment
+  live total = touring.total_embarrassment
 
   <div class="gauge">
     <p class="embarrassment">"Embarrassment " <strong>"{@total}"</strong></p>
@@ -49,9 +54,9 @@ view Embarrassment() {
 
 view Matching() {
   <div class="gauge">
-    <p class="matching">"Notes matched " <strong>"{game.matching}"</strong></p>
+    <p class="matching">"Notes matched " <strong>"{pointer.matching}"</strong></p>
     <div class="lamps">
-      for lamp in 0..smooth_run { <div class.lit={lamp < game.matching}></div> }
+      for lamp in 0..smooth_run { <div class.lit={lamp < pointer.matching}></div> }
     </div>
   </div>
 }

@@ -3,17 +3,19 @@ import widgets/dialog
 import ./best_tour
 import ./calendar
 import ./career
+import ./conductor
 import ./game
 import ./logbook
 import ./medals { MedalRow }
 import ./occasion { Occasion }
 import ./programme { Number }
+import ./touring
 
 pub view Engagements(on.close) {
   live todays_tour = calendar.todays_tour()
 
   fn accept(occasion: Occasion) {
-    game.open_new(occasion)
+    conductor.open_new(occasion)
     on.close()
   }
 
@@ -32,7 +34,7 @@ pub view Engagements(on.close) {
       for occasion in Occasion.all {
         <button
           class="plain"
-          aria-current={if game.tour is none and occasion == game.programme.occasion { "true" }}
+          aria-current={if touring.shown is none and occasion == game.programme.occasion { "true" }}
           on.click={accept(occasion)}
         >
           <span>
@@ -52,13 +54,13 @@ pub view Engagements(on.close) {
 
 view TourOffer(title: Str, number: Number, on.accept) {
   fn accept() {
-    game.open_tour(number)
+    touring.open(number)
     on.accept()
   }
 
   <button
     class="plain"
-    aria-current={if game.tour?.number == number { "true" }}
+    aria-current={if touring.shown?.number == number { "true" }}
     on.click={accept()}
   >
     <span><strong>"{title}: Tour No. {number}"</strong><small>{progress(number)}</small></span>

@@ -2,6 +2,7 @@
 // special edition about a tour.
 import icons { Icon }
 import ./arrangement { arrange }
+import ./conductor
 import ./country { Country }
 import ./embarrassment { Verdict, incident }
 import ./flag { Flag }
@@ -14,6 +15,7 @@ import ./performance { Performance, Switch, performed }
 import ./programme { Number, Programme }
 import ./recording
 import ./tour { Stop, Tour }
+import ./touring
 
 fn headline(verdict: Verdict, guest: Country, last: Country) -> Text {
   match verdict {
@@ -53,7 +55,7 @@ pub view Newspaper() {
     <p class="masthead">"The Evening Protocol"</p>
     <div class="report">
       (guest, last) = (game.programme.guest(), @lands[game.band.lane()])
-      if game.tour is some(ended) and ended.is_sent_home() {
+      if touring.shown is some(ended) and ended.is_sent_home() {
         <h2 id="headline">{dismissal(ended, guest, last)}</h2>
         <p class="story">{dismissal_story(ended)}</p>
       } else {
@@ -62,7 +64,7 @@ pub view Newspaper() {
       }
       <p class="score">
         <MedalRow won={game.verdict.medals}/>
-        if game.tour is some(shown) {
+        if touring.shown is some(shown) {
           <span class="total">
             <span>"Embarrassment here: {shown.current.embarrassment()}"</span>
             " "
@@ -112,7 +114,10 @@ view Playback() {
   live is_playing = game.phase == :replaying
 
   <footer>
-    <button class="small" on.click={if @is_playing { game.stop_playback() } else { game.replay() }}>
+    <button
+      class="small"
+      on.click={if @is_playing { conductor.stop_playback() } else { game.replay() }}
+    >
       if @is_playing {
         <Icon name={icons.square}/> "Stop the medley"
       } else {
@@ -186,7 +191,7 @@ view StopEntry(number: Number, stop: Stop) {
     <button
       class="small icon"
       aria-label="{if @is_playing { "Stop" } else { "Hear" }} the {stop.occasion.title} medley"
-      on.click={if @is_playing { game.stop_playback() } else { game.replay_stop(stop) }}
+      on.click={if @is_playing { conductor.stop_playback() } else { conductor.replay_stop(stop) }}
     >
       if @is_playing { <Icon name={icons.square}/> } else { <Icon name={icons.play}/> }
     </button>

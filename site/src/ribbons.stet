@@ -1,9 +1,11 @@
 // The tunes as ribbons, which scroll past a fixed line. Style variables give each thing's place in
 // ticks and lanes, and ribbons.css turns those into pixels to suit the screen.
 import ./composer { highest_pitch, lowest_pitch }
+import ./conductor
 import ./flag { Flag }
 import ./game
 import ./meter { ticks_per_beat }
+import ./pointer
 import ./runs { Run }
 import ./tune { Note, Tune }
 
@@ -34,7 +36,7 @@ pub view Ribbons() {
     <div class="past"></div>
     for lane in 0..game.band.tunes.size { <LaneButton lane={lane}/> }
     if game.phase != :briefing { <Bead/> }
-    if game.pointer is some(lane) { <div class="pointer" style.--lane={lane}></div> }
+    if pointer.lane is some(lane) { <div class="pointer" style.--lane={lane}></div> }
   </div>
 }
 
@@ -118,8 +120,8 @@ view LaneButton(lane: Int) {
     aria-label="Ribbon of {@land.name}"
     aria-current={if lane == game.lane { "true" }}
     disabled={game.phase != :performing}
-    on.pointerdown={if event.button == 0 { game.switch_to(lane) }}
-    on.click={if event.click_count == 0 { game.switch_to(lane) }}
+    on.pointerdown={if event.button == 0 { conductor.switch_to(lane) }}
+    on.click={if event.click_count == 0 { conductor.switch_to(lane) }}
   >
     <span class="name">
       <Flag land={@land}/>

@@ -8,6 +8,7 @@ import ./game
 import ./meter { ticks_per_beat }
 import ./people { Mood }
 import ./performance { Switch }
+import ./touring
 
 table mood_after(reaction: Reaction) -> Mood {
   :unnoticed => :pleased
@@ -19,21 +20,21 @@ table mood_after(reaction: Reaction) -> Mood {
 fn current_mood() -> Mood {
   if game.fresh_switch is some(change) { return mood_after(change.reaction()) }
   if game.is_final_chord {
-    return if game.verdict.medals > 0 and game.embarrassment < incident {
+    return if game.verdict.medals > 0 and touring.total_embarrassment < incident {
       :pleased
     } else {
       :aghast
     }
   }
 
-  if game.embarrassment >= incident { :uneasy } else { :solemn }
+  if touring.total_embarrassment >= incident { :uneasy } else { :solemn }
 }
 
 // The children go beside the caption.
 pub view Scene(children: view()) {
   live guest = game.programme.guest()
   live mood = current_mood()
-  live blush = min(F64(game.embarrassment) / F64(incident), 1.0)
+  live blush = min(F64(touring.total_embarrassment) / F64(incident), 1.0)
 
   <div class="scene tint-{@guest.hue.name}">
     <svg

@@ -1,13 +1,14 @@
 // The two questions that are asked before a kept tour is lost.
 import widgets/dialog
-import ./game
+import ./conductor
 import ./logbook
 import ./tour { Tour }
+import ./touring
 
 pub action ask_to_begin() {
   skip if running
 
-  seen = game.tour else return
+  seen = touring.shown else return
   at_stake = logbook.at_stake(seen.number)
   if at_stake is some(number) {
     is_given_up = await dialog.confirm(
@@ -17,10 +18,10 @@ pub action ask_to_begin() {
       decline: "No, keep it",
       is_destructive: true,
     )
-    if not is_given_up or game.tour != seen { return }
+    if not is_given_up or touring.shown != seen { return }
   }
 
-  game.begin_stop(at_stake)
+  conductor.begin_stop(at_stake)
 }
 
 pub action ask_to_tour_again(ended: Tour) {
@@ -33,7 +34,7 @@ pub action ask_to_tour_again(ended: Tour) {
     decline: "No, keep it",
     is_destructive: true,
   )
-  if is_agreed { game.tour_again(ended) }
+  if is_agreed { touring.start_again(ended) }
 }
 
 // Once another tab has changed the kept tour, the question is about an edition that has gone.
