@@ -1,16 +1,29 @@
 # Sorry, Wrong Anthem
 
-The delegation is on the steps, and the brass band has started another country's anthem. Slip it
-from tune to tune wherever their notes agree, and reach the right one before the final chord. Then
-read what the evening paper made of it while you hear your medley, which you can save as a WAV file.
+This is a musical game that runs in a web page. A delegation is on the steps, and the brass band has
+started another country's anthem. You slip the band from tune to tune wherever their notes agree,
+and try to reach the right one before the final chord. Then you read what the evening paper made of
+it while you hear your medley, which you can save as a WAV file.
 
-The page composes its own anthems and synthesizes its own sound. It's written in Stet, whose pages
-are experimental, and has only been tried in Chromium.
+The page composes its own anthems, synthesizes its own sound and has no server. It's written in
+Stet, whose pages are experimental, and it has only been tried in Chromium.
 
-    stet run --watch     # serves the page, and prints its address
-    stet test --scripts  # some of the tests need Chromium, and the scripts need Python too
-    stet prove
-    stet release         # writes the site to site/dist
+## A first game
+
+Run this in the project's folder. It needs Stet, and node 22.15 or later.
+
+    stet run --watch
+
+1. Open <http://127.0.0.1:8080/?occasion=courtesy&no=1>, which is Courtesy Call No. 1. The briefing
+   says that the band is playing the anthem of Flamingola, and that the guests are from Fjordinary.
+2. Click "Take the baton". The drums count the band in, and three tunes scroll past a line as
+   ribbons. A gold **bridge** joins two ribbons wherever their last three notes have matched. A
+   switch there is **smooth**, which means that nobody notices it.
+3. About 13 seconds after your click, the first bridge is on the line, and the big button says "Now!
+   Nobody will notice". Press Space, and the band slips into the anthem of Turnipstan.
+4. At about 17 seconds the button says so again. Press Space, and the band is in Fjordinary's.
+5. Let it play to the end. At about 26 seconds the paper comes, with the headline "Ambassador of
+   Fjordinary weeps at faultless anthem", three medals and "Embarrassment in all: 0".
 
 ## How to play
 
@@ -23,11 +36,13 @@ are experimental, and has only been tried in Chromium.
 - The tab above the evening paper puts it aside, so that you can watch the playback, and brings it
   back.
 
-There are six occasions, with 999 ceremonies each. Once you've begun one, the page's address names
-it, so you can send it to a friend.
+There are six occasions, from Courtesy Call to Midnight Arrival, and each has 999 ceremonies. The
+Engagements button lists the occasions, with your best medals. Once you've begun a ceremony, the
+page's address names it, so you can send it to a friend.
 
-**The Grand Tour** is six ceremonies in a row, with one go at each, and the embarrassment follows
-the band around. Engagements offers today's, which is the same for everyone.
+**The Grand Tour** is six ceremonies in a row, which are called its stops. You get one go at each,
+and the embarrassment follows the band around. Engagements offers today's tour, which is the same
+for everyone.
 
 The game counts time in **ticks**. A tick is a sixteenth note, so a beat has 4 and a bar has 16. The
 drums count the band in for a bar, the tunes begin at tick 0, and the final chord is their last bar.
@@ -185,9 +200,9 @@ bar and the band's place on the map are all plain to see.
 
 ## What's proved
 
-The proofs are about the rules. It's only tested that
-the page gives the rules the right press at the right tick, and that it draws, plays and keeps what
-they answer. The proofs say nothing about a call that panics.
+The proofs are about the rules. It's only tested that the page gives the rules the right press at
+the right tick, and that it draws, plays and keeps what they answer. The proofs say nothing about a
+call that panics.
 
 - **Switching never adds or drops a beat.** After any switches, the medley is exactly as long as
   each tune, with no gap or overlap. Notes that have begun stay as they were, and the rest are the
@@ -255,74 +270,57 @@ One that's damaged is passed over, and the medals and the best tour are kept apa
 
 ## What's only tested
 
-- Every one of those ceremonies can be won with the button alone, by pressing at the start of each
-  bridge or at its end, and the pointer is right at each tick between. None can be won by one smooth
-  switch.
-- Every address still gives the notes, chords, tempo and countries that it did at first
-  (addresses.tests). Twelve are also read back from the page.
-- The page agrees with a separate model of the rules through fifteen games of taps and pauses, and
-  eight that also go back, on the lane, the embarrassment, the medals, and each cornet note's pitch,
-  start and length (model.tests).
-- The page goes back from play, a pause and a run-up, and a held key counts once. It doesn't from
-  the final chord or its run-up, a briefing, a playback, a dialog or a tour (going_back.tests). A
-  paused summit's three buttons are in view at all four sizes (layout.tests).
-- The band keeps each occasion's tempo, stays in step with the map, and plays the same in the
-  playback. A switch late in a note doubles no drumbeat, and a note that starts late doesn't run
-  into the next (timing.tests).
-- Through six generated games of pauses, Mute, taps and sleeping audio, half of them in wireless
-  headphones, every instrument plays what an unbroken performance would while sound is on, to
-  within a frame or two, and nothing while it's off (comeback.tests).
-- The horns have the notes of each chord, and end on a major one (arrangement.tests).
-- In Chromium's own audio, a drumbeat allows for the headphones' delay, a note that's called off
-  isn't heard, a late one ends on time, and one that's too late is left out. A pause or Mute leaves
-  only the echo, and a cornet and a trombone come back at the right pitch (test/speakers.py).
-- The big button, the map, the headline and the medals are in view at all four sizes, at every stage
-  of one ceremony of each occasion, with a touch screen and the longest headline (layout.tests).
-  That's with the fonts of the machine that runs the tests.
-- In generated games, the bridges are just the smooth switches, and every marked note is on both of
-  its ribbons (runs.tests).
-- Two saved files are measured for length, for clipping, and for the tune's note at every tick where
-  no groan covers it. The octave is checked at seven places. A game that's paused and muted, with
-  its paper put aside, saves the same sound as one that isn't. A game that takes back a switch saves
-  the same sound as one that never made it.
-- After every event of a page test, the band has the tunes of the ceremony that's showing. In the
-  final chord the page offers no switch and no going back, and the medals are in the record
-  (game.stet).
-- Tour No. 1 is played on the page to each kind of ending, with reloads, a second tab, a tab that
-  missed the other's saves, and storage that's full (stops, tabs, edition and best_tour.tests). Four
-  generated tours agree with the model through reloads, changes of tab and visits to Engagements.
-  After every event, the band has just the switches that the tour has kept (game.stet).
-- A medley that's saved from the special edition has the same sound as one from its stop's paper.
-  Each stage of a tour, and its special edition, is measured at all four sizes.
-- Medals and the tour outlast a Chromium that's killed, and what's older on the disk doesn't lower
-  the medals (test/crashes.py). Through six generated runs of games, tours and crashes, from an
-  earlier version's record, best medals never go down (career.tests).
-- Wherever the four sizes are measured, nothing covers the big button and the page doesn't scroll.
-  That includes every stage of a summit with the notice about saving up (layout.tests).
-- Runs of taps, Space and Enter don't agree to "Tour again", and a yes erases nothing once another
-  tab has changed the tour (edition and layout.tests).
-- Through four generated routes among briefings, papers and special editions, each opens at its top,
-  and one that stays keeps its place (layout.tests).
-- With Chromium's own light and dark colors forced, at 360 by 640 and 1366 by 620, the parts of the
-  ribbons, the map, the controls and Engagements make a contrast of 3 to 1 (test/contrast.py). No
-  real Windows theme was tried.
-- Where the pointer waits between bridges, the map, the paper and the saved medals, also with two
-  tabs at once.
+Everything that the page shows, plays and keeps is only tested.
 
-The tests of timing listen in the browser's place, and speakers.py gives Chromium's audio a clock of
-its own. So no test uses real speakers, and none can say whether the band sounds good.
+- **The ceremonies.** All 5,994 can be won with the big button alone, and none by one smooth switch.
+  Each has a fixed set of notes, chords, tempo and countries. In generated games, the bridges are
+  just the smooth switches.
+- **Playing.** Tests play the page through switches, pauses, going back and each ending of a tour.
+  Generated games and tours also have to agree with a separate model of the rules.
+- **Sound.** Tests listen in the browser's place for what's played and when, through pauses and Mute.
+  Others measure saved files, and what Chromium's own audio puts out. None uses real speakers, or
+  can say whether the band sounds good.
+- **What's kept.** The medals, the tour and the best tour are tested with reloads, several tabs, and
+  storage that's full or damaged. The medals and the tour also outlast a Chromium that's killed.
+- **The screen.** Every stage of each occasion and of a tour is measured at the four sizes, with the
+  fonts of the machine that runs the tests. With Chromium's colors forced, the game's parts make a
+  contrast of 3 to 1 at two of those sizes. No real phone or Windows theme was tried.
 
-## The code
+## Working on it
 
-It's all in site/src.
+    stet test --scripts  # takes about ten minutes, and needs Chromium and Python
+    stet prove           # proves the claims
+    stet release         # writes the site to site/dist
+
+The code is all in site/src. A tune's place among a ceremony's tunes is called its lane, and the top
+of runs.stet explains the names for shared notes.
 
 | Part | Files |
 |-|-|
-| The rules | tune, performance, embarrassment, ceremony, runs, tour |
+| The rules | meter, tune, performance, embarrassment, ceremony, runs, tour |
 | Making a ceremony | programme, which uses occasion, plan, harmony, composer and country |
 | Sound | arrangement, timetable, speaker, audio, synthesizer, recording, wav |
-| State | game, career, logbook, best_tour, calendar |
-| Views | app, ribbons, route_map, controls, briefing, newspaper, engagements, and scene with its drawings |
+| What's showing | game, pointer, touring, paper, address, calendar |
+| What changes it | conductor, keys and tour_questions for the player, and metronome at each frame |
+| What's kept | logbook, and career and best_tour, which honors adds to |
+| Views | app, ribbons, route_map, controls, big_button, briefing, newspaper, engagements, and scene with its drawings |
+
+Claims, spec functions and the model in model.tests restate the code on purpose, so keep them apart
+from what they check.
+
+A .tests file is named for the module or the rule that it tests, and you can run one alone, as in
+`stet test site/src/going_back.tests`. The steps that they share are in site/src/kit, where
+playing.tests says how to write a page test. The scripts in test/ drive the built page in Chromium.
+
+| Rules | Tests |
+|-|-|
+| Ceremonies and addresses | programme, plan, ceremony, addresses |
+| Switching | tune, performance, runs, switching, pointer, keys, midnight, model |
+| Medals | newspaper, career, test/crashes.py |
+| Pausing and going back | pausing, going_back |
+| Tours | tour, logbook, stops, kept_tour, tabs, edition, tour_again, best_tour, calendar |
+| Sound | arrangement, timetable, speaker, timing, comeback, recording, audio, test/speakers.py |
+| The screen | ribbons, route_map, scene, big_button, engagements, layout, scrolling, notices, test/contrast.py |
 
 The page uses Stet's look, icons, dialogs and notices. It leaves out widgets/shortcuts, since its
 five keys are game controls and not commands for a palette, and extra/data_table, since the paper's

@@ -1,10 +1,26 @@
 import test_tabs { css, open_tab, wait }
 import ./audio { Audio }
 import ./kit/listener { Listener }
-import ./kit/playing { play_ceremony, play_through, play_to, started, wait_ticks }
+import ./kit/playing { frames_a_second, play_ceremony, play_through, play_to, started, wait_ticks }
 import ./kit/reading { embarrassment, now_playing, paper_medals, text_of, tick_of }
 
 with test_tabs, Audio = Listener {}
+
+test "README.md's first game ends with the paper that it promises" {
+  tab = open_tab("/?occasion=courtesy&no=1")
+  tab.set_frame_rate(frames_a_second)
+  tab.click("Take the baton")
+  for (gap, land) in [(13s, "Turnipstan"), (4s, "Fjordinary")] {
+    wait(gap)
+    expect tab.is_visible("Now! Nobody will notice")
+    tab.press("space")
+    expect now_playing(tab) == land
+  }
+
+  wait(9s)
+  expect text_of(tab, "#headline") == "Ambassador of Fjordinary weeps at faultless anthem"
+  expect paper_medals(tab) == 3 and text_of(tab, ".total") == "Embarrassment in all: 0"
+}
 
 test "the paper's verdict follows how the ceremony went" {
   (presses, title, total, won) = each(
